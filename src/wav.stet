@@ -1,0 +1,146 @@
+// Reads and writes WAV files. Whatever a file holds, it's read as one channel of 24-bit samples.
+must not panic
+
+pub const full_scale = 1 << 23
+pub const header_size = 44
+
+// A WAV file counts its bytes, and its bytes per second, in 32 bits. These are the limits that
+// follow for the three-byte samples that `encode` writes.
+pub const max_length = ((1 << 32) - 1 - header_size) / 3
+pub const max_rate = ((1 << 32) - 1) / 3
+
+pub type Sample = i32 where -full_scale <= it < full_scale
+pub type Length = Int where 0 <= it <= max_length
+pub type Rate = Int where 1 <= it <= max_rate
+pub data Recording { rate: Rate, samples: List<Sample> } where samples.size <= max_length
+
+pub table Problem | message: Str {
+  not_wav         | "it isn't a WAV file"
+  truncated       | "the WAV file is cut short"
+  bad_format      | "the WAV file's format is damaged"
+  unsupported     | "only uncompressed WAV files can be read"
+  not_finite      | "a sample is infinite or isn't a number"
+  too_long        | "it's too long to fit in a 24-bit WAV file"
+}
+
+table Encoding | width: Width {
+  unsigned8    | 1
+  signed16     | 2
+  signed24     | 3
+  signed32     | 4
+  float32      | 4
+  float64      | 8
+}
+
+type Width = Int where 1 <= it <= 8
+type Channels = Int where 1 <= it < 1 << 16
+data Format { encoding: Encoding, channels: Channels, rate: Rate }
+
+const integer_tag = 1
+const float_tag = 3
+const extensible_tag = 0xFFFE
+
+table encoding_of(tag: u16, bits: u16) -> Encoding? {
+  wav.integer_tag | 8  => :unsigned8
+  wav.integer_tag | 16 => :signed16
+  wav.integer_tag | 24 => :signed24
+  wav.integer_tag | 32 => :signed32
+  wav.float_tag   | 32 => :float32
+  wav.float_tag   | 64 => :float64
+  _               | _  => none
+}
+
+pub fn decode(file: [u8]) -> Recording fails Problem {
+  if file.size < 12 or file[..4] != "RIFF".bytes or file[8..12] != "WAVE".bytes { fail :not_wav }
+  format = read_format(find_chunk(file, "fmt "))
+  frames = find_chunk(file, "data")
+  frame_size = format.channels * format.encoding.width
+  if frames.size % frame_size != 0 { fail :truncated }
+  length = Length.of(frames.size / frame_size) else fail :too_long
+
+  var levels = List.filled(length, 0.0), peak = 1.0
+  for i, edit level in levels {
+    level = mix_channels(frames[i * frame_size..(i + 1) * frame_size], format)
+    if not level.is_finite() { fail :not_finite }
+    if level.abs() > peak { peak = level.abs() }
+  }
+
+  // Floats can go past full scale. Such a recording is turned down, since clipping it would add
+  // tones. The clamp is for exactly 1.0, which is one step more than a sample can hold.
+  gain = F64(full_scale) / peak
+  samples = levels.map(level => {
+    Sample((level * gain).round_half_even().to_int_clamped(-full_scale, full_scale - 1))
+  })
+
+  Recording { rate: format.rate, samples }
+}
+
+fn find_chunk(file: [u8], name: [u8]) -> [u8] fails Problem {
+  var at: Size = 12
+  loop {
+    header = file.slice(at, at + 8) else fail :truncated
+    size = Int(header.load_le32(4))
+    body = file.slice(at + 8, at + 8 + size) else fail :truncated
+    if header[..4] == name { return body }
+    at += 8 + size + size % 2  // A chunk of odd size is padded.
+  }
+}
+
+fn read_format(chunk: [u8]) -> Format fails Problem {
+  if chunk.size < 16 { fail :bad_format }
+  var tag = chunk.load_le16(0)
+  if tag == extensible_tag { tag = chunk.le16(24) else fail :bad_format }
+  encoding = encoding_of(tag, chunk.load_le16(14)) else fail :unsupported
+  channels = Channels.of(chunk.load_le16(2)) else fail :bad_format
+  rate = Rate.of(chunk.load_le32(4)) else fail :bad_format
+  if Int(chunk.load_le16(12)) != channels * encoding.width { fail :bad_format }
+  Format { encoding, channels, rate }
+}
+
+// Returns the mean of a frame's channels, where 1.0 is full scale.
+inline fn mix_channels(frame: [u8], format: Format) -> F64 {
+  var total = 0.0
+  width = format.encoding.width
+  for at in 0..=frame.size - width by width { total += read_level(frame[at..], format.encoding) }
+  total / F64(format.channels)
+}
+
+inline fn read_level(bytes: [u8], encoding: Encoding) -> F64 {
+  require bytes.size >= encoding.width
+
+  match encoding {
+    :unsigned8 => (F64(bytes[0]) - 128.0) / 128.0
+    :signed16 => F64(i16.wrap(bytes.load_le16(0))) / F64(1 << 15)
+    :signed24 => F64(Int(i8.wrap(bytes[2])) * 65536 + Int(bytes.load_le16(0))) / F64(1 << 23)
+    :signed32 => F64(i32.wrap(bytes.load_le32(0))) / F64(1 << 31)
+    :float32 => F64(F32.from_bits(bytes.load_le32(0)))
+    :float64 => F64.from_bits(bytes.load_le64(0))
+  }
+}
+
+pub fn encode(recording: Recording) -> List<u8> {
+  // The file holds three bytes for each sample, and its header says so.
+  claim result.size == header_size + (3 * recording.samples.size).round_up(2)
+  claim Int(result.load_le32(40)) == 3 * recording.samples.size
+
+  data_size = 3 * recording.samples.size
+  var file = List.filled(header_size + data_size.round_up(2), u8(0))
+  for i, sample in recording.samples {
+    file.store_le16(header_size + 3 * i, u16.wrap(sample))
+    file[header_size + 3 * i + 2] = u8.wrap(sample >> 16)
+  }
+
+  file[..4].copy_from("RIFF")
+  file.store_le32(4, u32(file.size - 8))
+  file[8..16].copy_from("WAVEfmt ")
+  file.store_le32(16, 16)  // the size of the format
+  file.store_le16(20, integer_tag)
+  file.store_le16(22, 1)  // channels
+  file.store_le32(24, u32(recording.rate))
+  file.store_le32(28, u32(3 * recording.rate))
+  file.store_le16(32, 3)   // bytes in a frame
+  file.store_le16(34, 24)  // bits in a sample
+  file[36..40].copy_from("data")
+  file.store_le32(40, u32(data_size))
+  file
+}

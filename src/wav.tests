@@ -1,0 +1,73 @@
+fn chunk(name: Str, body: [u8]) -> List<u8> {
+  concat([name, u32(body.size).le_bytes(), body, List.filled(body.size % 2, u8(0))])
+}
+
+fn format_of(tag: u16, channels: u16, bits: u16) -> List<u8> {
+  var format = List<u8>()
+  format.put_le16(tag)
+  format.put_le16(channels)
+  format.put_le32(8000)
+  format.put_le32(8000 * u32(channels * bits / 8))
+  format.put_le16(channels * bits / 8)
+  format.put_le16(bits)
+  format
+}
+
+// A field recorder puts chunks of its own first, so this file has one, of odd size.
+fn file_of(format: [u8], frames: [u8]) -> List<u8> {
+  chunk("RIFF", concat([
+    "WAVE",
+    chunk("bext", "odd"),
+    chunk("fmt ", format),
+    chunk("data", frames),
+  ]))
+}
+
+fn samples_of(format: [u8], frames: [u8]) -> List<Int> {
+  decode(file_of(format, frames)).samples.map(sample => Int(sample))
+}
+
+fn floats(levels: [F32]) -> List<u8> { levels.flat_map(level => level.bits().le_bytes().list()) }
+
+test "each encoding is read as 24 bits" {
+  expect samples_of(format_of(1, 1, 8), [0, 128, 255]) == [-8388608, 0, 8323072]
+  expect samples_of(format_of(1, 1, 16), [0, 0x80, 1, 0]) == [-8388608, 256]
+  expect samples_of(format_of(1, 1, 24), [0xFF, 0xFF, 0xFF, 1, 2, 3]) == [-1, 0x030201]
+  expect samples_of(format_of(1, 1, 32), [0, 1, 0, 0, 0xFF, 0xFF, 0xFF, 0x7F]) == [1, 8388607]
+  expect samples_of(format_of(3, 1, 32), floats([-1.0, 0.5, 1.0])) == [-8388608, 4194304, 8388607]
+  expect samples_of(format_of(3, 1, 64), F64(-0.25).bits().le_bytes()) == [-2097152]
+}
+
+test "an extensible file is read by its inner format" {
+  extension: List<u8> = [22, 0, 16, 0, 4, 0, 0, 0, 1, 0]
+  format = concat([format_of(0xFFFE, 1, 16), extension, List.filled(14, u8(0))])
+  expect samples_of(format, [2, 0]) == [512]
+}
+
+test "channels are averaged" {
+  expect samples_of(format_of(1, 2, 16), [1, 0, 3, 0, 0xFF, 0xFF, 0, 0]) == [512, -128]
+}
+
+test "floats past full scale are turned down, and not clipped" {
+  expect samples_of(format_of(3, 1, 32), floats([-4.0, 2.0])) == [-8388608, 4194304]
+}
+
+test "a bad file is refused with its reason" {
+  expect decode("a list of props") fails :not_wav
+  expect samples_of(format_of(2, 1, 4), []) fails :unsupported
+  expect samples_of(format_of(1, 0, 16), []) fails :bad_format
+  expect samples_of(format_of(1, 2, 16), [0, 0]) fails :truncated
+  expect samples_of(format_of(3, 1, 32), floats([F32.nan()])) fails :not_finite
+
+  whole = file_of(format_of(1, 1, 16), [1, 0, 2, 0])
+  for size in 12..whole.size { expect decode(whole[..size]) fails :truncated }
+}
+
+test "what's written, worked by hand" {
+  expected = concat(["WAVE", chunk("fmt ", format_of(1, 1, 24)), chunk("data", [0xFE, 0xFF, 0xFF])])
+  expect encode(Recording { rate: 8000, samples: [-2] }) == chunk("RIFF", expected)
+}
+
+test "reading undoes writing" (recording: Recording) {
+  expect decode(encode(recording)) == recording
+}
