@@ -1,0 +1,27 @@
+fn peaks_of(signal: [F32]) -> List<Peak> {
+  var finder = Finder(signal.size)
+  finder.find(signal)
+}
+
+test "the highest peak has about the pitch, the fade and the energy of a lone tone" {
+  pitch = each(0.3, 1.0, 2.71)
+  fade = each(0.001, 0.004, 0.03)
+  signal = List.filled_by(3000, n => F32((-fade * F64(n)).exp() * (pitch * F64(n)).sin()))
+  energy = signal.sum(sample => F64(sample * sample))
+  peak = peaks_of(signal)[0]
+
+  // A tone's spectrum has half of its power at a distance of `fade`. The guess can't be exact,
+  // since the mirror image of a low, short tone pulls its peak down.
+  expect peak.exponent.im.is_near(pitch, fade)
+  expect fade / 4.0 < -peak.exponent.re < fade * 4.0
+  expect energy / 3.0 < peak.energy < energy * 1.1
+}
+
+test "peaks are found at both ends of the spectrum" {
+  expect peaks_of(List.filled(64, F32(1)))[0].exponent.im == 0.0
+  expect peaks_of(List.filled_by(64, n => F32(1 - n % 2 * 2)))[0].exponent.im == tau / 2.0
+}
+
+test "silence has no peaks" {
+  expect peaks_of(List.filled(each(1, 100), F32(0))).is_empty()
+}
