@@ -1,0 +1,100 @@
+// Proposes the modes of a signal. It works in floats, and nothing depends on its being right, since
+// residual.stet checks each proposal exactly.
+//
+// A round takes one look at the spectrum, and subtracts a mode for each of its highest peaks. Then
+// every mode is fitted again beside its neighbors, because a glass rings in close pairs, and the
+// first of a pair to be found is a blend of both.
+import math
+import ./complex { Complex }
+import ./fit { bandwidth }
+import ./oscillator { Mode }
+import ./peaks { Finder, Peak }
+
+// A fit stops when it could only gain this share of the remaining error.
+const negligible_share = 2e-4
+
+// Modes that have more than this in common are fitted together.
+const least_overlap = 0.03
+
+const max_polishes = 8
+
+type Draft { residual: List<F32>, modes: List<Mode> = [] }
+
+// Returns at most `count` modes, strongest first.
+pub fn propose(take signal: List<F32>, count: Size) -> List<Mode> {
+  if signal.is_empty() { return [] }
+  length = signal.size
+  var finder = Finder(length), draft = Draft { residual: signal }
+
+  // With less error than this, every sample would round to the right whole number.
+  while draft.modes.size < count and draft.error() >= 0.25 {
+    found = draft.modes.size
+    draft.add_modes(finder.find(draft.residual), count)
+    if draft.modes.size == found { break }
+    draft.polish()
+  }
+
+  draft.modes.sorted_by(mode => -fit.energy(mode, length))
+}
+
+fn Draft.error(self) -> F64 { F64(math.dot(@residual, @residual)) }
+
+fn Draft.add_modes(edit self, peaks: [Peak], count: Size) {
+  first_new = @modes.size
+  negligible = negligible_share * @error()
+  for peak in peaks {
+    if @modes.size == count { break }
+
+    // The spectrum is out of date near each mode that has been subtracted since it was taken.
+    if @modes[first_new..].any(mode => @is_near(mode.exponent, peak.exponent)) { continue }
+    guess = Mode { amplitude: complex.zero, exponent: peak.exponent }
+    least_gain = min(max(negligible, 0.01 * peak.energy), 0.1 * peak.energy)
+    some([mode]) = fit.refine(@residual, [guess], least_gain) else continue
+    oscillator.add(negated(mode), edit @residual)
+    @modes.push(mode)
+  }
+}
+
+// Fits every mode again, for as long as that removes a good part of the error.
+fn Draft.polish(edit self) {
+  for _ in 0..max_polishes {
+    error = @error()
+    for index in 0..@modes.size { @refit(@group_of(index), negligible_share * error) }
+    if @error() >= 0.75 * error { break }
+  }
+}
+
+// Returns the positions of a mode and of those that overlap it most.
+fn Draft.group_of(self, index: Int) -> List<Int> {
+  own = @modes[index].exponent
+  var neighbors = List<Int>()
+  for other, mode in @modes {
+    if other != index and @is_near(own, mode.exponent) { neighbors.push(other) }
+  }
+
+  neighbors.sort_by(other => -overlap(own, @modes[other].exponent, @residual.size))
+  neighbors.truncate(fit.max_modes - 1)
+  neighbors.push(index)
+  neighbors
+}
+
+fn Draft.refit(edit self, group: [Int], least_gain: F64) {
+  better = fit.refine(@residual, group.map(index => @modes[index]), least_gain) else return
+  for i, index in group {
+    oscillator.add(@modes[index], edit @residual)
+    oscillator.add(negated(better[i]), edit @residual)
+    @modes[index] = better[i]
+  }
+}
+
+fn Draft.is_near(self, a: Complex, b: Complex) -> Bool {
+  overlap(a, b, @residual.size) > least_overlap
+}
+
+// Returns about the share of one mode's energy that the other could stand in for.
+fn overlap(a: Complex, b: Complex, length: Size) -> F64 {
+  (a_width, b_width) = (bandwidth(a, length), bandwidth(b, length))
+  4.0 * a_width * b_width / Complex { re: a_width + b_width, im: a.im - b.im }.length_squared()
+}
+
+fn negated(mode: Mode) -> Mode { Mode { ..mode, amplitude: -mode.amplitude } }
