@@ -1,5 +1,6 @@
 // Made-up hits for the other tests, worked out with a cos and an exp for each sample.
 import random
+import ./wav { Recording, Sample }
 
 // Pitch is in radians per sample, and fade in nepers per sample.
 pub data Ring { level: F64, pitch: F64, fade: F64 }
@@ -23,4 +24,9 @@ pub fn ringing(rings: [Ring], length: Size) -> List<F64> {
 pub fn hiss(level: F64, fade: F64, length: Size) -> List<F64> {
   var rng = random.new(7)
   List.filled_by(length, n => level * (-fade * F64(n)).exp() * rng.normal())
+}
+
+pub fn recorded(levels: [F64]) -> Recording {
+  samples = levels.map(level => Sample(level.round().to_int_clamped(-(1 << 23), (1 << 23) - 1)))
+  Recording { rate: 8000, samples }
 }

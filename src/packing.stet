@@ -1,0 +1,76 @@
+// Reduces a recording to a sound that fits a budget.
+import ./attack
+import ./residual { Residual }
+import ./search
+import ./sound { Sound, overhead, tone_size }
+import ./tone
+import ./wav { Length, Rate, Recording, Sample }
+
+// No WAV file is larger than the upper limit.
+pub type Budget = Int where overhead <= it <= 1 << 32, "has to be from 26 bytes to 4 GiB"
+
+// A hit begins when it first reaches this fraction of its peak.
+const onset_ratio = 10
+
+// The search compares each of its modes with all the others, so a large budget is spent in parts.
+const max_modes_at_once = 128
+
+pub fn pack(recording: Recording, budget: Budget, attack_time: Duration) -> Sound {
+  claim result.length == recording.samples.size and result.rate == recording.rate
+  claim overhead + result.attack.codes.size + tone_size * result.tones.size <= budget
+  claim result.attack == attack.compress(recording.samples[result.silence..result.tones_start()])
+
+  samples = recording.samples[..]
+
+  // The attack leaves at least half of the room for tones.
+  wanted = min(samples_in(attack_time, recording.rate), (budget - overhead) / 2)
+
+  // An eighth of the attack comes before the onset, to catch the hit's rise.
+  silence = if onset(samples) is some(at) { max(at - wanted / 8, 0) } else { samples.size }
+  end = min(silence + wanted, samples.size)
+  residual = subtract_tones(samples[end..], (budget - overhead - (end - silence)) / tone_size)
+  Sound {
+    rate: recording.rate,
+    length: samples.size,
+    silence,
+    attack: attack.compress(samples[silence..end]),
+    tones: residual.tones,
+  }
+}
+
+fn samples_in(time: Duration, rate: Rate) -> Length {
+  (time.float_seconds() * F64(rate)).round().to_int_clamped(0, wav.max_length)
+}
+
+// Returns where the hit begins, or none if there's only silence.
+fn onset(samples: [Sample]) -> Size? {
+  var peak = 1
+  for sample in samples { peak = max(peak, Int(sample).abs()) }
+  samples.find_where(sample => Int(sample).abs() * onset_ratio >= peak)
+}
+
+// Subtracts tones one at a time, until there are `room` of them or no more can be found that help.
+fn subtract_tones(ringing: [Sample], room: Size) -> Residual {
+  claim result.tones.size <= room
+
+  var residual = Residual(ringing)
+  while residual.tones.size < room {
+    count = min(room - residual.tones.size, max_modes_at_once)
+
+    // Modes that were fitted together may each be refused, when one that's fitted alone isn't.
+    if not offer_modes(edit residual, count) and not offer_modes(edit residual, 1) { break }
+  }
+
+  residual
+}
+
+// Offers up to `count` new tones, and returns whether any were kept.
+fn offer_modes(edit residual: Residual, count: Size) -> Bool {
+  claim residual.tones.size <= old residual.tones.size + count
+  claim if not result { residual.tones.size == old residual.tones.size }
+
+  had = residual.tones.size
+  modes = search.propose(residual.samples.map(sample => F32(sample)), count)
+  for mode in modes.first_items(count) { _ = residual.offer(tone.nearest(mode)) }
+  residual.tones.size > had
+}

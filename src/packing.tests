@@ -1,0 +1,68 @@
+import ./hits { glass, hiss, recorded, ringing }
+import ./playback
+
+fn error_of(sound: Sound, recording: Recording) -> Int {
+  played = playback.play(sound).samples
+  var error = 0
+  for i, sample in recording.samples { error += (Int(sample) - Int(played[i])).pow(2) }
+  error
+}
+
+fn energy_of(recording: Recording) -> Int { recording.samples.sum(sample => Int(sample).pow(2)) }
+
+test "a glass after a pause plays back to within 40 dB, from 98 bytes" {
+  recording = recorded(List.filled(300, 0.0) + ringing(glass(), 2000))
+  packed = pack(recording, 98, 4ms)
+  expect packed.silence == 296 and packed.attack.codes.size == 32 and packed.tones.size == 5
+  expect error_of(packed, recording) * 10_000 < energy_of(recording)
+}
+
+test "each stored tone brings what's played closer to the recording" {
+  recording = recorded(each(ringing(glass(), 900), hiss(1e6, 0.005, 900), hiss(3.0, 0.0, 200)))
+  stored = sound.decode(sound.encode(pack(recording, 200, 2ms)))
+  errors = List.filled_by(stored.tones.size + 1, count => {
+    error_of(Sound { ..stored, tones: stored.tones[..count] }, recording)
+  })
+
+  expect errors.size > 10 and every i in 1..errors.size { errors[i] < errors[i - 1] }
+}
+
+test "a budget is spent until no further tone would fit" {
+  budget = each(26, 27, 40, 41, 42, 100, 1200)
+  size = sound.encode(pack(recorded(hiss(1e6, 0.0, 600)), budget, 5ms)).size
+  expect budget - 8 < size <= budget
+}
+
+test "the attack takes no more than half of the room" {
+  packed = pack(recorded(ringing(glass(), 500)), 126, 1h)
+  expect packed.attack.codes.size == 50 and packed.tones.size == 6
+}
+
+test "silence needs no attack and no tones" {
+  expect sound.encode(pack(recorded(List.filled(each(0, 1, 500), 0.0)), 1000, 5ms)).size == 26
+}
+
+test "waves that don't fade are still matched by tones that do" {
+  levels = each(
+    List.filled(400, -8388608.0),
+    List.filled_by(400, n => F64(1 - n % 2 * 2) * 8e6),
+    List.filled_by(400, n => F64(1 - n / 10 % 2 * 2) * 9e6),
+    List.filled_by(400, n => F64(n) * 2e4 * F64(n).sin()),
+    List.filled_by(400, n => F64(n - 200) * 4e4),
+  )
+
+  recording = recorded(levels)
+  expect error_of(pack(recording, 200, 1ms), recording) * 20 < energy_of(recording)
+}
+
+type SmallBudget = Int where 26 <= it <= 90
+
+test "any recording fits its budget and keeps its length" (
+  recording: Recording,
+  budget: SmallBudget,
+  attack_time: Duration,
+) {
+  file = sound.encode(pack(recording, budget, attack_time))
+  expect file.size <= budget
+  expect playback.play(sound.decode(file)).samples.size == recording.samples.size
+}
