@@ -1,0 +1,48 @@
+import ./attack { Attack }
+import ./hits { glass, hiss, recorded, ringing }
+import ./packing
+import ./tone { Tone }
+
+fn verdict_on(levels: [F64], budget: packing.Budget) -> Verdict {
+  recording = recorded(levels)
+  measure(recording, packing.pack(recording, budget, 1ms)).verdict(is_full: true)
+}
+
+fn glass_with_hiss(level: F64) -> List<F64> {
+  (rings, noise) = (ringing(glass(), 2000), hiss(level, 0.002, 2000))
+  List.filled_by(2000, n => rings[n] + noise[n])
+}
+
+test "the sums, worked by hand" {
+  // This plays as 0, 10, 1024.
+  blip = Tone { pitch: 1 << 23, phase: 0, level: 11 * 640, decay: 16383 }
+  stored = Sound {
+    rate: 8000,
+    length: 3,
+    silence: 1,
+    attack: Attack { step: 10, codes: [1] },
+    tones: [blip],
+  }
+
+  expect measure(Recording { rate: 8000, samples: [2, 7, 1000] }, stored)
+    == Quality { energy: 1_000_053.0, error: 589.0, error_before_last: 1_000_013.0 }
+}
+
+test "a glass is fine, even with a little hiss, and so is silence" {
+  expect verdict_on(glass_with_hiss(each(0.0, 1e5)), 100) == :fine
+  expect verdict_on([0.0, 0.0], 100) == :fine
+}
+
+test "a scrape is too noisy, and so is a glass that's half drowned" {
+  expect verdict_on(hiss(1e6, 0.001, 2000), 200) == :too_noisy
+  expect verdict_on(glass_with_hiss(1e6), 200) == :too_noisy
+}
+
+test "a glass isn't called noisy for lack of bytes" {
+  expect verdict_on(glass_with_hiss(0.0), each(26, 42)) == :short_of_bytes
+}
+
+test "more bytes aren't asked for while some are unspent" {
+  poor = Quality { energy: 100.0, error: 50.0, error_before_last: 100.0 }
+  expect poor.verdict(is_full: false) == :too_noisy
+}
