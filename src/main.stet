@@ -1,6 +1,8 @@
 import cli
 import io
 import system
+import ./batch
+import ./packing { Budget }
 import ./playback
 import ./report
 import ./sound { Sound }
@@ -8,18 +10,45 @@ import ./wav
 
 // Stores knocks and clinks as a short real attack and a list of fading tones.
 type Command =
-  | play(clink: cli.File, Play)  // turn a .clink file into a WAV file
-  | show(clink: cli.File)        // list a .clink file's tones
+  | pack(recordings: Recordings, Pack)  // store each WAV file as a .clink file, and report on them
+  | play(clink: cli.File, Play)         // turn a .clink file into a WAV file
+  | show(clink: cli.File)               // list a .clink file's tones
+
+type Recordings = List<cli.File> where it.size > 0
+
+data Pack {
+  out: cli.File,             // the folder for the .clink files
+  budget: Budget = 1024,     // the most bytes that each file may take
+  attack: AttackTime = 5ms,  // how much of each hit to keep as samples
+}
+
+type AttackTime = Duration where it >= 0s, "can't be negative"
 
 data Play {
   out: cli.File?,  // the WAV file to write, in place of standard output
 }
 
 Command is cli.Cli
+
+Pack is cli.Cli {
+  out as "-o --out FOLDER", budget as "-b --budget BYTES", attack as "-a --attack TIME"
+}
+
 Play is cli.Cli { out as "-o --out WAV" }
 
 // A failure, with its message for the user.
 type Refusal { message: Text }
+
+fn pack(files: [cli.File], options: Pack) -> u8 {
+  entries = batch.pack_all(files, options.out.path(), options.budget, options.attack)
+  var exit_code: u8 = 0
+  for entry in entries {
+    if entry.outcome is :failed(message) { exit_code = complain(message) }
+  }
+
+  io.with_stdout(add => add(report.summary(entries)))
+  exit_code
+}
 
 fn load(file: cli.File) -> Sound {
   sound.decode(io.read(file.path())) catch sound.Problem(problem) {
@@ -42,6 +71,7 @@ fn play(file: cli.File, options: Play) {
 
 fn run(command: Command) -> u8 {
   match command {
+    :pack(files, options) => return pack(files, options)
     :play(file, options) => play(file, options)
     :show(file) => io.with_stdout(add => add(report.contents(load(file))))
   }
@@ -49,14 +79,16 @@ fn run(command: Command) -> u8 {
   0
 }
 
+// Prints the message on standard error, and returns the exit code for a failure.
+fn complain(message: Str) -> u8 { io.report(1, "clink: {system.unquoted_line(message)}") }
+
 fn main() -> u8 {
   command = cli.read<Command>("clink") catch e { return cli.report(e) }
   run(command) catch failure {
-    message = match failure {
+    complain(match failure {
+      batch.Clash(clash) => "{clash.first} and {clash.second} would be saved under the same name"
       Refusal(refusal) => refusal.message
       io.Error(e) => "{e.unquoted()}"
-    }
-
-    io.report(1, "clink: {system.unquoted_line(message)}")
+    })
   }
 }

@@ -1,6 +1,9 @@
 // These tests run the real main on a simulated machine.
-import server/scenarios { CommandResult, check_all_or_nothing, read_file_bytes, run_command }
+import server/scenarios {
+  CommandResult, check_all_or_nothing, check_concurrent, read_file_bytes, run_command,
+}
 import ./attack { Attack }
+import ./hits { glass, hiss, recorded, ringing }
 import ./tone { Tone }
 
 fn bell() -> Sound {
@@ -15,7 +18,16 @@ fn bell() -> Sound {
 
 fn with_tool(scene: fn()) {
   stored = sound.encode(bell())
-  files: List<(Str, [u8])> = [("bell.clink", stored[..]), ("notes.txt", "props".bytes)]
+  tap = wav.encode(recorded(ringing(glass(), 300)))
+  scrape = wav.encode(recorded(hiss(1e6, 0.0, 500)))
+  files: List<(Str, [u8])> = [
+    ("bell.clink", stored[..]),
+    ("notes.txt", "props".bytes),
+    ("glass.wav", tap[..]),
+    ("more/Glass.WAV", tap[..]),
+    ("more/scrape.wav", scrape[..]),
+  ]
+
   scenarios.run(main, autostart: false, files: files, scene)
 }
 
@@ -59,4 +71,55 @@ test "play refuses a bad input, and won't write over its input" with scenarios {
 
 test "whatever fails, play saves the whole file or none of it" with scenarios {
   with_tool(() => check_all_or_nothing("play bell.clink -o bell.wav"))
+}
+
+test "pack saves each sound, and flags the noisy one" with scenarios {
+  expected = """
+    bytes  tones  match dB  verdict    recording
+       58      3      41.9  ok         glass.wav
+       58      3       0.4  TOO NOISY  more/scrape.wav
+    1 ok, 1 too noisy, 0 short of bytes, 0 failed
+
+    """
+  with_tool(() => {
+    expect run_command("pack glass.wav more/scrape.wav -o bank -b 58 -a 1ms")
+      == CommandResult { stdout: expected }
+    expect saved("bank/glass.clink").size == 58 and saved("bank/scrape.clink").size == 58
+    expect run_command("play bank/glass.clink -o back.wav") == CommandResult {}
+    expect wav.decode(saved("back.wav")).samples.size == 300
+  })
+}
+
+test "a bad recording is reported, and the others are still packed" with scenarios {
+  with_tool(() => {
+    result = run_command("pack notes.txt gone.wav glass.wav -o bank -b 66 -a 1ms")
+    expect result.exit_code == 1
+    expect result.stderr
+      == "clink: notes.txt: it isn't a WAV file\nclink: gone.wav: no such file or folder\n"
+    expect result.stdout.ends_with("1 ok, 0 too noisy, 0 short of bytes, 2 failed\n")
+    expect saved("bank/glass.clink").size == 66 and read_file_bytes("bank/gone.clink") is none
+  })
+}
+
+test "one sound never replaces another of the same batch" with scenarios {
+  with_tool(() => {
+    expect run_command("pack glass.wav more/Glass.WAV -o bank")
+      == refused("glass.wav and more/Glass.WAV would be saved under the same name")
+    expect read_file_bytes("bank/glass.clink") is none
+  })
+}
+
+test "a wrong option is refused" with scenarios {
+  options = each("-o bank -b 25", "-o bank -a -1ms", "-b 100")
+  with_tool(() => {
+    expect run_command("pack glass.wav {options}").exit_code == 2
+  })
+}
+
+test "whatever fails, pack saves a whole sound or none" with scenarios {
+  with_tool(() => check_all_or_nothing("pack glass.wav -o . -b 40"))
+}
+
+test "two packs into one folder act as if one ran after the other" with scenarios {
+  with_tool(() => check_concurrent("pack glass.wav -o bank -b 40", "pack glass.wav -o bank -b 30"))
 }

@@ -1,9 +1,37 @@
 // The tables that the command prints.
 import math { tau }
 import unicode
+import ./batch { Entry }
+import ./quality { Verdict }
 import ./sound { Sound, overhead, tone_size }
 import ./tone { Tone }
 import ./wav { Rate, full_scale }
+
+// Says how well each sound was packed, and adds up the verdicts.
+pub fn summary(entries: [Entry]) -> Text {
+  var rows: List<List<Text>> = [["bytes", "tones", "match dB", "verdict", "recording"]]
+  for entry in entries {
+    rows.push(match entry.outcome {
+      :packed(packed) => [
+        "{packed.bytes}",
+        "{packed.tones}",
+        packed.decibels.map(decibels => decibels.to_fixed(1)) else "exact",
+        packed.verdict.words,
+        entry.name,
+      ]
+      :failed(_) => ["-", "-", "-", "FAILED", entry.name]
+    })
+  }
+
+  unicode.format_table(rows, [:right, :right, :right])
+    + "{count_of(entries, :fine)} ok, {count_of(entries, :too_noisy)} too noisy, "
+    + "{count_of(entries, :short_of_bytes)} short of bytes, "
+    + "{entries.count(entry => entry.outcome is :failed(_))} failed\n"
+}
+
+fn count_of(entries: [Entry], verdict: Verdict) -> Int {
+  entries.count(entry => entry.outcome is :packed(packed) and packed.verdict == verdict)
+}
 
 // Describes a stored sound, and lists its tones.
 pub fn contents(sound: Sound) -> Text {

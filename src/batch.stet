@@ -1,0 +1,71 @@
+// Packs many WAV files into a folder, on all cores. A file that fails doesn't stop the others.
+import cli
+import cores
+import io
+import unicode
+import ./packing { Budget }
+import ./quality { Verdict }
+import ./sound
+import ./wav
+
+pub data Packed { bytes: Size, tones: Size, decibels: F64?, verdict: Verdict }
+pub type Outcome = packed(Packed) | failed(Text)
+pub data Entry { name: Text, outcome: Outcome }
+
+// Two recordings whose sounds would be saved under one name.
+pub data Clash { first: Text, second: Text }
+
+pub fn pack_all(files: [cli.File], folder: Path, budget: Budget, attack: Duration) -> List<Entry> {
+  // Names are compared as a disk that ignores case would compare them.
+  var owners = Map<Text, Text>()
+  for file in files {
+    key = unicode.name_key(stored_name(file.text()))
+    if owners.get(key) is some(first) { fail Clash { first, second: file.text() } }
+    owners[key] = file.text()
+  }
+
+  io.make_folders(folder)
+  cores.map(files, file => {
+    target: Path = "{folder}/{stored_name(file.text())}"
+    outcome = pack_file(file.path(), target, budget, attack) catch failure {
+      match failure {
+        wav.Problem(problem) => Outcome.failed("{file.text()}: {problem.message}")
+        io.Error(e) => Outcome.failed("{e.unquoted()}")
+      }
+    }
+
+    Entry { name: file.text(), outcome }
+  })
+}
+
+fn pack_file(source: Path, target: Path, budget: Budget, attack: Duration) -> Outcome {
+  claim before io.save(_, contents) { contents.size <= budget }
+
+  recording = wav.decode(io.read(source))
+  if io.is_same_file(source, target) { fail io.error(target, :exists) }
+  packed = packing.pack(recording, budget, attack)
+  file = sound.encode(packed)
+  io.save(target, file)
+  measured = quality.measure(recording, packed)
+  :packed(Packed {
+    bytes: file.size,
+    tones: packed.tones.size,
+    decibels: measured.decibels(),
+    verdict: measured.verdict(is_full: file.size + sound.tone_size > budget),
+  })
+}
+
+fn stored_name(source: Str) -> Text {
+  (before, after) = source.cut_last('/')
+  name = after else before
+  (stem, extension) = name.cut_last('.')
+  is_wav = extension is some(letters) and letters.equals_no_case_ascii("wav")
+  "{if is_wav { stem } else { name }}.clink"
+}
+
+test stored_name {
+  "glass.wav"          => "glass.clink"
+  "takes/v1.2/PAN.WAV" => "PAN.clink"
+  "pipe.2"             => "pipe.2.clink"
+  "wav"                => "wav.clink"
+}
