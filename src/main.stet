@@ -3,7 +3,7 @@ import io
 import system
 import ./batch
 import ./packing { Budget }
-import ./playback
+import ./playback { max_cents }
 import ./report
 import ./sound { Sound }
 import ./wav
@@ -25,8 +25,11 @@ data Pack {
 type AttackTime = Duration where it >= 0s, "can't be negative"
 
 data Play {
-  out: cli.File?,  // the WAV file to write, in place of standard output
+  out: cli.File?,              // the WAV file to write, in place of standard output
+  semitones: Semitones = 0.0,  // how far to retune it, up or down
 }
+
+type Semitones = F64 where -120.0 <= it <= 120.0, "has to be from -120 to 120"
 
 Command is cli.Cli
 
@@ -34,7 +37,7 @@ Pack is cli.Cli {
   out as "-o --out FOLDER", budget as "-b --budget BYTES", attack as "-a --attack TIME"
 }
 
-Play is cli.Cli { out as "-o --out WAV" }
+Play is cli.Cli { out as "-o --out WAV", semitones as "-s --semitones N" }
 
 // A failure, with its message for the user.
 type Refusal { message: Text }
@@ -65,7 +68,9 @@ fn play(file: cli.File, options: Play) {
     fail Refusal { message: "name a WAV file with --out, or pipe the sound to a player" }
   }
 
-  recording = playback.play(load(file))
+  cents = (options.semitones * 100.0).round().to_int(-max_cents, max_cents)
+    else panic("Semitones has the same range as Cents")
+  recording = playback.retune(load(file), cents)
   io.save_or_print(options.out?.path(), add => add(wav.encode(recording)))
 }
 
@@ -87,6 +92,7 @@ fn main() -> u8 {
   run(command) catch failure {
     complain(match failure {
       batch.Clash(clash) => "{clash.first} and {clash.second} would be saved under the same name"
+      playback.TooLong(_) => "at that tuning, the sound is too long for a WAV file"
       Refusal(refusal) => refusal.message
       io.Error(e) => "{e.unquoted()}"
     })

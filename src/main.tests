@@ -58,6 +58,17 @@ test "play writes a WAV file of the original length" with scenarios {
   })
 }
 
+test "play retunes by semitones" with scenarios {
+  with_tool(() => {
+    for (semitones, length) in [("12", 200), ("-12", 800), ("0.5", 389), ("-0", 400)] {
+      expect run_command("play bell.clink -s {semitones} -o bell.wav") == CommandResult {}
+      expect wav.decode(saved("bell.wav")).samples.size == length
+    }
+
+    expect run_command("play bell.clink -s 121").exit_code == 2
+  })
+}
+
 test "play refuses a bad input, and won't write over its input" with scenarios {
   with_tool(() => {
     expect run_command("play notes.txt -o a.wav") == refused("notes.txt: it isn't a .clink file")

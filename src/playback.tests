@@ -1,4 +1,6 @@
 import ./attack { Attack }
+import ./hits { Ring, recorded, ringing }
+import ./packing
 import ./tone { Tone }
 
 // This has an amplitude of 1,024, a quarter of the sample rate, and a half-life of 2.5 samples.
@@ -24,4 +26,44 @@ test "a sound keeps its length after its tones have died" {
 test "tones that add up past full scale are clipped, and don't wrap" {
   loud = List.filled(200, Tone { ..blip, level: 16383 })
   expect levels_of(play(sound_of(7, loud)))[4..] == [8388607, 0, -8388608]
+}
+
+fn stored(rings: [Ring]) -> Sound { packing.pack(recorded(ringing(rings, 1000)), 200, 10ms) }
+
+// Compares every sample, through the join, apart from the first few, where the hit's sudden start
+// is smoothed.
+fn expect_like(played: Recording, rings: [Ring], speed: F64) {
+  faster = rings.map(ring => Ring { ..ring, pitch: ring.pitch * speed, fade: ring.fade * speed })
+  expected = ringing(faster, played.samples.size)
+  first = (16.0 / min(speed, 1.0)).ceil().to_int_clamped()
+  for n in first..expected.size { expect F64(played.samples[n]).is_near(expected[n], 3e4) }
+}
+
+test "a retuned sound is the same hit on a faster or slower tape" {
+  (cents, length) = each((1200, 500), (-1200, 2000), (700, 668), (-33, 1020))
+  rings = [Ring { level: 1e6, pitch: 0.5, fade: 0.002 }]
+  played = retune(stored(rings), Cents(cents))
+  expect played.samples.size == length
+  expect_like(played, rings, F64(2).pow(F64(cents) / 1200.0))
+}
+
+test "what's pushed past half the sample rate is dropped, from the attack and the tones" {
+  low = Ring { level: 5e5, pitch: 0.5, fade: 0.002 }
+  expect_like(retune(stored([low, Ring { ..low, pitch: 2.4 }]), 1200), [low], 2.0)
+}
+
+test "a retuned tone still dies away" {
+  levels = levels_of(retune(sound_of(1000, [blip]), -1200))
+  expect levels[8] == 1024 and levels[80..].all(level => level == 0)
+}
+
+test "any short sound can be played at any tuning" (length: u8, tones: List<Tone>, cents: Cents) {
+  original = Int(length) % 16 + 4
+  speed = F64(2).pow(F64(cents) / 1200.0)
+  size = retune(sound_of(original, tones), cents).samples.size
+  expect -1e-6 < F64(size) - F64(original) / speed < 1.0
+}
+
+test "a sound can't be slowed past the size of a WAV file" {
+  expect retune(sound_of(2_000_000, []), -12_000) fails TooLong {}
 }

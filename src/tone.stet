@@ -59,6 +59,17 @@ pub fn Tone.wave(self, length: Size) -> List<i32> {
   oscillator.wave(@mode(), min(length, @life()))
 }
 
+// The same at `speed` times the pitch and the rate of fading, starting `delay` of the original's
+// samples in. A tone that's pushed past half the sample rate is left out, as it would alias.
+pub fn Tone.wave_at(self, speed: F64, delay: F64, length: Size) -> List<i32> {
+  claim result.size <= length
+
+  Mode { amplitude, exponent } = @mode()
+  if exponent.im * speed >= pi { return [] }
+  retuned = Mode { amplitude: amplitude * (exponent * delay).exp(), exponent: exponent * speed }
+  oscillator.wave(retuned, ((F64(@life()) - delay) / speed).ceil().to_int_clamped(0, length))
+}
+
 pub fn Tone.mode(self) -> Mode {
   Mode {
     amplitude: complex.polar(amplitude_of(@level), tau * F64(@phase) / F64(phases)),
