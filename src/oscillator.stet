@@ -9,16 +9,28 @@ import ./complex { Complex }
 pub data Mode { amplitude: Complex, exponent: Complex }
 
 const block_size = 256
+const row_size = 16
 
 // The table is in F32 for speed. Values are carried between blocks in F64, so nothing drifts.
 type Table { re: [F32; block_size], im: [F32; block_size], whole_block: Complex }
 
 inline fn Table.new(exponent: Complex) -> Table {
-  var re = [F32(0); block_size], im = [F32(0); block_size], value = complex.one
+  // Only the first row and the first column wait on each other, and the rest are their products.
+  var row_re = [0.0; row_size], row_im = [0.0; row_size], whole_row = complex.one
   turn = exponent.exp()
-  for k in 0..block_size {
-    (re[k], im[k]) = (F32(value.re), F32(value.im))
-    value = value * turn
+  for k in 0..row_size {
+    (row_re[k], row_im[k]) = (whole_row.re, whole_row.im)
+    whole_row = whole_row * turn
+  }
+
+  var re = [F32(0); block_size], im = [F32(0); block_size], value = complex.one
+  for at in 0..block_size by row_size {
+    for k in 0..row_size {
+      re[at + k] = F32(value.re * row_re[k] - value.im * row_im[k])
+      im[at + k] = F32(value.re * row_im[k] + value.im * row_re[k])
+    }
+
+    value = value * whole_row
   }
 
   Table { re, im, whole_block: value }
@@ -107,10 +119,24 @@ inline fn total(row: [F32; lanes]) -> F64 {
   F64(((row[0] + row[4]) + (row[2] + row[6])) + ((row[1] + row[5]) + (row[3] + row[7])))
 }
 
-// Returns the sums of e^(exponent * n), and of n and n² times that, for n in 0..length. It doubles
-// the range for each bit of the length, since the closed forms lose their digits for slow modes.
+// Returns the sums of e^(exponent * n), and of n and n² times that, for n in 0..length.
 pub fn power_sums(exponent: Complex, length: Size) -> [Complex; 3] {
-  turn = exponent.exp()
+  (turn, n) = (exponent.exp(), F64(length))
+  gap = complex.one - turn
+
+  // The closed forms lose their digits if the wave hardly changes over the whole length.
+  if gap.length_squared() * n * n < 1.0 { return power_sums_by_doubling(turn, length) }
+  over_gap = gap.conjugate() / gap.length_squared()
+
+  // A wave that has faded to below 1e-20 doesn't need its last value worked out.
+  last = if exponent.re * n < -48.0 { complex.zero } else { (exponent * n).exp() }
+  plain = (complex.one - last) * over_gap
+  ramped = (turn * plain - last * n) * over_gap
+  [plain, ramped, (turn * (ramped * 2.0 + plain) - last * (n * n)) * over_gap]
+}
+
+// Doubles the range of the sums for each bit of the length.
+fn power_sums_by_doubling(turn: Complex, length: Size) -> [Complex; 3] {
   var plain = complex.zero, ramped = complex.zero, squared = complex.zero
   var value = complex.one, n = 0.0
   for bit in reverse 0..u64(length).bit_width() {
