@@ -38,12 +38,17 @@ pub fn encode(sound: Sound) -> List<u8> {
   require sound.tones.size <= 1 << 32
 
   claim result.size == overhead + sound.attack.codes.size + tone_size * sound.tones.size
-  claim stated_length(result) == sound.length
+  claim holds(result, sound)
 
   tones_at = header_size + sound.attack.codes.size
   checksum_at = tones_at + tone_size * sound.tones.size
   var file = List.filled(checksum_at + checksum_size, u8(0))
-  for i, tone in sound.tones { file.store_le64(tones_at + tone_size * i, tone.bits()) }
+  for i, tone in sound.tones {
+    invariant has_tones(file, tones_at, sound.tones[..i])
+
+    file.store_le64(tones_at + tone_size * i, tone.bits())
+  }
+
   file[header_size..tones_at].copy_from(sound.attack.codes)
   file[..4].copy_from(signature)
   file.store_le32(4, u32(sound.rate))
@@ -56,8 +61,6 @@ pub fn encode(sound: Sound) -> List<u8> {
 }
 
 pub fn decode(file: [u8]) -> Sound fails Problem {
-  claim if succeeds { result.length == stated_length(file) }
-
   if not file.starts_with(signature) { fail :not_clink }
   if file.size < overhead { fail :damaged }
   checksum_at = file.size - checksum_size
@@ -77,6 +80,30 @@ pub fn decode(file: [u8]) -> Sound fails Problem {
   Sound { rate, length, silence, attack, tones }
 }
 
-pub spec fn stated_length(file: [u8]) -> Int? {
-  if file.size < overhead { none } else { Int(file.load_le32(8)) }
+// The layout at the top of this file, for proofs.
+pub spec fn holds(file: [u8], sound: Sound) -> Bool {
+  tones_at = header_size + sound.attack.codes.size
+  checksum_at = tones_at + tone_size * sound.tones.size
+  file.size == checksum_at + checksum_size
+    and file[..4] == signature.bytes
+    and Int(file.load_le32(4)) == sound.rate
+    and Int(file.load_le32(8)) == sound.length
+    and Int(file.load_le32(12)) == sound.silence
+    and Int(file.load_le32(16)) == sound.attack.codes.size
+    and Int(file.load_le16(20)) == sound.attack.step
+    and file[header_size..tones_at] == sound.attack.codes
+    and has_tones(file, tones_at, sound.tones)
+    and file.load_le32(checksum_at) == crc.crc32_of(0, file[..checksum_at])
+}
+
+spec fn has_tones(file: [u8], at: Size, tones: [Tone]) -> Bool {
+  at + tone_size * tones.size <= file.size
+    and every i in 0..tones.size { file.load_le64(at + tone_size * i) == tones[i].bits() }
+}
+
+// A file gives back the very sound that was saved, and so its length too.
+pub proof fn reads_back(sound: Sound) {
+  require sound.tones.size <= 1 << 32
+
+  claim decode(encode(sound)) == sound
 }
