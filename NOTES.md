@@ -13,3 +13,14 @@
 5. The attack is my real recording, with finer steps for quiet values.
 6. A sound that's too noisy for the method is flagged.
 7. A bad file is refused with a reason, and neither crashes the batch nor costs me another sound.
+
+## Other rules
+- A recording may be 8, 16, 24 or 32-bit integers, or 32 or 64-bit floats. Its channels are averaged, so two that are out of phase cancel. One whose floats go past full scale is turned down to fit.
+- A hit starts where it first reaches a tenth of its peak. The attack starts an eighth of its own length before that, and anything earlier plays as silence.
+- The budget counts the whole file, of which 26 bytes are the header and checksum. The attack is cut short if it would take more than half of the rest.
+- Some of the budget is left over when no further tone can be found that helps.
+- NEEDS MORE BYTES means that the budget is full, and that the last tone removed at least 5% of the error or there was no room for one. A flag doesn't change the exit code.
+- glass.wav is saved as glass.clink, which replaces any from an earlier run. If two recordings of a batch would get the same name, ignoring case, nothing is packed.
+- Tuning is rounded to a hundredth of a semitone, and goes up to 120 semitones either way. What it pushes past half the sample rate is left out.
+- Playback clips at full scale. A tone's worth is judged before clipping.
+- `play` won't write over its own input, or print a WAV file to a terminal.
