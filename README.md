@@ -34,7 +34,7 @@ Each round of the search looks at the spectrum of what's left through windows of
 - Every tone that a file can hold has an envelope that falls at each sample, and at its original tuning it's silent for good once that has run out. That the oscillator follows the envelope, and that retuned tones die away, is only tested.
 - No file that `pack` saves is larger than the budget.
 - Packing records the recording's length, a .clink file reads back as the sound that was saved, and at its original tuning that plays for exactly that many samples.
-- The attack is a stretch of the recording, and each of its samples is stored to within a 32nd of its own size plus about a 4,000th of the loudest one (or one 24-bit step, if that's more). Finding the hit's start is only tested.
+- The attack is a stretch of the recording, and each of its samples is stored to within a 32nd of its own size, plus about a 4,000th of the loudest one and one 24-bit step. Finding the hit's start is only tested.
 - A sound is flagged exactly when its measured error is over 5% of its energy. The measuring, and the choice between the two flags, are only tested.
 - No input can make the WAV reader or the .clink reader panic.
 
