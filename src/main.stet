@@ -1,12 +1,12 @@
 import cli
+import file_changes
 import io
 import system
 import ./batch
 import ./packing { Budget }
-import ./playback { max_cents }
+import ./playback { Player, max_cents }
 import ./report
 import ./sound { Sound }
-import ./wav
 
 // Stores knocks and clinks as a short real attack and a list of fading tones.
 type Command =
@@ -70,8 +70,22 @@ fn play(file: cli.File, options: Play) {
 
   cents = (options.semitones * 100.0).round().to_int(-max_cents, max_cents)
     else panic("Semitones has the same range as Cents")
-  recording = playback.retune(load(file), cents)
-  io.save_or_print(options.out?.path(), add => add(wav.encode(recording)))
+  stored = load(file)
+  player = Player(stored, cents)
+  if options.out is some(out) and is_plain_file_or_free(out.path()) {
+    // Each piece is written as it comes, since filling a fresh buffer takes longer than the writes.
+    file_changes.save_by_writer(out.path(), writer => player.write(piece => {
+      writer.add(piece)
+      writer.flush()
+    }))
+  } else {
+    io.save_or_print(options.out?.path(), add => player.write(add))
+  }
+}
+
+fn is_plain_file_or_free(path: Path) -> Bool {
+  stat = io.stat_no_follow(path) else return true
+  stat.kind == :file
 }
 
 fn run(command: Command) -> u8 {

@@ -4,7 +4,9 @@ import server/scenarios {
 }
 import ./attack { Attack }
 import ./hits { glass, hiss, recorded, ringing }
+import ./plain_playback { wav_file }
 import ./tone { Tone }
+import ./wav
 
 fn bell() -> Sound {
   Sound {
@@ -18,8 +20,8 @@ fn bell() -> Sound {
 
 fn with_tool(scene: fn()) {
   stored = sound.encode(bell())
-  tap = wav.encode(recorded(ringing(glass(), 300)))
-  scrape = wav.encode(recorded(hiss(1e6, 0.0, 500)))
+  tap = wav_file(recorded(ringing(glass(), 300)))
+  scrape = wav_file(recorded(hiss(1e6, 0.0, 500)))
   files: List<(Str, [u8])> = [
     ("bell.clink", stored[..]),
     ("notes.txt", "props".bytes),

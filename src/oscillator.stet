@@ -8,16 +8,15 @@ import ./complex { Complex }
 // exponent's real part is negative, and its imaginary part is the pitch, in radians per sample.
 pub data Mode { amplitude: Complex, exponent: Complex }
 
-const block_size = 256
+pub const block_size = 256
 const row_size = 16
 
 // The table is in F32 for speed. Values are carried between blocks in F64, so nothing drifts.
 type Table { re: [F32; block_size], im: [F32; block_size], whole_block: Complex }
 
-inline fn Table.new(exponent: Complex) -> Table {
+inline fn Table.new(turn: Complex) -> Table {
   // Only the first row and the first column wait on each other, and the rest are their products.
   var row_re = [0.0; row_size], row_im = [0.0; row_size], whole_row = complex.one
-  turn = exponent.exp()
   for k in 0..row_size {
     (row_re[k], row_im[k]) = (whole_row.re, whole_row.im)
     whole_row = whole_row * turn
@@ -38,7 +37,7 @@ inline fn Table.new(exponent: Complex) -> Table {
 
 // Calls `mix` with each item of `out`, and the mode's sample at that position.
 inline fn sweep<T>(mode: Mode, edit out: [T], mix: fn(edit T, F32)) {
-  turns = Table.new(mode.exponent)
+  turns = Table.new(mode.exponent.exp())
   var value = mode.amplitude
   for start in 0..out.size by block_size {
     edit block = out[start..min(start + block_size, out.size)]
@@ -60,6 +59,43 @@ pub simd fn wave(mode: Mode, length: Size) -> List<i32> {
   samples
 }
 
+// A mode that's being played: its turn for one sample, its value now, and the samples that are
+// left.
+pub type Voice { turn: Complex, value: Complex, pub readonly left: Size }
+
+pub fn Voice.new(mode: Mode, life: Size) -> Voice {
+  Voice { turn: mode.exponent.exp(), value: mode.amplitude, left: life }
+}
+
+// No sample from here on is larger than this. The margin is for the rounding of each.
+pub fn Voice.loudest(self) -> F64 { 1.001 * @value.length_squared().sqrt() + 1.0 }
+
+// Adds the next samples, as whole numbers. Only the last call may end in the middle of a block.
+pub simd fn Voice.add_to(edit self, edit sums: [F32]) {
+  turns = Table.new(@turn)
+  count = min(@left, sums.size)
+  var value = @value, at: Size = 0
+  while at + block_size <= count {
+    (re, im) = (F32(value.re), F32(value.im))
+    edit block = sums[at..at + block_size]
+    for row in 0..block_size by row_size {
+      for k in 0..row_size {
+        block[row + k] += (re * turns.re[row + k] - im * turns.im[row + k]).round_half_even()
+      }
+    }
+
+    value = value * turns.whole_block
+    at += block_size
+  }
+
+  (re, im) = (F32(value.re), F32(value.im))
+  for k in 0..count - at {
+    sums[at + k] += (re * turns.re[k] - im * turns.im[k]).round_half_even()
+  }
+
+  (@value, @left) = (value, @left - count)
+}
+
 // A mode is ignored once it has faded by this many nepers, which is 104 dB.
 const negligible_fade = 12.0
 
@@ -75,7 +111,7 @@ pub simd fn add(mode: Mode, edit signal: [F32]) {
 
 // Returns the sums of signal[n] * e^(exponent * n), and of n times that.
 pub simd fn correlate(signal: [F32], exponent: Complex) -> [Complex; 2] {
-  turns = Table.new(exponent)
+  turns = Table.new(exponent.exp())
   var value = complex.one, plain = complex.zero, ramped = complex.zero
   for start in 0..reach(exponent, signal.size) by block_size {
     sums = if start + block_size <= signal.size {

@@ -1,5 +1,7 @@
-// Turns a stored sound back into samples.
-import math { pi }
+// Turns a stored sound back into a WAV file, a piece at a time.
+import ./mixer
+import ./oscillator { Voice, block_size }
+import ./resampler { Resampler }
 import ./sound { Sound }
 import ./wav { Length, Recording, Sample, full_scale }
 
@@ -10,67 +12,84 @@ pub type Cents = Int where -max_cents <= it <= max_cents
 // The retuned sound wouldn't fit in a WAV file.
 pub data TooLong {}
 
-// The attack is resampled by a sinc with this many zero crossings on each side.
-const sinc_crossings = 16.0
+// A piece's sums stay in the processor's nearest cache while every voice is added to them.
+const piece_size = 32 * block_size
 
-pub fn play(sound: Sound) -> Recording {
-  claim result.samples.size == sound.length and result.rate == sound.rate
-
-  Recording { rate: sound.rate, samples: mix(sound, sound.length).map(level => clip(level)) }
-}
+// A sound at some tuning. Its tones begin at `start`.
+pub type Player {
+  sound: read Sound,
+  pub readonly length: Length,
+  start: Length,
+  resampler: Resampler?,
+  voices: List<Voice>,
+} where start <= length
 
 // Plays the sound faster or slower, like tape, which keeps the attack and the tones in phase where
 // they meet.
-pub fn retune(sound: Sound, cents: Cents) -> Recording {
-  claim if cents == 0 { succeeds and result.samples.size == sound.length }
+pub fn Player.new(sound: Sound, cents: Cents) -> Player {
+  claim if cents == 0 { succeeds and result.length == sound.length }
 
-  if cents == 0 { return play(sound) }
-  speed = (F64(cents) / 1200.0).exp2()
-  length = scaled(sound.length, speed)
-  start = scaled(sound.tones_start(), speed)
-  var levels = List.filled(length, 0)
-  resample_attack(sound, speed, edit levels[..start])
-
-  delay = F64(start) * speed - F64(sound.tones_start())
-  for tone in sound.tones {
-    add(edit levels[start..], tone.wave_at(speed, delay, length - start))
+  if cents == 0 {
+    voices = sound.tones.map(tone => tone.voice())
+    return Player {
+      sound,
+      length: sound.length,
+      start: sound.tones_start(),
+      resampler: none,
+      voices,
+    }
   }
 
-  Recording { rate: sound.rate, samples: levels.map(level => clip(level)) }
+  speed = (F64(cents) / 1200.0).exp2()
+  (length, start) = (scaled(sound.length, speed), scaled(sound.tones_start(), speed))
+  delay = F64(start) * speed - F64(sound.tones_start())
+  voices = sound.tones.filter_map(tone => tone.voice_at(speed, delay, length - start))
+  Player { sound, length, start, resampler: Resampler(sound, speed), voices }
 }
 
 fn scaled(length: Length, speed: F64) -> Length {
   (F64(length) / speed).ceil().to_int(0, wav.max_length) else fail TooLong {}
 }
 
-fn resample_attack(sound: Sound, speed: F64, edit levels: [Int]) {
-  // Speeding up widens the sinc, which filters out what would alias.
-  stretch = max(speed, 1.0)
-  reach = sinc_crossings * stretch
-
-  // The sinc reads past the end of the attack, into the tones.
-  source = mix(
-    sound,
-    min(sound.tones_start() + reach.ceil().to_int_clamped(0, sound.length), sound.length),
-  )
-  first = ((F64(sound.silence) - reach) / speed).to_int_clamped(0, levels.size)
-  for n in first..levels.size {
-    center = F64(n) * speed
-    var level = 0.0
-    from = (center - reach).ceil().to_int_clamped(0, source.size)
-    for k in from..(center + reach).ceil().to_int_clamped(0, source.size) {
-      level += F64(source[k]) * windowed_sinc((F64(k) - center) / stretch)
+// Passes the WAV file to `add`, in pieces.
+pub fn Player.write<E>(self, add: fn([u8]) fails E) {
+  var voices = copy @voices, at: Length = 0
+  var levels = List.filled(min(piece_size, @length), F32(0))
+  var bytes = List<u8>()
+  bytes.reserve(wav.header_size + 6 * levels.size)
+  bytes.extend(wav.header(@sound.rate, @length))
+  while at < @length {
+    count = min(piece_size, (if at < @start { @start } else { @length }) - at)
+    if at < @start {
+      for i in 0..count { levels[i] = @before_tones(at + i) }
+    } else {
+      mixer.mix(edit voices, edit levels[..count])
     }
 
-    levels[n] = (level / stretch).round().to_int() else panic("a sum of samples is finite")
+    // The recording was within full scale, so clipping can only bring a sample closer to it.
+    used = bytes.size
+    bytes.grow_by(3 * count, 0)
+    wav.store_samples(levels[..count], edit bytes[used..])
+    at += count
+    if bytes.size >= 3 * piece_size {
+      add(bytes)
+      bytes.clear()
+    }
   }
+
+  bytes.extend(wav.padding(@length))
+  add(bytes)
 }
 
-// The window is Blackman's.
-fn windowed_sinc(x: F64) -> F64 {
-  if x == 0.0 { return 1.0 }
-  angle = pi * x / sinc_crossings
-  (pi * x).sin() / (pi * x) * (0.42 + 0.5 * angle.cos() + 0.08 * (2.0 * angle).cos())
+fn Player.before_tones(self, n: Size) -> F32 {
+  if @resampler is some(resampler) { return F32(resampler.sample(n)) }
+  if n < @sound.silence { 0.0 } else { F32(@sound.attack.sample(n - @sound.silence)) }
+}
+
+pub fn play(sound: Sound) -> Recording {
+  claim result.samples.size == sound.length and result.rate == sound.rate
+
+  Recording { rate: sound.rate, samples: mix(sound, sound.length).map(level => clip(level)) }
 }
 
 // Returns the sound's first samples, at its original tuning.

@@ -1,6 +1,7 @@
 import ./attack { Attack }
 import ./hits { Ring, recorded, ringing }
 import ./packing
+import ./plain_playback
 import ./tone { Tone }
 
 // This has an amplitude of 1,024, a quarter of the sample rate, and a half-life of 2.5 samples.
@@ -10,22 +11,31 @@ fn sound_of(length: wav.Length, tones: [Tone]) -> Sound {
   Sound { rate: 8000, length, silence: 2, attack: Attack { step: 10, codes: [1, 130] }, tones }
 }
 
+fn file_of(sound: Sound, cents: Cents) -> List<u8> {
+  var file = List<u8>()
+  Player(sound, cents).write(piece => file.extend(piece))
+  file
+}
+
+fn as_recorded(sound: Sound) -> Recording { retune(sound, 0) }
+fn retune(sound: Sound, cents: Cents) -> Recording { wav.decode(file_of(sound, cents)) }
+
 fn levels_of(recording: Recording) -> List<Int> { recording.samples.map(sample => Int(sample)) }
 
 test "silence comes first, then the attack, then the sum of the tones" {
-  expect levels_of(play(sound_of(4, [blip]))) == [0, 0, 10, -20]
-  expect levels_of(play(sound_of(7, [blip]))) == [0, 0, 10, -20, 1024, 0, -588]
-  expect levels_of(play(sound_of(7, [blip, blip]))) == [0, 0, 10, -20, 2048, 0, -1176]
+  expect levels_of(as_recorded(sound_of(4, [blip]))) == [0, 0, 10, -20]
+  expect levels_of(as_recorded(sound_of(7, [blip]))) == [0, 0, 10, -20, 1024, 0, -588]
+  expect levels_of(as_recorded(sound_of(7, [blip, blip]))) == [0, 0, 10, -20, 2048, 0, -1176]
 }
 
 test "a sound keeps its length after its tones have died" {
-  levels = levels_of(play(sound_of(1000, [blip])))
+  levels = levels_of(as_recorded(sound_of(1000, [blip])))
   expect levels.size == 1000 and levels[40..].all(level => level == 0)
 }
 
 test "tones that add up past full scale are clipped, and don't wrap" {
   loud = List.filled(200, Tone { ..blip, level: 16383 })
-  expect levels_of(play(sound_of(7, loud)))[4..] == [8388607, 0, -8388608]
+  expect levels_of(as_recorded(sound_of(7, loud)))[4..] == [8388607, 0, -8388608]
 }
 
 fn stored(rings: [Ring]) -> Sound { packing.pack(recorded(ringing(rings, 1000)), 200, 10ms) }
@@ -66,4 +76,28 @@ test "any short sound can be played at any tuning" (length: u8, tones: List<Tone
 
 test "a sound can't be slowed past the size of a WAV file" {
   expect retune(sound_of(2_000_000, []), -12_000) fails TooLong {}
+}
+
+fn expect_plain_file(sound: Sound, cents: Cents) {
+  expect file_of(sound, cents) == plain_playback.wav_file(plain_playback.retune(sound, cents))
+}
+
+test "a short sound's file is the plain version's" (length: u8, tones: List<Tone>, cents: Cents) {
+  expect_plain_file(sound_of(Int(length) + 4, tones), 0)
+  expect_plain_file(sound_of(Int(length) % 16 + 4, tones), cents)
+}
+
+test "a sound of several pieces is the plain version's, even if loud tones nearly cancel" {
+  loud = Tone { pitch: 1234567, phase: 5, level: 16383, decay: 4000 }
+  tones = [
+    blip,
+    loud,
+    Tone { ..loud, level: 15700 },
+    Tone { ..loud, phase: 2053, pitch: 1234570 },
+    Tone { ..loud, phase: 2053, level: 15700 },
+    Tone { ..blip, decay: 7700 },
+  ]
+
+  silence = each(0, 9000)
+  expect_plain_file(Sound { ..sound_of(18_001, tones), silence }, each(0, 250, -70))
 }

@@ -5,7 +5,7 @@ pub const full_scale = 1 << 23
 pub const header_size = 44
 
 // A WAV file counts its bytes, and its bytes per second, in 32 bits. These are the limits that
-// follow for the three-byte samples that `encode` writes.
+// follow for the three-byte samples that are written.
 pub const max_length = ((1 << 32) - 1 - header_size) / 3
 pub const max_rate = ((1 << 32) - 1) / 3
 
@@ -118,29 +118,54 @@ inline fn read_level(bytes: [u8], encoding: Encoding) -> F64 {
   }
 }
 
-pub fn encode(recording: Recording) -> List<u8> {
-  // The file holds three bytes for each sample, and its header says so.
-  claim result.size == header_size + (3 * recording.samples.size).round_up(2)
-  claim Int(result.load_le32(40)) == 3 * recording.samples.size
+// Returns the start of a 24-bit mono file. The samples follow it, and then `padding`.
+pub fn header(rate: Rate, length: Length) -> [u8; header_size] {
+  // The header says that the file holds three bytes for each sample.
+  claim Int(result.load_le32(40)) == 3 * length
 
-  data_size = 3 * recording.samples.size
-  var file = List.filled(header_size + data_size.round_up(2), u8(0))
-  for i, sample in recording.samples {
-    file.store_le16(header_size + 3 * i, u16.wrap(sample))
-    file[header_size + 3 * i + 2] = u8.wrap(sample >> 16)
-  }
-
+  var file = [u8(0); header_size]
   file[..4].copy_from("RIFF")
-  file.store_le32(4, u32(file.size - 8))
+  file.store_le32(4, u32(header_size + (3 * length).round_up(2) - 8))
   file[8..16].copy_from("WAVEfmt ")
   file.store_le32(16, 16)  // the size of the format
   file.store_le16(20, integer_tag)
   file.store_le16(22, 1)  // channels
-  file.store_le32(24, u32(recording.rate))
-  file.store_le32(28, u32(3 * recording.rate))
+  file.store_le32(24, u32(rate))
+  file.store_le32(28, u32(3 * rate))
   file.store_le16(32, 3)   // bytes in a frame
   file.store_le16(34, 24)  // bits in a sample
   file[36..40].copy_from("data")
-  file.store_le32(40, u32(data_size))
+  file.store_le32(40, u32(3 * length))
   file
+}
+
+// A chunk of odd size is followed by a zero.
+pub fn padding(length: Length) -> List<u8> { List.filled(length % 2, u8(0)) }
+
+// Stores three bytes for each level. One that's past full scale is clipped.
+pub simd fn store_samples(levels: [F32], edit bytes: [u8]) {
+  require bytes.size == 3 * levels.size
+
+  // Sixteen samples fill twelve words. The four after those are written over by the next row.
+  var at: Size = 0
+  while at + 22 <= levels.size {
+    var bits = [u32(0); 16], words = [u32(0); 16]
+    for k in 0..16 { bits[k] = bits_of(levels[at + k]) }
+    for k in 0..12 {
+      (first, used) = (k + k / 3, 8 * (k % 3))
+      words[k] = (bits[first] >> used) | (bits[first + 1] <<% (24 - used))
+    }
+
+    for k in 0..16 { bytes.store_le32(3 * at + 4 * k, words[k]) }
+    at += 16
+  }
+
+  for i in at..levels.size {
+    bytes.store_le16(3 * i, u16.wrap(bits_of(levels[i])))
+    bytes[3 * i + 2] = u8(bits_of(levels[i]) >> 16)
+  }
+}
+
+inline fn bits_of(level: F32) -> u32 {
+  u32.wrap(level.to_int_clamped(-full_scale, full_scale - 1)) & 0xFF_FFFF
 }

@@ -63,6 +63,13 @@ test "a bad file is refused with its reason" {
   for size in 12..whole.size { expect decode(whole[..size]) fails :truncated }
 }
 
+fn encode(recording: Recording) -> List<u8> {
+  length = recording.samples.size
+  var frames = List.filled(3 * length, u8(0))
+  store_samples(recording.samples.map(sample => F32(sample)), edit frames)
+  concat([header(recording.rate, length), frames, padding(length)])
+}
+
 test "what's written, worked by hand" {
   expected = concat(["WAVE", chunk("fmt ", format_of(1, 1, 24)), chunk("data", [0xFE, 0xFF, 0xFF])])
   expect encode(Recording { rate: 8000, samples: [-2] }) == chunk("RIFF", expected)

@@ -1,0 +1,53 @@
+// The oscillator as it was before it was tuned. The tuned one has to give the very same numbers.
+import ./complex { Complex }
+import ./oscillator { Mode }
+
+const block_size = 256
+const row_size = 16
+
+// The table is in F32 for speed. Values are carried between blocks in F64, so nothing drifts.
+type Table { re: [F32; block_size], im: [F32; block_size], whole_block: Complex }
+
+inline fn Table.new(exponent: Complex) -> Table {
+  // Only the first row and the first column wait on each other, and the rest are their products.
+  var row_re = [0.0; row_size], row_im = [0.0; row_size], whole_row = complex.one
+  turn = exponent.exp()
+  for k in 0..row_size {
+    (row_re[k], row_im[k]) = (whole_row.re, whole_row.im)
+    whole_row = whole_row * turn
+  }
+
+  var re = [F32(0); block_size], im = [F32(0); block_size], value = complex.one
+  for at in 0..block_size by row_size {
+    for k in 0..row_size {
+      re[at + k] = F32(value.re * row_re[k] - value.im * row_im[k])
+      im[at + k] = F32(value.re * row_im[k] + value.im * row_re[k])
+    }
+
+    value = value * whole_row
+  }
+
+  Table { re, im, whole_block: value }
+}
+
+// Calls `mix` with each item of `out`, and the mode's sample at that position.
+inline fn sweep<T>(mode: Mode, edit out: [T], mix: fn(edit T, F32)) {
+  turns = Table.new(mode.exponent)
+  var value = mode.amplitude
+  for start in 0..out.size by block_size {
+    edit block = out[start..min(start + block_size, out.size)]
+    (re, im) = (F32(value.re), F32(value.im))
+    for k in 0..block.size { mix(edit block[k], re * turns.re[k] - im * turns.im[k]) }
+    value = value * turns.whole_block
+  }
+}
+
+// Returns the mode's first samples, as whole numbers.
+pub fn wave(mode: Mode, length: Size) -> List<i32> {
+  var samples = List.filled(length, i32(0))
+  sweep(mode, edit samples, (edit sample, level) => {
+    sample = i32(level.round_half_even().to_int_clamped(-(1 << 30), 1 << 30))
+  })
+
+  samples
+}

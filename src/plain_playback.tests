@@ -1,0 +1,122 @@
+// Playback as it was before it was tuned: a whole sound at once, a tone at a time, in whole
+// numbers.
+import math { pi }
+import ./oscillator { Mode }
+import ./plain_oscillator
+import ./playback { Cents, TooLong }
+import ./sound { Sound }
+import ./tone { Tone }
+import ./wav { Length, Recording, Sample, full_scale, header_size }
+
+const sinc_crossings = 16.0
+
+pub fn play(sound: Sound) -> Recording {
+  Recording { rate: sound.rate, samples: mix(sound, sound.length).map(level => clip(level)) }
+}
+
+// Plays the sound faster or slower, like tape, which keeps the attack and the tones in phase where
+// they meet.
+pub fn retune(sound: Sound, cents: Cents) -> Recording {
+  if cents == 0 { return play(sound) }
+  speed = (F64(cents) / 1200.0).exp2()
+  length = scaled(sound.length, speed)
+  start = scaled(sound.tones_start(), speed)
+  var levels = List.filled(length, 0)
+  resample_attack(sound, speed, edit levels[..start])
+
+  delay = F64(start) * speed - F64(sound.tones_start())
+  for tone in sound.tones {
+    add(edit levels[start..], wave_at(tone, speed, delay, length - start))
+  }
+
+  Recording { rate: sound.rate, samples: levels.map(level => clip(level)) }
+}
+
+fn scaled(length: Length, speed: F64) -> Length {
+  (F64(length) / speed).ceil().to_int(0, wav.max_length) else fail TooLong {}
+}
+
+fn resample_attack(sound: Sound, speed: F64, edit levels: [Int]) {
+  // Speeding up widens the sinc, which filters out what would alias.
+  stretch = max(speed, 1.0)
+  reach = sinc_crossings * stretch
+
+  // The sinc reads past the end of the attack, into the tones.
+  source = mix(
+    sound,
+    min(sound.tones_start() + reach.ceil().to_int_clamped(0, sound.length), sound.length),
+  )
+  first = ((F64(sound.silence) - reach) / speed).to_int_clamped(0, levels.size)
+  for n in first..levels.size {
+    center = F64(n) * speed
+    var level = 0.0
+    from = (center - reach).ceil().to_int_clamped(0, source.size)
+    for k in from..(center + reach).ceil().to_int_clamped(0, source.size) {
+      level += F64(source[k]) * windowed_sinc((F64(k) - center) / stretch)
+    }
+
+    levels[n] = (level / stretch).round().to_int() else panic("a sum of samples is finite")
+  }
+}
+
+// The window is Blackman's.
+fn windowed_sinc(x: F64) -> F64 {
+  if x == 0.0 { return 1.0 }
+  angle = pi * x / sinc_crossings
+  (pi * x).sin() / (pi * x) * (0.42 + 0.5 * angle.cos() + 0.08 * (2.0 * angle).cos())
+}
+
+// Returns the sound's first samples, at its original tuning.
+fn mix(sound: Sound, length: Size) -> List<Int> {
+  require length >= sound.tones_start()
+
+  var levels = List.filled(length, 0)
+  for i in 0..sound.attack.codes.size { levels[sound.silence + i] = sound.attack.sample(i) }
+  start = sound.tones_start()
+  for tone in sound.tones { add(edit levels[start..], wave(tone, length - start)) }
+  levels
+}
+
+fn add(edit levels: [Int], wave: [i32]) {
+  require wave.size <= levels.size
+
+  for i, sample in wave { levels[i] += sample }
+}
+
+// The recording was within full scale, so clipping can only bring a sample closer to it.
+fn clip(level: Int) -> Sample { Sample(level.clamp(-full_scale, full_scale - 1)) }
+
+pub fn wave(tone: Tone, length: Size) -> List<i32> {
+  plain_oscillator.wave(tone.mode(), min(length, tone.life()))
+}
+
+fn wave_at(tone: Tone, speed: F64, delay: F64, length: Size) -> List<i32> {
+  Mode { amplitude, exponent } = tone.mode()
+  if exponent.im * speed >= pi { return [] }
+  retuned = Mode { amplitude: amplitude * (exponent * delay).exp(), exponent: exponent * speed }
+  life = ((F64(tone.life()) - delay) / speed).ceil().to_int_clamped(0, length)
+  plain_oscillator.wave(retuned, life)
+}
+
+pub fn wav_file(recording: Recording) -> List<u8> {
+  data_size = 3 * recording.samples.size
+  var file = List.filled(header_size + data_size.round_up(2), u8(0))
+  for i, sample in recording.samples {
+    file.store_le16(header_size + 3 * i, u16.wrap(sample))
+    file[header_size + 3 * i + 2] = u8.wrap(sample >> 16)
+  }
+
+  file[..4].copy_from("RIFF")
+  file.store_le32(4, u32(file.size - 8))
+  file[8..16].copy_from("WAVEfmt ")
+  file.store_le32(16, 16)  // the size of the format
+  file.store_le16(20, 1)   // integers
+  file.store_le16(22, 1)   // channels
+  file.store_le32(24, u32(recording.rate))
+  file.store_le32(28, u32(3 * recording.rate))
+  file.store_le16(32, 3)   // bytes in a frame
+  file.store_le16(34, 24)  // bits in a sample
+  file[36..40].copy_from("data")
+  file.store_le32(40, u32(data_size))
+  file
+}
