@@ -1,6 +1,6 @@
 // Adds up voices exactly. Their samples are whole numbers, which F32s can add without rounding for
 // as long as the sum stays small. Louder sounds are added in groups.
-import ./oscillator { Voice }
+import ./oscillator { Voice, add_pair }
 
 const largest_exact = F64(1 << 24)
 
@@ -8,15 +8,25 @@ const largest_exact = F64(1 << 24)
 // past full scale, so it's clipped either way.
 pub fn mix(edit voices: List<Voice>, edit levels: [F32]) {
   levels.fill(0.0)
-  var carried = List<Int>(), loudest = 0.0
-  for edit voice in voices {
-    loudest += voice.loudest()
+  var carried = List<Int>(), loudest = 0.0, at: Size = 0
+  while at < voices.size {
+    is_pair = at + 1 < voices.size
+      and voices[at].can_pair(levels.size)
+      and voices[at + 1].can_pair(levels.size)
+    added = voices[at].loudest() + if is_pair { voices[at + 1].loudest() } else { 0.0 }
+    loudest += added
     if loudest > largest_exact {
       carry(edit levels, edit carried)
-      loudest = voice.loudest()
+      loudest = added
     }
 
-    voice.add_to(edit levels)
+    if is_pair {
+      add_pair(edit voices[at], edit voices[at + 1], edit levels)
+      at += 2
+    } else {
+      voices[at].add_to(edit levels)
+      at += 1
+    }
   }
 
   if not carried.is_empty() {

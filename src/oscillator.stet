@@ -96,6 +96,37 @@ pub simd fn Voice.add_to(edit self, edit sums: [F32]) {
   (@value, @left) = (value, @left - count)
 }
 
+// F32s of this size are one apart, so adding it rounds a smaller number to a whole one.
+const rounder = F32(3 << 22)
+
+// Whether `add_pair` can play this many of the voice's samples.
+pub fn Voice.can_pair(self, count: Size) -> Bool {
+  count % block_size == 0 and @left >= count and @loudest() < F64(1 << 22)
+}
+
+// Does what `add_to` does for each, but rounds by additions that cancel each other.
+pub simd fn add_pair(edit a: Voice, edit b: Voice, edit sums: [F32]) {
+  require a.can_pair(sums.size), b.can_pair(sums.size)
+
+  (a_turns, b_turns) = (Table.new(a.turn), Table.new(b.turn))
+  var a_value = a.value, b_value = b.value
+  for start in 0..sums.size / block_size {
+    (a_re, a_im, b_re, b_im) = (F32(a_value.re), F32(a_value.im), F32(b_value.re), F32(b_value.im))
+    (a_value, b_value) = (a_value * a_turns.whole_block, b_value * b_turns.whole_block)
+    edit block = sums.chunk(start, block_size)
+    for row in 0..block_size by row_size {
+      for k in 0..row_size {
+        a_level = a_re * a_turns.re[row + k] - a_im * a_turns.im[row + k]
+        b_level = b_re * b_turns.re[row + k] - b_im * b_turns.im[row + k]
+        block[row + k] += (a_level + rounder) + (b_level - rounder)
+      }
+    }
+  }
+
+  (a.value, a.left) = (a_value, a.left - sums.size)
+  (b.value, b.left) = (b_value, b.left - sums.size)
+}
+
 // A mode is ignored once it has faded by this many nepers, which is 104 dB.
 const negligible_fade = 12.0
 

@@ -1,3 +1,4 @@
+import random
 import ./attack { Attack }
 import ./hits { Ring, recorded, ringing }
 import ./packing
@@ -100,4 +101,19 @@ test "a sound of several pieces is the plain version's, even if loud tones nearl
 
   silence = each(0, 9000)
   expect_plain_file(Sound { ..sound_of(18_001, tones), silence }, each(0, 250, -70))
+}
+
+test "quiet tones, which are played in pairs, are the plain version's" {
+  tones = List.filled_by(7, i => {
+    Tone { pitch: 999_983 * i, phase: 77 * i, level: 14_700 - 900 * i, decay: 4000 + 500 * i }
+  })
+
+  expect_plain_file(sound_of(9000, tones), each(0, -500))
+}
+
+test "a loud attack is resampled to the plain version's samples" {
+  var rng = random.new(3)
+  attack = Attack { step: 2123, codes: rng.bytes(400) }
+  cents = each(-1200, -701, -1, 1, 386, 1200, 2400, 12_000)
+  expect_plain_file(Sound { ..sound_of(600, [blip]), attack }, Cents(cents))
 }

@@ -1,12 +1,28 @@
 // Retunes a sound's attack, which is stored as samples.
 import math { pi }
+import ./complex { Complex, polar }
 import ./sound { Sound }
 
 // The attack is resampled by a sinc with this many zero crossings on each side.
 const sinc_crossings = 16.0
 
-// `source` is the sound from the start of its attack, which is its sample number `offset`.
-pub type Resampler { source: List<F64>, offset: Size, speed: F64, stretch: F64 }
+// Either way of summing the taps is off by less than this share of their samples' sizes.
+const rounding_share = 3e-11
+
+// The angles of the sinc and of its window at some distance, as points on the unit circle.
+type Angles { sinc: Complex, window: Complex }
+
+fn Angles.new(x: F64) -> Angles {
+  Angles { sinc: polar(1.0, pi * x), window: polar(1.0, pi * x / sinc_crossings) }
+}
+
+pub type Resampler {
+  source: List<F64>,  // the sound, from the start of its attack
+  offset: Size,       // the silence before that
+  speed: F64,
+  stretch: F64,
+  taps: List<Angles>,  // for each whole number of samples from the middle one
+}
 
 pub fn Resampler.new(sound: Sound, speed: F64) -> Resampler {
   // Speeding up widens the sinc, which filters out what would alias.
@@ -21,7 +37,9 @@ pub fn Resampler.new(sound: Sound, speed: F64) -> Resampler {
 
   source = List.filled_by(sound.attack.codes.size, i => F64(sound.attack.sample(i)))
     + ringing.map(level => F64(level))
-  Resampler { source, offset: sound.silence, speed, stretch }
+  side = 1 + ((sinc_crossings * stretch).ceil().to_int() else panic("a speed is finite"))
+  taps = List.filled_by(2 * side + 1, i => Angles(F64(i - side) / stretch))
+  Resampler { source, offset: sound.silence, speed, stretch, taps }
 }
 
 // Returns sample n of the retuned sound, as a whole number.
@@ -29,12 +47,33 @@ pub fn Resampler.sample(self, n: Size) -> F64 {
   (center, reach) = (F64(n) * @speed, sinc_crossings * @stretch)
   from = (center - reach).ceil().to_int_clamped(@offset, @offset + @source.size)
   to = (center + reach).ceil().to_int_clamped(@offset, @offset + @source.size)
+  if from >= to { return 0.0 }
+  samples = @source[from - @offset..to - @offset]
+  if @by_table(samples, from, center) is some(level) { return level }
   var level = 0.0
-  for k in from..to {
-    level += @source[k - @offset] * windowed_sinc((F64(k) - center) / @stretch)
+  for i, sample in samples {
+    level += sample * windowed_sinc((F64(from + i) - center) / @stretch)
   }
 
   (level / @stretch).round()
+}
+
+// Adds angles in place of calling sin and cos for each tap. Returns none if the sum is so near a
+// half that it might round the other way.
+fn Resampler.by_table(self, samples: [F64], from: Int, center: F64) -> F64? {
+  nearest = center.round().to_int() else panic("a position in a sound is finite")
+  first = @taps.size / 2 + from - nearest
+  (shift, per_tap) = (Angles((F64(nearest) - center) / @stretch), pi / @stretch)
+  var sum = 0.0, sizes = 0.0
+  for i, tap in @taps[first..first + samples.size] {
+    (angle, cosine) = ((F64(from + i) - center) * per_tap, (tap.window * shift.window).re)
+    sinc = if angle == 0.0 { 1.0 } else { (tap.sinc * shift.sinc).im / angle }
+    sum += samples[i] * sinc * (0.34 + cosine * (0.5 + 0.16 * cosine))
+    sizes += samples[i].abs()
+  }
+
+  (level, doubt) = (sum / @stretch, rounding_share * sizes / @stretch)
+  if (level - level.round()).abs() + doubt < 0.5 { level.round() } else { none }
 }
 
 // The window is Blackman's.
