@@ -47,14 +47,39 @@ inline fn sweep<T>(mode: Mode, edit out: [T], mix: fn(edit T, F32)) {
   }
 }
 
+// The loudest tone that can be stored is three times full scale, and this is four times.
+pub const max_level = 1 << 25
+pub type Level = i32 where -max_level <= it <= max_level
+
+// Plays a mode in whole numbers, a block at a time.
+pub type Blocks { turns: Table, value: Complex }
+
+pub inline fn Blocks.new(mode: Mode) -> Blocks {
+  Blocks { turns: Table.new(mode.exponent.exp()), value: mode.amplitude }
+}
+
+pub inline fn Blocks.next(edit self, edit levels: [Level; block_size]) {
+  (re, im) = (F32(@value.re), F32(@value.im))
+  for row in 0..block_size by row_size {
+    for k in 0..row_size {
+      level = re * @turns.re[row + k] - im * @turns.im[row + k]
+      levels[row + k] = Level(level.round_half_even().to_int_clamped(-max_level, max_level))
+    }
+  }
+
+  @value = @value * @turns.whole_block
+}
+
 // Returns the mode's first samples, as whole numbers.
-pub simd fn wave(mode: Mode, length: Size) -> List<i32> {
+pub simd fn wave(mode: Mode, length: Size) -> List<Level> {
   claim result.size == length
 
-  var samples = List.filled(length, i32(0))
-  sweep(mode, edit samples, (edit sample, level) => {
-    sample = i32(level.round_half_even().to_int_clamped(-(1 << 30), 1 << 30))
-  })
+  var samples = List<Level>(), blocks = Blocks(mode), levels = [Level(0); block_size]
+  samples.reserve(length)
+  while samples.size < length {
+    blocks.next(edit levels)
+    samples.extend(levels[..min(block_size, length - samples.size)])
+  }
 
   samples
 }

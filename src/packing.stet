@@ -70,7 +70,9 @@ fn offer_modes(edit residual: Residual, count: Size) -> Bool {
   claim if not result { residual.tones.size == old residual.tones.size }
 
   had = residual.tones.size
-  modes = search.propose(residual.samples.map(sample => F32(sample)), count)
+  modes = search.propose(levels_of(residual), count)
   for mode in modes.first_items(count) { _ = residual.offer(tone.nearest(mode)) }
   residual.tones.size > had
 }
+
+simd fn levels_of(residual: Residual) -> List<F32> { residual.map((_, sample) => F32(sample)) }

@@ -105,7 +105,7 @@ fn mix(sound: Sound, length: Size) -> List<Int> {
   levels
 }
 
-simd fn add(edit levels: [Int], wave: [i32]) {
+simd fn add(edit levels: [Int], wave: [oscillator.Level]) {
   require wave.size <= levels.size
 
   for i, sample in wave { levels[i] += sample }

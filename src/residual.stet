@@ -1,70 +1,140 @@
 // Decides which tones are kept. It subtracts the very samples that playback will add, and measures
 // the error in whole numbers, so no rounding can make a useless tone look useful.
+import ./oscillator { Blocks, Level, Mode, block_size, max_level }
 import ./tone { Tone }
 import ./wav { Sample }
 
-// What's left of a recording after the kept tones, and the sum of its squares.
+// With samples of up to this size, a block's gain fits in an Int.
+const max_near = 8 * max_level
+const max_sum = 2 * max_near + max_level
+const max_pair_gain = 2 * max_level * max_sum
+
+type Near = i32 where -max_near <= it <= max_near
+type BeforePlusAfter = i32 where -max_sum <= it <= max_sum
+type PairGain = Int where -max_pair_gain <= it <= max_pair_gain
+
+// What's left of a recording after the kept tones. Each sample is its `near` part plus its `far`
+// one. `far` stays empty unless some sample grows to many times full scale.
 pub type Residual {
-  pub readonly samples: List<Int>,
-  pub readonly error: i128,
+  near: List<Near>,
+  far: List<Int>,
+  peak: Int,  // no near part is larger than this
   pub readonly tones: List<Tone>,
 }
-  claim @error == energy(@samples)
 
 pub spec fn energy(samples: [Int]) -> Int { samples.sum(sample => sample * sample) }
 
 // A wave is silent after its end.
-pub spec fn minus(samples: [Int], wave: [i32]) -> [Int] {
+pub spec fn minus(samples: [Int], wave: [Level]) -> [Int] {
   range_list(0, samples.size).map(i => samples[i] - if i < wave.size { Int(wave[i]) } else { 0 })
 }
 
-pub fn Residual.new(recorded: [Sample]) -> Residual {
-  claim result.tones.is_empty() and result.samples == recorded.map(sample => Int(sample))
+pub simd fn Residual.new(recorded: [Sample]) -> Residual {
+  tested claim result.tones.is_empty() and result.samples() == recorded.map(sample => Int(sample))
 
-  samples = recorded.map(sample => Int(sample))
-  Residual { error: samples.sum(sample => i128(sample) * i128(sample)), samples, tones: [] }
+  Residual { near: recorded.map(sample => Near(sample)), far: [], peak: wav.full_scale, tones: [] }
+}
+
+pub fn Residual.samples(self) -> List<Int> { @map((_, sample) => sample) }
+
+// Calls `f` with each position and the sample there.
+pub inline fn Residual.map<T>(self, f: fn(Int, Int) -> T) -> List<T> {
+  if @far.is_empty() { return List.filled_by(@near.size, i => f(i, Int(@near[i]))) }
+  List.filled_by(@near.size, i => f(i, Int(@near[i]) + @far[i]))
 }
 
 // Keeps and subtracts the tone if that reduces the error, and returns whether it did.
 pub fn Residual.offer(edit self, tone: Tone) -> Bool {
-  spec without = minus(old @samples, tone.wave((old @samples).size))
-  claim result == (energy(without) < energy(old @samples))
-  claim if result { @samples == without and @tones == old @tones + [tone] }
-  claim if not result { self == old self }
+  spec before = (old self).samples()
+  spec without = minus(before, tone.wave(before.size))
+  tested claim result == (energy(without) < energy(before))
+  tested claim if result { @samples() == without and @tones == old @tones + [tone] }
+  tested claim if not result { @samples() == before and @tones == old @tones }
 
-  wave = tone.wave(@samples.size)
-  gain = gain_from(@samples, wave)
-  if gain <= 0 { return false }
-  subtract(edit @samples, wave)
-  @error -= gain
+  if @peak > max_near - max_level { @make_room() }
+
+  // Nearly every tone is kept, so it's subtracted as it's measured, and put back if it didn't help.
+  size = @near.size
+  var gain = subtract(tone.mode(), edit @near[..min(size, tone.life())])
+  if not @far.is_empty() {
+    for i, level in tone.wave(size) { gain += 2 * i128(level) * i128(@far[i]) }
+  }
+
+  if gain <= 0 {
+    put_back(tone.wave(size), edit @near)
+    return false
+  }
+
+  @peak += max_level
   @tones.push(tone)
   true
 }
 
-// Returns how much less the error would be without the wave.
-fn gain_from(samples: [Int], wave: [i32]) -> i128 {
-  require wave.size <= samples.size
+// Makes sure that any wave can be subtracted from the near parts.
+fn Residual.make_room(edit self) {
+  @peak = largest(@near)
+  if @peak <= max_near - max_level { return }
+  @far = @samples()
+  @near.fill(0)
+  @peak = 0
+}
 
-  claim result == energy(samples) - energy(minus(samples, wave))
+simd fn largest(samples: [Near]) -> Int {
+  var peak = u32(0)
+  for sample in samples { peak = max(peak, sample.abs()) }
+  peak
+}
 
-  spec without = minus(samples, wave)
-  var gain = i128(0)
-  for i, level in wave {
-    invariant gain == energy(samples[..i]) - energy(without[..i])
-
-    gain += i128(level) * i128(2 * samples[i] - Int(level))
+// Subtracts the mode's wave, and returns how much less that makes the sum of the squares.
+simd fn subtract(mode: Mode, edit samples: [Near]) -> i128 {
+  var blocks = Blocks(mode), levels = [Level(0); block_size], gain = i128(0), at: Size = 0
+  while at + block_size <= samples.size {
+    edit block = samples[at..at + block_size]
+    blocks.next(edit levels)
+    gain += block_gain(block, levels)
+    for k in 0..block_size { block[k] = Near(block[k] - levels[k]) }
+    at += block_size
   }
 
-  prove samples[wave.size..] == without[wave.size..]
-  prove samples == samples[..wave.size] + samples[wave.size..]
-  prove without == without[..wave.size] + without[wave.size..]
+  blocks.next(edit levels)
+  for k, edit sample in samples[at..] {
+    gain += Int(levels[k]) * Int(2 * sample - levels[k])
+    sample = Near(sample - levels[k])
+  }
+
   gain
 }
 
-simd fn subtract(edit samples: [Int], wave: [i32]) {
+// Even and odd samples are multiplied apart, as a vector's instructions do it.
+inline fn block_gain(samples: [Near], levels: [Level; block_size]) -> Int {
+  require samples.size == block_size
+
+  var gains = [PairGain(0); block_size / 2]
+  for row in 0..block_size / 16 {
+    var lost = [Level(0); 16], both = [BeforePlusAfter(0); 16]
+    for k in 0..16 { lost[k] = levels[16 * row + k] }
+    for k in 0..16 {
+      both[k] = BeforePlusAfter(2 * samples[16 * row + k] - lost[k])
+    }
+
+    for k in 0..8 {
+      gains[8 * row + k] =
+        Int(lost[2 * k]) * Int(both[2 * k]) + Int(lost[2 * k + 1]) * Int(both[2 * k + 1])
+    }
+  }
+
+  var gain = 0
+  for k in 0..block_size / 2 {
+    invariant -k * max_pair_gain <= gain <= k * max_pair_gain
+
+    gain += gains[k]
+  }
+
+  gain
+}
+
+simd fn put_back(wave: [Level], edit samples: [Near]) {
   require wave.size <= samples.size
 
-  claim samples == minus(old samples, wave)
-
-  for i, level in wave { samples[i] -= Int(level) }
+  for i, level in wave { samples[i] = Near(samples[i] + level) }
 }

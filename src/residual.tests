@@ -1,3 +1,6 @@
+import random
+import ./plain_playback
+
 // This is 1024, 0, -588, 0, 338 and so on.
 const blip = Tone { pitch: 1 << 23, phase: 0, level: 11 * 640, decay: 16383 }
 
@@ -5,7 +8,7 @@ test "a tone is kept only if it reduces the error, and a tie doesn't" {
   (recorded, is_kept) = each((1024, true), (513, true), (512, false), (0, false), (-1024, false))
   var residual = Residual([Sample(recorded)])
   expect residual.offer(blip) == is_kept
-  expect residual.samples == [if is_kept { recorded - 1024 } else { recorded }]
+  expect residual.samples() == [if is_kept { recorded - 1024 } else { recorded }]
   expect residual.tones.size == Int(is_kept)
 }
 
@@ -14,14 +17,35 @@ test "a tone that rounds to silence isn't kept" {
   expect not residual.offer(Tone { ..blip, level: 0 })
 }
 
-test "offers agree with a plain version" (recorded: List<Sample>, offers: List<Tone>) {
-  var residual = Residual(recorded), left = recorded.map(sample => Int(sample))
+fn squares(levels: [Int]) -> i128 { levels.sum(level => i128(level) * i128(level)) }
+
+fn expect_plain_offers(take start: Residual, offers: [Tone]) {
+  var residual = start, left = residual.samples()
   for tone in offers {
-    wave = tone.wave(left.size)
+    wave = plain_playback.wave(tone, left.size)
     after = List.filled_by(left.size, i => left[i] - Int(wave.get(i) else 0))
-    is_better = after.sum(level => level * level) < left.sum(level => level * level)
+    is_better = squares(after) < squares(left)
     expect residual.offer(tone) == is_better
     if is_better { left = after }
-    expect residual.samples == left and residual.error == left.sum(level => level * level)
+    expect residual.samples() == left
   }
+}
+
+test "offers agree with a plain version" (recorded: List<Sample>, offers: List<Tone>) {
+  expect Residual(recorded).samples() == recorded.map(sample => Int(sample))
+  expect_plain_offers(Residual(recorded), offers)
+}
+
+test "so do loud offers on several blocks, even where samples are far past full scale" {
+  var rng = random.new(5)
+  peak = each(1 << 23, max_near)
+  near = List.filled_by(700, _ => Near(rng.between(-peak, peak)))
+  offers = List.filled_by(40, i => Tone {
+    pitch: rng.below(1 << 24),
+    phase: rng.below(1 << 12),
+    level: 16383 - 150 * i,
+    decay: 8000 + 200 * i,
+  })
+
+  expect_plain_offers(Residual { near, far: [], peak, tones: [] }, offers)
 }
