@@ -3,7 +3,7 @@ import cli
 import cores
 import io
 import unicode
-import ./packing { Budget }
+import ./packing { Budget, Packing }
 import ./quality { Verdict }
 import ./sound
 import ./wav
@@ -43,10 +43,10 @@ fn pack_file(source: Path, target: Path, budget: Budget, attack: Duration) -> Ou
 
   recording = wav.decode(io.read(source))
   if io.is_same_file(source, target) { fail io.error(target, :exists) }
-  packed = packing.pack(recording, budget, attack)
+  Packing { sound: packed, played } = packing.pack(recording, budget, attack)
   file = sound.encode(packed)
   io.save(target, file)
-  measured = quality.measure(recording, packed)
+  measured = quality.measure(recording, packed, played)
   :packed(Packed {
     bytes: file.size,
     tones: packed.tones.size,

@@ -4,7 +4,7 @@ import ./residual { Residual }
 import ./search
 import ./sound { Sound, overhead, tone_size }
 import ./tone
-import ./wav { Length, Rate, Recording, Sample }
+import ./wav { Length, Rate, Recording, Sample, full_scale }
 
 // No WAV file is larger than the upper limit.
 pub type Budget = Int where overhead <= it <= 1 << 32, "has to be from 26 bytes to 4 GiB"
@@ -15,10 +15,14 @@ const onset_ratio = 10
 // The search compares each of its modes with all the others, so a large budget is spent in parts.
 const max_modes_at_once = 128
 
-pub fn pack(recording: Recording, budget: Budget, attack_time: Duration) -> Sound {
-  claim result.length == recording.samples.size and result.rate == recording.rate
-  claim overhead + result.attack.codes.size + tone_size * result.tones.size <= budget
-  claim result.attack == attack.compress(recording.samples[result.silence..result.tones_start()])
+// A sound, and the samples that it plays at its original tuning.
+pub data Packing { sound: Sound, played: List<i32> }
+
+pub fn pack(recording: Recording, budget: Budget, attack_time: Duration) -> Packing {
+  spec sound = result.sound
+  claim sound.length == recording.samples.size and sound.rate == recording.rate
+  claim overhead + sound.attack.codes.size + tone_size * sound.tones.size <= budget
+  claim sound.attack == attack.compress(recording.samples[sound.silence..sound.tones_start()])
 
   samples = recording.samples[..]
 
@@ -29,24 +33,38 @@ pub fn pack(recording: Recording, budget: Budget, attack_time: Duration) -> Soun
   silence = if onset(samples) is some(at) { max(at - wanted / 8, 0) } else { samples.size }
   end = min(silence + wanted, samples.size)
   residual = subtract_tones(samples[end..], (budget - overhead - (end - silence)) / tone_size)
-  Sound {
+  packed = Sound {
     rate: recording.rate,
     length: samples.size,
     silence,
     attack: attack.compress(samples[silence..end]),
     tones: residual.tones,
   }
+
+  Packing { played: played_by(packed, samples[end..], residual), sound: packed }
 }
+
+// The tones add up to what they took from the recording, so they needn't be played again.
+simd fn played_by(sound: Sound, ringing: [Sample], residual: Residual) -> List<i32> {
+  var played = List<i32>()
+  played.reserve(sound.length)
+  played.grow_by(sound.silence, 0)
+  for i in 0..sound.attack.codes.size { played.push(clip(sound.attack.sample(i))) }
+  residual.push_each(edit played, (i, left) => clip(Int(ringing[i]) - left))
+  played
+}
+
+fn clip(level: Int) -> i32 { i32(level.clamp(-full_scale, full_scale - 1)) }
 
 fn samples_in(time: Duration, rate: Rate) -> Length {
   (time.float_seconds() * F64(rate)).round().to_int_clamped(0, wav.max_length)
 }
 
 // Returns where the hit begins, or none if there's only silence.
-fn onset(samples: [Sample]) -> Size? {
-  var peak = 1
-  for sample in samples { peak = max(peak, Int(sample).abs()) }
-  samples.find_where(sample => Int(sample).abs() * onset_ratio >= peak)
+simd fn onset(samples: [Sample]) -> Size? {
+  var peak = u32(1)
+  for sample in samples { peak = max(peak, sample.abs()) }
+  samples.find_where(sample => sample.abs() * onset_ratio >= peak)
 }
 
 // Subtracts tones one at a time, until there are `room` of them or no more can be found that help.
@@ -70,9 +88,7 @@ fn offer_modes(edit residual: Residual, count: Size) -> Bool {
   claim if not result { residual.tones.size == old residual.tones.size }
 
   had = residual.tones.size
-  modes = search.propose(levels_of(residual), count)
+  modes = search.propose(residual.floats(), count)
   for mode in modes.first_items(count) { _ = residual.offer(tone.nearest(mode)) }
   residual.tones.size > had
 }
-
-simd fn levels_of(residual: Residual) -> List<F32> { residual.map((_, sample) => F32(sample)) }

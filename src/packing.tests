@@ -1,8 +1,15 @@
 import ./hits { glass, hiss, recorded, ringing }
-import ./playback
+import ./plain_playback
+
+// Each test also checks that packing knows what its sound plays.
+fn sound_for(recording: Recording, budget: Budget, attack_time: Duration) -> Sound {
+  Packing { sound: packed, played } = pack(recording, budget, attack_time)
+  expect played == plain_playback.play(packed).samples.map(sample => i32(sample))
+  packed
+}
 
 fn error_of(sound: Sound, recording: Recording) -> Int {
-  played = playback.play(sound).samples
+  played = plain_playback.play(sound).samples
   var error = 0
   for i, sample in recording.samples { error += (Int(sample) - Int(played[i])).pow(2) }
   error
@@ -12,14 +19,14 @@ fn energy_of(recording: Recording) -> Int { recording.samples.sum(sample => Int(
 
 test "a glass after a pause plays back to within 40 dB, from 98 bytes" {
   recording = recorded(List.filled(300, 0.0) + ringing(glass(), 2000))
-  packed = pack(recording, 98, 4ms)
+  packed = sound_for(recording, 98, 4ms)
   expect packed.silence == 296 and packed.attack.codes.size == 32 and packed.tones.size == 5
   expect error_of(packed, recording) * 10_000 < energy_of(recording)
 }
 
 test "each stored tone brings what's played closer to the recording" {
   recording = recorded(each(ringing(glass(), 900), hiss(1e6, 0.005, 900), hiss(3.0, 0.0, 200)))
-  stored = sound.decode(sound.encode(pack(recording, 200, 2ms)))
+  stored = sound.decode(sound.encode(sound_for(recording, 200, 2ms)))
   errors = List.filled_by(stored.tones.size + 1, count => {
     error_of(Sound { ..stored, tones: stored.tones[..count] }, recording)
   })
@@ -29,17 +36,17 @@ test "each stored tone brings what's played closer to the recording" {
 
 test "a budget is spent until no further tone would fit" {
   budget = each(26, 27, 40, 41, 42, 100, 1200)
-  size = sound.encode(pack(recorded(hiss(1e6, 0.0, 600)), budget, 5ms)).size
+  size = sound.encode(sound_for(recorded(hiss(1e6, 0.0, 600)), budget, 5ms)).size
   expect budget - 8 < size <= budget
 }
 
 test "the attack takes no more than half of the room" {
-  packed = pack(recorded(ringing(glass(), 500)), 126, 1h)
+  packed = sound_for(recorded(ringing(glass(), 500)), 126, 1h)
   expect packed.attack.codes.size == 50 and packed.tones.size == 6
 }
 
 test "silence needs no attack and no tones" {
-  expect sound.encode(pack(recorded(List.filled(each(0, 1, 500), 0.0)), 1000, 5ms)).size == 26
+  expect sound.encode(sound_for(recorded(List.filled(each(0, 1, 500), 0.0)), 1000, 5ms)).size == 26
 }
 
 test "waves that don't fade are still matched by tones that do" {
@@ -52,7 +59,7 @@ test "waves that don't fade are still matched by tones that do" {
   )
 
   recording = recorded(levels)
-  expect error_of(pack(recording, 200, 1ms), recording) * 20 < energy_of(recording)
+  expect error_of(sound_for(recording, 200, 1ms), recording) * 20 < energy_of(recording)
 }
 
 type SmallBudget = Int where 26 <= it <= 90
@@ -62,7 +69,7 @@ test "any recording fits its budget and keeps its length" (
   budget: SmallBudget,
   attack_time: Duration,
 ) {
-  file = sound.encode(pack(recording, budget, attack_time))
+  file = sound.encode(sound_for(recording, budget, attack_time))
   expect file.size <= budget
-  expect playback.play(sound.decode(file)).samples.size == recording.samples.size
+  expect plain_playback.play(sound.decode(file)).samples.size == recording.samples.size
 }

@@ -4,6 +4,7 @@ import ./hits { Ring, recorded, ringing }
 import ./packing
 import ./plain_playback
 import ./tone { Tone }
+import ./wav { Recording }
 
 // This has an amplitude of 1,024, a quarter of the sample rate, and a half-life of 2.5 samples.
 const blip = Tone { pitch: 1 << 23, phase: 0, level: 11 * 640, decay: 16383 }
@@ -39,7 +40,9 @@ test "tones that add up past full scale are clipped, and don't wrap" {
   expect levels_of(as_recorded(sound_of(7, loud)))[4..] == [8388607, 0, -8388608]
 }
 
-fn stored(rings: [Ring]) -> Sound { packing.pack(recorded(ringing(rings, 1000)), 200, 10ms) }
+fn stored(rings: [Ring]) -> Sound {
+  packing.pack(recorded(ringing(rings, 1000)), 200, 10ms).sound
+}
 
 // Compares every sample, through the join, apart from the first few, where the hit's sudden start
 // is smoothed.

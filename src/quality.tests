@@ -1,11 +1,35 @@
 import ./attack { Attack }
 import ./hits { glass, hiss, recorded, ringing }
 import ./packing
+import ./plain_playback
 import ./tone { Tone }
+
+fn plain_measure(recording: Recording, sound: Sound) -> Quality {
+  require sound.length == recording.samples.size
+
+  played = plain_playback.play(sound).samples
+  var misses = List.filled_by(played.size, i => F64(recording.samples[i]) - F64(played[i]))
+  var quality = Quality {
+    energy: math.sum_of(recording.samples, sample => F64(sample) * F64(sample)),
+    error: math.dot(misses, misses),
+    error_before_last: none,
+  }
+
+  if sound.tones.last() is some(last) {
+    start = sound.tones_start()
+    for i, level in last.wave(sound.length - start) { misses[start + i] += F64(level) }
+    quality.error_before_last = math.dot(misses, misses)
+  }
+
+  quality
+}
 
 fn verdict_on(levels: [F64], budget: packing.Budget) -> Verdict {
   recording = recorded(levels)
-  measure(recording, packing.pack(recording, budget, 1ms)).verdict(is_full: true)
+  packed = packing.pack(recording, budget, 1ms)
+  quality = measure(recording, packed.sound, packed.played)
+  expect quality == plain_measure(recording, packed.sound)
+  quality.verdict(is_full: true)
 }
 
 fn glass_with_hiss(level: F64) -> List<F64> {
@@ -24,7 +48,7 @@ test "the sums, worked by hand" {
     tones: [blip],
   }
 
-  expect measure(Recording { rate: 8000, samples: [2, 7, 1000] }, stored)
+  expect measure(Recording { rate: 8000, samples: [2, 7, 1000] }, stored, [0, 10, 1024])
     == Quality { energy: 1_000_053.0, error: 589.0, error_before_last: 1_000_013.0 }
 }
 
@@ -45,4 +69,8 @@ test "a glass isn't called noisy for lack of bytes" {
 test "more bytes aren't asked for while some are unspent" {
   poor = Quality { energy: 100.0, error: 50.0, error_before_last: 100.0 }
   expect poor.verdict(is_full: false) == :too_noisy
+}
+
+test "sums that are large enough to be rounded match the plain version's" {
+  expect verdict_on(hiss(8e6, 0.0, 3001), 60) == :too_noisy
 }

@@ -20,7 +20,7 @@ pub type Residual {
   far: List<Int>,
   peak: Int,  // no near part is larger than this
   pub readonly tones: List<Tone>,
-}
+} where far.is_empty() or far.size == near.size
 
 pub spec fn energy(samples: [Int]) -> Int { samples.sum(sample => sample * sample) }
 
@@ -35,12 +35,26 @@ pub simd fn Residual.new(recorded: [Sample]) -> Residual {
   Residual { near: recorded.map(sample => Near(sample)), far: [], peak: wav.full_scale, tones: [] }
 }
 
-pub fn Residual.samples(self) -> List<Int> { @map((_, sample) => sample) }
+pub fn Residual.samples(self) -> List<Int> {
+  var samples = List<Int>()
+  @push_each(edit samples, (_, sample) => sample)
+  samples
+}
 
-// Calls `f` with each position and the sample there.
-pub inline fn Residual.map<T>(self, f: fn(Int, Int) -> T) -> List<T> {
-  if @far.is_empty() { return List.filled_by(@near.size, i => f(i, Int(@near[i]))) }
-  List.filled_by(@near.size, i => f(i, Int(@near[i]) + @far[i]))
+pub simd fn Residual.floats(self) -> List<F32> {
+  var floats = List<F32>()
+  @push_each(edit floats, (_, sample) => F32(sample))
+  floats
+}
+
+// Adds an item to `out` for each position and the sample there.
+pub inline fn Residual.push_each<T>(self, edit out: List<T>, item: fn(Int, Int) -> T) {
+  out.reserve(@near.size)
+  if @far.is_empty() {
+    for i, near in @near { out.push(item(i, Int(near))) }
+  } else {
+    for i, near in @near { out.push(item(i, Int(near) + @far[i])) }
+  }
 }
 
 // Keeps and subtracts the tone if that reduces the error, and returns whether it did.
