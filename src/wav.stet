@@ -58,21 +58,82 @@ pub fn decode(file: [u8]) -> Recording fails Problem {
   if frames.size % frame_size != 0 { fail :truncated }
   length = Length.of(frames.size / frame_size) else fail :too_long
 
-  var levels = List.filled(length, 0.0), peak = 1.0
-  for i, edit level in levels {
-    level = mix_channels(frames[i * frame_size..(i + 1) * frame_size], format)
-    if not level.is_finite() { fail :not_finite }
-    if level.abs() > peak { peak = level.abs() }
+  var samples = List<Sample>()
+  samples.reserve(length)
+  if format.encoding == :signed24 and format.channels <= 2 {
+    if format.channels == 1 {
+      read_mono24(frames, edit samples)
+    } else {
+      read_stereo24(frames, edit samples)
+    }
   }
 
   // Floats can go past full scale. Such a recording is turned down, since clipping it would add
-  // tones. The clamp is for exactly 1.0, which is one step more than a sample can hold.
+  // tones.
+  var peak = 1.0
+  if format.encoding is :float32 | :float64 {
+    for i in 0..length {
+      level = mix_channels(frames[i * frame_size..(i + 1) * frame_size], format)
+      if not level.is_finite() { fail :not_finite }
+      if level.abs() > peak { peak = level.abs() }
+    }
+  }
+
+  // The clamp is for exactly 1.0, which is one step more than a sample can hold.
   gain = F64(full_scale) / peak
-  samples = levels.map(level => {
-    Sample((level * gain).round_half_even().to_int_clamped(-full_scale, full_scale - 1))
-  })
+  for i in samples.size..length {
+    level = mix_channels(frames[i * frame_size..(i + 1) * frame_size], format)
+    samples.push(
+      Sample((level * gain).round_half_even().to_int_clamped(-full_scale, full_scale - 1))
+    )
+  }
 
   Recording { rate: format.rate, samples }
+}
+
+// These two read the commonest files a row at a time, and leave the last few frames.
+simd fn read_mono24(frames: [u8], edit samples: List<Sample>) {
+  require samples.is_empty()
+
+  claim 3 * samples.size <= frames.size
+
+  while 3 * samples.size + 64 <= frames.size { samples.extend(row_at(frames, 3 * samples.size)) }
+}
+
+simd fn read_stereo24(frames: [u8], edit samples: List<Sample>) {
+  require samples.is_empty()
+
+  claim 6 * samples.size <= frames.size
+
+  while 6 * samples.size + 48 + 64 <= frames.size {
+    (early, late) = (row_at(frames, 6 * samples.size), row_at(frames, 6 * samples.size + 48))
+    var both = [Sample(0); 32], means = [Sample(0); 16]
+    for k in 0..16 { both[k] = early[k] }
+    for k in 0..16 { both[16 + k] = late[k] }
+    for k in 0..16 { means[k] = mean_of(both[2 * k], both[2 * k + 1]) }
+    samples.extend(means)
+  }
+}
+
+// A half is rounded to the even number.
+inline fn mean_of(left: Sample, right: Sample) -> Sample {
+  sum = left + right
+  Sample((sum + ((sum >> 1) & 1)) >> 1)
+}
+
+// Returns the sixteen samples that fill the twelve words at `at`.
+inline fn row_at(frames: [u8], at: Size) -> [Sample; 16] {
+  require at + 64 <= frames.size
+
+  var words = [u32(0); 16], low = [u32(0); 16], high = [u32(0); 16], row = [Sample(0); 16]
+  for k in 0..16 { words[k] = frames.load_le32(at + 4 * k) }
+  for k in 0..16 { low[k] = words[3 * k / 4] >> (8 * (3 * k % 4)) }
+  for k in 0..16 {
+    high[k] = (words[3 * k / 4 + 1] <<% (24 - 8 * (3 * k % 4))) <<% 8
+  }
+
+  for k in 0..16 { row[k] = Sample(i32.wrap((low[k] | high[k]) <<% 8) >> 8) }
+  row
 }
 
 fn find_chunk(file: [u8], name: [u8]) -> [u8] fails Problem {

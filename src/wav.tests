@@ -1,3 +1,5 @@
+import random
+
 fn chunk(name: Str, body: [u8]) -> List<u8> {
   concat([name, u32(body.size).le_bytes(), body, List.filled(body.size % 2, u8(0))])
 }
@@ -77,4 +79,32 @@ test "what's written, worked by hand" {
 
 test "reading undoes writing" (recording: Recording) {
   expect decode(encode(recording)) == recording
+}
+
+// The plain version reads every frame as a float.
+fn plain_samples(frames: [u8], format: Format) -> List<Sample> {
+  frame_size = format.channels * format.encoding.width
+  length = frames.size / frame_size
+  var levels = List.filled(length, 0.0), peak = 1.0
+  for i, edit level in levels {
+    level = mix_channels(frames[i * frame_size..(i + 1) * frame_size], format)
+    if not level.is_finite() { fail Problem.not_finite }
+    if level.abs() > peak { peak = level.abs() }
+  }
+
+  gain = F64(full_scale) / peak
+  levels.map(level => {
+    Sample((level * gain).round_half_even().to_int_clamped(-full_scale, full_scale - 1))
+  })
+}
+
+test "24-bit frames are read as the plain version reads them" (seed: u8, length: u8) {
+  channels = each(1, 2, 3)
+  var rng = random.new(seed)
+  frames = List.filled_by(3 * channels * Int(length), _ => {
+    if rng.chance(0.5) { u8(rng.below(256)) } else { rng.choice<u8>([0, 0x7F, 0x80, 0xFF]) else 0 }
+  })
+
+  expect decode(file_of(format_of(1, u16(channels), 24), frames)).samples
+    == plain_samples(frames, Format { encoding: :signed24, channels, rate: 8000 })
 }
