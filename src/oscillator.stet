@@ -35,39 +35,76 @@ inline fn Table.new(turn: Complex) -> Table {
   Table { re, im, whole_block: value }
 }
 
-// Calls `mix` with each item of `out`, and the mode's sample at that position.
-inline fn sweep<T>(mode: Mode, edit out: [T], mix: fn(edit T, F32)) {
-  turns = Table.new(mode.exponent.exp())
-  var value = mode.amplitude
-  for start in 0..out.size by block_size {
-    edit block = out[start..min(start + block_size, out.size)]
-    (re, im) = (F32(value.re), F32(value.im))
-    for k in 0..block.size { mix(edit block[k], re * turns.re[k] - im * turns.im[k]) }
-    value = value * turns.whole_block
-  }
+// Returns sample k of a block that starts at the value (re, im).
+inline fn Table.level(self, re: F32, im: F32, k: Int) -> F32 {
+  require 0 <= k < block_size
+
+  re * @re[k] - im * @im[k]
 }
 
 // The loudest tone that can be stored is three times full scale, and this is four times.
 pub const max_level = 1 << 25
 pub type Level = i32 where -max_level <= it <= max_level
 
-// Plays a mode in whole numbers, a block at a time.
+// Plays a mode a block at a time.
 pub type Blocks { turns: Table, value: Complex }
 
 pub inline fn Blocks.new(mode: Mode) -> Blocks {
   Blocks { turns: Table.new(mode.exponent.exp()), value: mode.amplitude }
 }
 
+// Returns the value at the start of the next block, and moves past it.
+inline fn Blocks.advance(edit self) -> (F32, F32) {
+  start = (F32(@value.re), F32(@value.im))
+  @value = @value * @turns.whole_block
+  start
+}
+
+// Sets `levels` to the next block, in whole numbers.
 pub inline fn Blocks.next(edit self, edit levels: [Level; block_size]) {
-  (re, im) = (F32(@value.re), F32(@value.im))
+  (re, im) = @advance()
   for row in 0..block_size by row_size {
     for k in 0..row_size {
-      level = re * @turns.re[row + k] - im * @turns.im[row + k]
+      level = @turns.level(re, im, row + k)
       levels[row + k] = Level(level.round_half_even().to_int_clamped(-max_level, max_level))
     }
   }
+}
 
-  @value = @value * @turns.whole_block
+// Adds the next samples to the signal, each as `shape` leaves it.
+inline fn Blocks.add_rest(edit self, edit signal: [F32], shape: fn(F32) -> F32) {
+  whole = signal.size / block_size
+  for index in 0..whole {
+    (re, im) = @advance()
+    edit block = signal.chunk(index, block_size)
+    for row in 0..block_size by row_size {
+      for k in 0..row_size { block[row + k] += shape(@turns.level(re, im, row + k)) }
+    }
+  }
+
+  (re, im) = (F32(@value.re), F32(@value.im))
+  for k, edit sample in signal[whole * block_size..] { sample += shape(@turns.level(re, im, k)) }
+}
+
+// Sets each sample of the signal's whole blocks to `sum` of it and the two modes' levels there.
+inline fn add_together(
+  edit a: Blocks,
+  edit b: Blocks,
+  edit signal: [F32],
+  sum: fn(F32, F32, F32) -> F32,
+) {
+  for index in 0..signal.size / block_size {
+    (a_re, a_im) = a.advance()
+    (b_re, b_im) = b.advance()
+    edit block = signal.chunk(index, block_size)
+    for row in 0..block_size by row_size {
+      for k in 0..row_size {
+        (a_level, b_level) =
+          (a.turns.level(a_re, a_im, row + k), b.turns.level(b_re, b_im, row + k))
+        block[row + k] = sum(block[row + k], a_level, b_level)
+      }
+    }
+  }
 }
 
 // Returns the mode's first samples, as whole numbers.
@@ -97,29 +134,13 @@ pub fn Voice.loudest(self) -> F64 { 1.001 * @value.length_squared().sqrt() + 1.0
 
 // Adds the next samples, as whole numbers. Only the last call may end in the middle of a block.
 pub simd fn Voice.add_to(edit self, edit sums: [F32]) {
-  turns = Table.new(@turn)
+  var blocks = @blocks()
   count = min(@left, sums.size)
-  var value = @value, at: Size = 0
-  while at + block_size <= count {
-    (re, im) = (F32(value.re), F32(value.im))
-    edit block = sums[at..at + block_size]
-    for row in 0..block_size by row_size {
-      for k in 0..row_size {
-        block[row + k] += (re * turns.re[row + k] - im * turns.im[row + k]).round_half_even()
-      }
-    }
-
-    value = value * turns.whole_block
-    at += block_size
-  }
-
-  (re, im) = (F32(value.re), F32(value.im))
-  for k in 0..count - at {
-    sums[at + k] += (re * turns.re[k] - im * turns.im[k]).round_half_even()
-  }
-
-  (@value, @left) = (value, @left - count)
+  blocks.add_rest(edit sums[..count], level => level.round_half_even())
+  (@value, @left) = (blocks.value, @left - count)
 }
+
+inline fn Voice.blocks(self) -> Blocks { Blocks { turns: Table.new(@turn), value: @value } }
 
 // F32s of this size are one apart, so adding it rounds a smaller number to a whole one.
 const rounder = F32(3 << 22)
@@ -133,23 +154,13 @@ pub fn Voice.can_pair(self, count: Size) -> Bool {
 pub simd fn add_pair(edit a: Voice, edit b: Voice, edit sums: [F32]) {
   require a.can_pair(sums.size), b.can_pair(sums.size)
 
-  (a_turns, b_turns) = (Table.new(a.turn), Table.new(b.turn))
-  var a_value = a.value, b_value = b.value
-  for start in 0..sums.size / block_size {
-    (a_re, a_im, b_re, b_im) = (F32(a_value.re), F32(a_value.im), F32(b_value.re), F32(b_value.im))
-    (a_value, b_value) = (a_value * a_turns.whole_block, b_value * b_turns.whole_block)
-    edit block = sums.chunk(start, block_size)
-    for row in 0..block_size by row_size {
-      for k in 0..row_size {
-        a_level = a_re * a_turns.re[row + k] - a_im * a_turns.im[row + k]
-        b_level = b_re * b_turns.re[row + k] - b_im * b_turns.im[row + k]
-        block[row + k] += (a_level + rounder) + (b_level - rounder)
-      }
-    }
-  }
+  var a_blocks = a.blocks(), b_blocks = b.blocks()
+  add_together(edit a_blocks, edit b_blocks, edit sums, (sum, a_level, b_level) => {
+    sum + ((a_level + rounder) + (b_level - rounder))
+  })
 
-  (a.value, a.left) = (a_value, a.left - sums.size)
-  (b.value, b.left) = (b_value, b.left - sums.size)
+  (a.value, a.left) = (a_blocks.value, a.left - sums.size)
+  (b.value, b.left) = (b_blocks.value, b.left - sums.size)
 }
 
 // A mode is ignored once it has faded by this many nepers, which is 104 dB.
@@ -161,54 +172,147 @@ fn reach(exponent: Complex, length: Size) -> Size {
 }
 
 pub simd fn add(mode: Mode, edit signal: [F32]) {
+  var blocks = Blocks(mode)
   end = reach(mode.exponent, signal.size)
-  sweep(mode, edit signal[..end], (edit sample, level) => { sample += level })
+  blocks.add_rest(edit signal[..end], level => level)
+}
+
+// Adds one mode and then the other, in one pass over the samples that they both reach.
+pub simd fn add_both(first: Mode, second: Mode, edit signal: [F32]) {
+  var a = Blocks(first), b = Blocks(second)
+  (a_end, b_end) = (reach(first.exponent, signal.size), reach(second.exponent, signal.size))
+  shared_end = min(a_end, b_end) / block_size * block_size
+  add_together(
+    edit a,
+    edit b,
+    edit signal[..shared_end],
+    (sample, a_level, b_level) => sample + a_level + b_level,
+  )
+  a.add_rest(edit signal[shared_end..a_end], level => level)
+  b.add_rest(edit signal[shared_end..b_end], level => level)
 }
 
 // Returns the sums of signal[n] * e^(exponent * n), and of n times that.
+//
+// A block's products are added in eight lanes of F32s, and the blocks in F64s. That order decides
+// the last bits, and through them which tones are found.
 pub simd fn correlate(signal: [F32], exponent: Complex) -> [Complex; 2] {
   turns = Table.new(exponent.exp())
-  var value = complex.one, plain = complex.zero, ramped = complex.zero
-  for start in 0..reach(exponent, signal.size) by block_size {
-    sums = if start + block_size <= signal.size {
-      turns.correlate(signal[start..start + block_size])
-    } else {
-      var padded = [F32(0); block_size]
-      padded[..signal.size - start].copy_from(signal[start..])
-      turns.correlate(padded)
+  var rows = [[F32(0); row_size]; steps]
+  for step in 0..steps {
+    for k in 0..row_size {
+      rows[step][k] = if k < lanes {
+        turns.re[lanes * step + k % lanes]
+      } else {
+        turns.im[lanes * step + k % lanes]
+      }
     }
-
-    plain += value * sums[0]
-    ramped += value * (sums[1] + sums[0] * F64(start))
-    value = value * turns.whole_block
   }
 
-  [plain, ramped]
+  var totals = Totals(turns.whole_block)
+  var padded = [F32(0); group_size]
+  end = reach(exponent, signal.size)
+  for start in 0..end by group_size {
+    is_whole = start + group_size <= signal.size
+    if not is_whole { padded[..signal.size - start].copy_from(signal[start..]) }
+    group = if is_whole { signal[start..start + group_size] } else { padded[..] }
+    sums =
+      fold(two_blocks(group[..2 * block_size], rows), two_blocks(group[2 * block_size..], rows), 1)
+    for block in 0..4 {
+      if start + block * block_size < end { totals.add(sums, 4 * block) }
+    }
+  }
+
+  [
+    Complex { re: totals.sums[0], im: totals.sums[1] },
+    Complex { re: totals.sums[2], im: totals.sums[3] },
+  ]
 }
+
+// A row has the real parts of eight lanes, and then their imaginary parts.
+type Row = [F32; row_size]
 
 const lanes = 8
-const ramp: List<F32> = List.filled_by(block_size, k => F32(k))
+const steps = block_size / lanes
+const group_size = 4 * block_size
+const ramp: [Row; steps] = ramp_rows()
 
-inline fn Table.correlate(self, block: [F32]) -> [Complex; 2] {
-  require block.size == block_size
+fn ramp_rows() -> [Row; steps] {
+  var rows = [[F32(0); row_size]; steps]
+  for step in 0..steps {
+    for k in 0..row_size { rows[step][k] = F32(lanes * step + k % lanes) }
+  }
 
-  var re = [F32(0); lanes], im = [F32(0); lanes]
-  var ramped_re = [F32(0); lanes], ramped_im = [F32(0); lanes]
-  for at in 0..block_size by lanes {
-    for k in 0..lanes {
-      (term_re, term_im) = (block[at + k] * @re[at + k], block[at + k] * @im[at + k])
-      re[k] += term_re
-      im[k] += term_im
-      ramped_re[k] += term_re * ramp[at + k]
-      ramped_im[k] += term_im * ramp[at + k]
+  rows
+}
+
+// Returns each block's four sums, in two lanes apiece.
+inline fn two_blocks(samples: [F32], turns: [Row; steps]) -> Row {
+  require samples.size == 2 * block_size
+
+  var plain = [[F32(0); row_size]; 2], ramped = [[F32(0); row_size]; 2]
+  for step in 0..steps {
+    for block in 0..2 {
+      var twice = [F32(0); row_size]
+      for k in 0..row_size {
+        twice[k] = samples[block * block_size + lanes * step + k % lanes]
+      }
+
+      for k in 0..row_size {
+        term = twice[k] * turns[step][k]
+        plain[block][k] = if step == 0 { term } else { plain[block][k] + term }
+        ramped[block][k] = if step == 0 {
+          term * ramp[0][k]
+        } else {
+          ramped[block][k] + term * ramp[step][k]
+        }
+      }
     }
   }
 
-  [Complex { re: total(re), im: total(im) }, Complex { re: total(ramped_re), im: total(ramped_im) }]
+  fold(fold(plain[0], ramped[0], 4), fold(plain[1], ramped[1], 4), 2)
 }
 
-inline fn total(row: [F32; lanes]) -> F64 {
-  F64(((row[0] + row[4]) + (row[2] + row[6])) + ((row[1] + row[5]) + (row[3] + row[7])))
+// Adds the halves of each run of 2 * `half` lanes, in `a` and then in `b`.
+inline fn fold(a: Row, b: Row, half: Int) -> Row {
+  var both = [F32(0); 2 * row_size], folded = [F32(0); row_size]
+  for k in 0..row_size { both[k] = a[k] }
+  for k in 0..row_size { both[row_size + k] = b[k] }
+  for k in 0..row_size {
+    folded[k] = both[k + k / half * half] + both[k + k / half * half + half]
+  }
+
+  folded
+}
+
+// The four sums over the blocks so far. The wave's value and its turn have a copy for each sum,
+// with the imaginary parts signed as a complex product needs them.
+type Totals { sums: Four, start: Four, re: Four, im: Four, turn_re: Four, turn_im: Four }
+type Four = [F64; 4]
+
+inline fn Totals.new(turn: Complex) -> Totals {
+  Totals {
+    sums: [0.0; 4],
+    start: [0.0; 4],
+    re: [1.0; 4],
+    im: [0.0; 4],
+    turn_re: [turn.re; 4],
+    turn_im: [-turn.im, turn.im, -turn.im, turn.im],
+  }
+}
+
+inline fn Totals.add(edit self, sums: Row, at: Int) {
+  step = [0.0, 0.0, F64(block_size), F64(block_size)]
+  var own = [0.0; 4], moved = [0.0; 4]
+  for k in 0..4 { own[k] = F64(sums[at + k]) }
+  for k in 0..4 { moved[k] = own[k] + own[k % 2] * @start[k] }
+  for k in 0..4 { @sums[k] += @re[k] * moved[k] + @im[k] * moved[k ^ 1] }
+  for k in 0..4 {
+    (re, im) = (@re[k], @im[k])
+    @re[k] = re * @turn_re[k] - im * @turn_im[k]
+    @im[k] = re * @turn_im[k] + im * @turn_re[k]
+    @start[k] += step[k]
+  }
 }
 
 // Returns the sums of e^(exponent * n), and of n and n² times that, for n in 0..length.

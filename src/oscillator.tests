@@ -1,4 +1,5 @@
 import random
+import ./plain_oscillator
 
 fn some_exponent() -> Complex {
   Complex { re: each(-1e-7, -0.01, -0.25), im: each(0.0, 1e-4, 2.5) }
@@ -41,4 +42,24 @@ test "add matches the plain wave" {
   for n, sample in signal {
     expect F64(sample).is_near(2.0 + (mode.amplitude * (mode.exponent * F64(n)).exp()).re, 1e-5)
   }
+}
+
+fn any_mode(edit rng: random.Rng) -> Mode {
+  Mode {
+    amplitude: complex.polar(1e6 * rng.float(), 7.0 * rng.float()),
+    exponent: Complex { re: -0.25 * (-9.0 * rng.float()).exp(), im: 3.0 * rng.float() },
+  }
+}
+
+test "the search's sums and waves have the plain version's very bits" (seed: u16) {
+  var rng = random.new(seed)
+  var signal = List.filled_by(rng.below(2600), _ => F32(1e6 * rng.normal()))
+  (a, b) = (any_mode(edit rng), any_mode(edit rng))
+  expect correlate(signal, a.exponent) == plain_oscillator.correlate(signal, a.exponent)
+
+  var expected = copy signal
+  for mode in [a, b, a] { plain_oscillator.add(mode, edit expected) }
+  add(a, edit signal)
+  add_both(b, a, edit signal)
+  expect signal == expected
 }

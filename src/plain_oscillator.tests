@@ -51,3 +51,62 @@ pub fn wave(mode: Mode, length: Size) -> List<i32> {
 
   samples
 }
+
+// A mode is ignored once it has faded by this many nepers, which is 104 dB.
+const negligible_fade = 12.0
+
+// Returns how many of a signal's samples a mode lasts for.
+fn reach(exponent: Complex, length: Size) -> Size {
+  (negligible_fade / -exponent.re).ceil().to_int_clamped(0, length)
+}
+
+pub fn add(mode: Mode, edit signal: [F32]) {
+  end = reach(mode.exponent, signal.size)
+  sweep(mode, edit signal[..end], (edit sample, level) => { sample += level })
+}
+
+// Returns the sums of signal[n] * e^(exponent * n), and of n times that.
+pub fn correlate(signal: [F32], exponent: Complex) -> [Complex; 2] {
+  turns = Table.new(exponent)
+  var value = complex.one, plain = complex.zero, ramped = complex.zero
+  for start in 0..reach(exponent, signal.size) by block_size {
+    sums = if start + block_size <= signal.size {
+      turns.correlate(signal[start..start + block_size])
+    } else {
+      var padded = [F32(0); block_size]
+      padded[..signal.size - start].copy_from(signal[start..])
+      turns.correlate(padded)
+    }
+
+    plain += value * sums[0]
+    ramped += value * (sums[1] + sums[0] * F64(start))
+    value = value * turns.whole_block
+  }
+
+  [plain, ramped]
+}
+
+const lanes = 8
+const ramp: List<F32> = List.filled_by(block_size, k => F32(k))
+
+inline fn Table.correlate(self, block: [F32]) -> [Complex; 2] {
+  require block.size == block_size
+
+  var re = [F32(0); lanes], im = [F32(0); lanes]
+  var ramped_re = [F32(0); lanes], ramped_im = [F32(0); lanes]
+  for at in 0..block_size by lanes {
+    for k in 0..lanes {
+      (term_re, term_im) = (block[at + k] * @re[at + k], block[at + k] * @im[at + k])
+      re[k] += term_re
+      im[k] += term_im
+      ramped_re[k] += term_re * ramp[at + k]
+      ramped_im[k] += term_im * ramp[at + k]
+    }
+  }
+
+  [Complex { re: total(re), im: total(im) }, Complex { re: total(ramped_re), im: total(ramped_im) }]
+}
+
+inline fn total(row: [F32; lanes]) -> F64 {
+  F64(((row[0] + row[4]) + (row[2] + row[6])) + ((row[1] + row[5]) + (row[3] + row[7])))
+}

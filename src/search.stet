@@ -81,8 +81,7 @@ fn Draft.group_of(self, index: Int) -> List<Int> {
 fn Draft.refit(edit self, group: [Int], least_gain: F64) {
   better = fit.refine(@residual, group.map(index => @modes[index]), least_gain) else return
   for i, index in group {
-    oscillator.add(@modes[index], edit @residual)
-    oscillator.add(negated(better[i]), edit @residual)
+    oscillator.add_both(@modes[index], negated(better[i]), edit @residual)
     @modes[index] = better[i]
   }
 }
