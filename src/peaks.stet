@@ -2,7 +2,7 @@
 // one, so this looks through fading windows of several lengths and compares their peaks.
 import math { tau }
 import ./complex { Complex }
-import ./fft { Fft }
+import ./fft { Fft, Scratch }
 
 // A guess at a mode's exponent, and about how much energy that mode would remove.
 pub data Peak { exponent: Complex, energy: F64 }
@@ -17,7 +17,7 @@ const window_fade = 3.0
 const least_share = 1.0 / 16.0
 
 type Window { fft: Fft, size: Size, weights: List<F32>, energy: F64 }
-pub type Finder { windows: List<Window> }
+pub type Finder { windows: List<Window>, scratch: Scratch }
 
 // Prepares to search signals of one length.
 pub fn Finder.new(length: Size) -> Finder {
@@ -30,7 +30,7 @@ pub fn Finder.new(length: Size) -> Finder {
     size /= window_ratio
   }
 
-  Finder { windows }
+  Finder { windows, scratch: Scratch() }
 }
 
 fn Window.new(size: Size, length: Size) -> Window {
@@ -47,33 +47,71 @@ fn Window.new(size: Size, length: Size) -> Window {
 
 // Returns the highest peaks, in order. Several of them may come from the same tone.
 pub fn Finder.find(edit self, signal: [F32]) -> List<Peak> {
-  var highest = 0.0
-  for edit window in @windows {
-    window.fft.measure(signal[..window.weights.size], window.weights)
-    highest = max(highest, window.energy_of(largest(window.fft.power)))
+  // The shorter windows go first, so that the longest has few bins that are high enough to look at.
+  var highest = 0.0, found = List<List<Top>>()
+  for window in reverse @windows {
+    power = @scratch.measure(window.fft, signal[..window.weights.size], window.weights)
+    highest = max(highest, window.energy_of(largest(power)))
+    found.insert(0, tops_above(window.least_power(highest), power))
   }
 
   var peaks = List<Peak>()
-  for window in @windows { window.add_peaks(highest * least_share, edit peaks) }
+  for i, window in @windows {
+    least_power = window.least_power(highest)
+    for top in found[i] {
+      if top.here > least_power { peaks.push(window.peak_at(top)) }
+    }
+  }
+
   peaks.sort_by(peak => -peak.energy)
   peaks
 }
 
 fn Window.energy_of(self, power: F32) -> F64 { 2.0 * F64(power) / @energy }
 
-fn Window.add_peaks(self, least_energy: F64, edit peaks: List<Peak>) {
-  power = @fft.power[..]
-  least_power = F32(least_energy * @energy / 2.0)
-  last = power.size - 1
-  for bin, here in power {
-    if here <= least_power { continue }
+fn Window.least_power(self, highest: F64) -> F32 { F32(highest * least_share * @energy / 2.0) }
 
-    // The spectrum is mirrored at both ends.
-    (below, above) = (power[(bin - 1).abs()], power[last - (last - bin - 1).abs()])
-    if here < below or here < above { continue }
-    pitch = tau * (F64(bin) + offset_of_top(F64(below), F64(here), F64(above))) / F64(@size)
-    exponent = Complex { re: -window_fade / F64(@size), im: pitch }
-    peaks.push(Peak { exponent, energy: @energy_of(here) })
+// A bin that's no lower than those beside it, and the power in all three.
+type Top { bin: Size, below: F32, here: F32, above: F32 }
+
+simd fn tops_above(least_power: F32, power: [F32]) -> List<Top> {
+  var tops = List<Top>(), at: Size = 1
+  push_if_top(0, least_power, power, edit tops)
+  while at + 17 <= power.size {
+    var found: u32 = 0
+    for k in 0..16 {
+      here = power[at + k]
+      is_top = (here > least_power) & (here >= power[at + k - 1]) & (here >= power[at + k + 1])
+      found |= if is_top { u32(1) << k } else { 0 }
+    }
+
+    while found != 0 {
+      push_if_top(at + found.trailing_zeros(), least_power, power, edit tops)
+      found &= found - 1
+    }
+
+    at += 16
+  }
+
+  for bin in at..power.size { push_if_top(bin, least_power, power, edit tops) }
+  tops
+}
+
+inline fn push_if_top(bin: Size, least_power: F32, power: [F32], edit tops: List<Top>) {
+  // The spectrum is mirrored at both ends.
+  last = power.size - 1
+  (below, here, above) = (power[(bin - 1).abs()], power[bin], power[last - (last - bin - 1).abs()])
+  if here > least_power and here >= below and here >= above {
+    tops.push(Top { bin, below, here, above })
+  }
+}
+
+fn Window.peak_at(self, top: Top) -> Peak {
+  offset = offset_of_top(F64(top.below), F64(top.here), F64(top.above))
+  pitch = tau * (F64(top.bin) + offset) / F64(@size)
+  Peak {
+    exponent: Complex { re: -window_fade / F64(@size), im: pitch },
+    energy: @energy_of(top.here),
   }
 }
 

@@ -1,3 +1,6 @@
+import random
+import ./plain_peaks
+
 fn peaks_of(signal: [F32]) -> List<Peak> {
   var finder = Finder(signal.size)
   finder.find(signal)
@@ -24,4 +27,12 @@ test "peaks are found at both ends of the spectrum" {
 
 test "silence has no peaks" {
   expect peaks_of(List.filled(each(1, 100), F32(0))).is_empty()
+}
+
+test "the peaks are the plain version's, in its order" (seed: u16) {
+  var rng = random.new(seed)
+  (length, pitch, level) = (1 + rng.below(1500), 3.0 * rng.float(), rng.normal())
+  signal = List.filled_by(length, n => F32(rng.normal() + level * (pitch * F64(n)).sin()))
+  var plain = plain_peaks.Finder(length)
+  expect peaks_of(signal) == plain.find(signal)
 }
