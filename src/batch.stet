@@ -4,6 +4,7 @@ import cores
 import io
 import unicode
 import ./packing { Budget, Packing }
+import ./peaks { Windows }
 import ./quality { Verdict }
 import ./sound
 import ./wav
@@ -25,9 +26,10 @@ pub fn pack_all(files: [cli.File], folder: Path, budget: Budget, attack: Duratio
   }
 
   io.make_folders(folder)
+  tables = Windows.for_batch(cores.map(files, file => guess_length(file.path())))
   cores.map(files, file => {
     target: Path = "{folder}/{stored_name(file.text())}"
-    outcome = pack_file(file.path(), target, budget, attack) catch failure {
+    outcome = pack_file(file.path(), target, budget, attack, tables) catch failure {
       match failure {
         wav.Problem(problem) => Outcome.failed("{file.text()}: {problem.message}")
         io.Error(e) => Outcome.failed("{e.unquoted()}")
@@ -38,12 +40,32 @@ pub fn pack_all(files: [cli.File], folder: Path, budget: Budget, attack: Duratio
   })
 }
 
-fn pack_file(source: Path, target: Path, budget: Budget, attack: Duration) -> Outcome {
+// Returns how long a recording is, or 0 if that can't be told from a quick look. A pipe is
+// left unread, and any failure is left for `pack_file` to report.
+fn guess_length(source: Path) -> Size {
+  {
+    stat = io.stat(source) else return 0
+    if stat.kind != :file { return 0 }
+    var start = [u8(0); 4096]
+    count = io.open(source).read_at(0, edit start)
+    wav.stated_length(start[..count], stat.size) else 0
+  } catch _ {
+    0
+  }
+}
+
+fn pack_file(
+  source: Path,
+  target: Path,
+  budget: Budget,
+  attack: Duration,
+  tables: Windows,
+) -> Outcome {
   claim before io.save(_, contents) { contents.size <= budget }
 
   recording = wav.decode(io.read(source))
   if io.is_same_file(source, target) { fail io.error(target, :exists) }
-  Packing { sound: packed, played } = packing.pack(recording, budget, attack)
+  Packing { sound: packed, played } = packing.pack(recording, budget, attack, tables)
   file = sound.encode(packed)
   io.save(target, file)
   measured = quality.measure(recording, packed, played)

@@ -23,10 +23,12 @@ pub type Fft {
   places: List<u32>,          // where each row of bins ends up
 }
 
-// Room for a transform of any size.
-pub type Scratch { rows: List<Points> = [], power: List<F32> = [] }
+// Room for transforms of up to some size.
+pub type Scratch { rows: List<Points>, power: List<F32> }
 
-pub fn Scratch.new() -> Scratch { Scratch {} }
+pub fn Scratch.new(size: Size) -> Scratch {
+  Scratch { rows: List.filled(size / 2 / lanes, zeros), power: List.filled(size / 2 + 1, F32(0)) }
+}
 
 pub fn Fft.new(size: Size) -> Fft {
   require size >= 2, size.is_power_of_two()
@@ -77,11 +79,9 @@ fn reversed_order(count: Size) -> List<u32> {
 pub fn Scratch.measure(edit self, fft: Fft, samples: [F32], window: [F32]) -> edit [F32] {
   require samples.size == window.size, samples.size <= 2 * fft.half
 
-  @power.grow_to(fft.half + 1, 0.0)
   if fft.half < lanes * lanes {
     fft.measure_few(samples, window, edit @power)
   } else {
-    @rows.grow_to(fft.half / lanes, zeros)
     edit rows = @rows[..fft.half / lanes]
     first_halvings(samples, window, fft.first_turns, edit rows)
     later_halvings(edit rows, fft.later_turns, 1)

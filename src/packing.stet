@@ -1,5 +1,6 @@
 // Reduces a recording to a sound that fits a budget.
 import ./attack
+import ./peaks { Finder, Windows }
 import ./residual { Residual }
 import ./search
 import ./sound { Sound, overhead, tone_size }
@@ -18,7 +19,13 @@ const max_modes_at_once = 128
 // A sound, and the samples that it plays at its original tuning.
 pub data Packing { sound: Sound, played: List<i32> }
 
-pub fn pack(recording: Recording, budget: Budget, attack_time: Duration) -> Packing {
+// `tables` only saves time. If they don't suit the recording, it gets its own.
+pub fn pack(
+  recording: Recording,
+  budget: Budget,
+  attack_time: Duration,
+  tables: Windows = Windows.for_batch([]),
+) -> Packing {
   spec sound = result.sound
   claim sound.length == recording.samples.size and sound.rate == recording.rate
   claim overhead + sound.attack.codes.size + tone_size * sound.tones.size <= budget
@@ -32,7 +39,15 @@ pub fn pack(recording: Recording, budget: Budget, attack_time: Duration) -> Pack
   // An eighth of the attack comes before the onset, to catch the hit's rise.
   silence = if onset(samples) is some(at) { max(at - wanted / 8, 0) } else { samples.size }
   end = min(silence + wanted, samples.size)
-  residual = subtract_tones(samples[end..], (budget - overhead - (end - silence)) / tone_size)
+  (ringing, room) = (samples[end..], (budget - overhead - (end - silence)) / tone_size)
+  residual = if room == 0 {
+    Residual(ringing)
+  } else if tables.can_search(ringing.size) {
+    subtract_tones(ringing, room, tables)
+  } else {
+    subtract_tones(ringing, room, Windows.for_one(ringing.size))
+  }
+
   packed = Sound {
     rate: recording.rate,
     length: samples.size,
@@ -41,7 +56,7 @@ pub fn pack(recording: Recording, budget: Budget, attack_time: Duration) -> Pack
     tones: residual.tones,
   }
 
-  Packing { played: played_by(packed, samples[end..], residual), sound: packed }
+  Packing { played: played_by(packed, ringing, residual), sound: packed }
 }
 
 // The tones add up to what they took from the recording, so they needn't be played again.
@@ -68,27 +83,30 @@ simd fn onset(samples: [Sample]) -> Size? {
 }
 
 // Subtracts tones one at a time, until there are `room` of them or no more can be found that help.
-fn subtract_tones(ringing: [Sample], room: Size) -> Residual {
+fn subtract_tones(ringing: [Sample], room: Size, tables: Windows) -> Residual {
   claim result.tones.size <= room
 
-  var residual = Residual(ringing)
+  var residual = Residual(ringing), finder = Finder(tables, ringing.size)
   while residual.tones.size < room {
     count = min(room - residual.tones.size, max_modes_at_once)
 
     // Modes that were fitted together may each be refused, when one that's fitted alone isn't.
-    if not offer_modes(edit residual, count) and not offer_modes(edit residual, 1) { break }
+    if not offer_modes(edit residual, count, edit finder)
+        and not offer_modes(edit residual, 1, edit finder) {
+      break
+    }
   }
 
   residual
 }
 
 // Offers up to `count` new tones, and returns whether any were kept.
-fn offer_modes(edit residual: Residual, count: Size) -> Bool {
+fn offer_modes(edit residual: Residual, count: Size, edit finder: Finder) -> Bool {
   claim residual.tones.size <= old residual.tones.size + count
   claim if not result { residual.tones.size == old residual.tones.size }
 
   had = residual.tones.size
-  modes = search.propose(residual.floats(), count)
+  modes = search.propose(residual.floats(), count, edit finder)
   for mode in modes.first_items(count) { _ = residual.offer(tone.nearest(mode)) }
   residual.tones.size > had
 }

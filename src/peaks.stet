@@ -1,6 +1,7 @@
 // Guesses where the tones are. A long ring stands out in a long window, and a dull thud in a short
 // one, so this looks through fading windows of several lengths and compares their peaks.
 import math { tau }
+import parallel
 import ./complex { Complex }
 import ./fft { Fft, Scratch }
 
@@ -16,50 +17,116 @@ const window_fade = 3.0
 // A peak with less than this share of the highest one's energy may be only its skirt.
 const least_share = 1.0 / 16.0
 
-type Window { fft: Fft, size: Size, weights: List<F32>, energy: F64 }
-pub type Finder { windows: List<Window>, scratch: Scratch }
+// A window's running sums are noted this often, so that a shorter signal can carry on from one.
+const mark_spacing = 256
 
-// Prepares to search signals of one length.
-pub fn Finder.new(length: Size) -> Finder {
-  require length > 0
+// The next weight, and the sum of the squares of those before it.
+type Mark { weight: F64, energy: F64 }
 
-  var windows = List<Window>(), size = shortest_window
-  while size < length { size *= 2 }
-  while size >= shortest_window {
-    windows.push(Window(size, min(size, length)))
-    size /= window_ratio
-  }
+type Window { fft: Fft, size: Size, weights: List<F32>, marks: List<Mark> }
 
-  Finder { windows, scratch: Scratch() }
+// The tables for signals of up to some length, shortest first. Any number of searches can share
+// them.
+pub type Windows { windows: List<Window>, longest: Size }
+
+// Returns tables that serve the lengths in common. One that's far longer than the rest is left out,
+// as sharing its tables would only keep them in memory for longer.
+pub fn Windows.for_batch(lengths: [Size]) -> Windows {
+  [.., second, first] = lengths.sorted() else return Windows { windows: [], longest: 0 }
+  longest = if size_for(first) == size_for(second) { first } else { second }
+  Windows { windows: parallel.map(sizes_for(longest, 2), size => Window(size, longest)), longest }
 }
 
-fn Window.new(size: Size, length: Size) -> Window {
-  var weights = List.filled(length, F32(0)), weight = 1.0, energy = 0.0
-  shrink = (-window_fade / F64(size)).exp()
-  for edit slot in weights {
-    slot = F32(weight)
-    energy += weight * weight
-    weight *= shrink
+pub fn Windows.for_one(length: Size) -> Windows {
+  Windows {
+    windows: sizes_for(length, window_ratio).map(size => Window(size, length)),
+    longest: length,
+  }
+}
+
+pub fn Windows.can_search(self, length: Size) -> Bool {
+  length <= @longest
+    and sizes_for(length, window_ratio).all(size => @windows.any(window => window.size == size))
+}
+
+fn size_for(length: Size) -> Size {
+  var size: Size = shortest_window
+  while size < length { size *= 2 }
+  size
+}
+
+fn sizes_for(length: Size, ratio: Int) -> List<Size> {
+  require ratio >= 2
+
+  var sizes = List<Size>(), size = size_for(length)
+  while size >= shortest_window {
+    sizes.insert(0, size)
+    size /= ratio
   }
 
-  Window { fft: Fft(size), size, weights, energy }
+  sizes
+}
+
+fn Window.new(size: Size, longest: Size) -> Window {
+  var weights = List.filled(min(size, longest), F32(0)), mark = Mark { weight: 1.0, energy: 0.0 }
+  var marks: List<Mark> = [mark]
+  shrink = shrink_of(size)
+  for n, edit weight in weights {
+    weight = F32(mark.weight)
+    mark = mark.next(shrink)
+    if (n + 1) % mark_spacing == 0 { marks.push(mark) }
+  }
+
+  Window { fft: Fft(size), size, weights, marks }
+}
+
+fn shrink_of(size: Size) -> F64 { (-window_fade / F64(size)).exp() }
+
+fn Mark.next(self, shrink: F64) -> Mark {
+  Mark { weight: @weight * shrink, energy: @energy + @weight * @weight }
+}
+
+// A window, cut to one signal's length.
+type View { window: read Window, length: Size, energy: F64 }
+
+fn Window.view(self, signal_length: Size) -> View {
+  (length, shrink) = (min(@size, signal_length), shrink_of(@size))
+  var mark = @marks[length / mark_spacing]
+  for _ in 0..length % mark_spacing { mark = mark.next(shrink) }
+  View { window: self, length, energy: mark.energy }
+}
+
+pub type Finder { views: List<View>, scratch: Scratch }
+
+// Prepares to search signals of one length.
+pub fn Finder.new(tables: Windows, length: Size) -> Finder {
+  require tables.can_search(length)
+
+  sizes = sizes_for(length, window_ratio)
+  var views = List<View>()
+  for window in tables.windows {
+    if sizes.has(window.size) { views.push(window.view(length)) }
+  }
+
+  Finder { views, scratch: Scratch(size_for(length)) }
 }
 
 // Returns the highest peaks, in order. Several of them may come from the same tone.
 pub fn Finder.find(edit self, signal: [F32]) -> List<Peak> {
   // The shorter windows go first, so that the longest has few bins that are high enough to look at.
   var highest = 0.0, found = List<List<Top>>()
-  for window in reverse @windows {
-    power = @scratch.measure(window.fft, signal[..window.weights.size], window.weights)
-    highest = max(highest, window.energy_of(largest(power)))
-    found.insert(0, tops_above(window.least_power(highest), power))
+  for view in @views {
+    power =
+      @scratch.measure(view.window.fft, signal[..view.length], view.window.weights[..view.length])
+    highest = max(highest, view.energy_of(largest(power)))
+    found.push(tops_above(view.least_power(highest), power))
   }
 
   var peaks = List<Peak>()
-  for i, window in @windows {
-    least_power = window.least_power(highest)
+  for i, view in reverse @views {
+    least_power = view.least_power(highest)
     for top in found[i] {
-      if top.here > least_power { peaks.push(window.peak_at(top)) }
+      if top.here > least_power { peaks.push(view.peak_at(top)) }
     }
   }
 
@@ -67,9 +134,9 @@ pub fn Finder.find(edit self, signal: [F32]) -> List<Peak> {
   peaks
 }
 
-fn Window.energy_of(self, power: F32) -> F64 { 2.0 * F64(power) / @energy }
+fn View.energy_of(self, power: F32) -> F64 { 2.0 * F64(power) / @energy }
 
-fn Window.least_power(self, highest: F64) -> F32 { F32(highest * least_share * @energy / 2.0) }
+fn View.least_power(self, highest: F64) -> F32 { F32(highest * least_share * @energy / 2.0) }
 
 // A bin that's no lower than those beside it, and the power in all three.
 type Top { bin: Size, below: F32, here: F32, above: F32 }
@@ -106,11 +173,11 @@ inline fn push_if_top(bin: Size, least_power: F32, power: [F32], edit tops: List
   }
 }
 
-fn Window.peak_at(self, top: Top) -> Peak {
+fn View.peak_at(self, top: Top) -> Peak {
   offset = offset_of_top(F64(top.below), F64(top.here), F64(top.above))
-  pitch = tau * (F64(top.bin) + offset) / F64(@size)
+  pitch = tau * (F64(top.bin) + offset) / F64(@window.size)
   Peak {
-    exponent: Complex { re: -window_fade / F64(@size), im: pitch },
+    exponent: Complex { re: -window_fade / F64(@window.size), im: pitch },
     energy: @energy_of(top.here),
   }
 }

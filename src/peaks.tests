@@ -2,7 +2,8 @@ import random
 import ./plain_peaks
 
 fn peaks_of(signal: [F32]) -> List<Peak> {
-  var finder = Finder(signal.size)
+  tables = Windows.for_one(signal.size)
+  var finder = Finder(tables, signal.size)
   finder.find(signal)
 }
 
@@ -34,5 +35,19 @@ test "the peaks are the plain version's, in its order" (seed: u16) {
   (length, pitch, level) = (1 + rng.below(1500), 3.0 * rng.float(), rng.normal())
   signal = List.filled_by(length, n => F32(rng.normal() + level * (pitch * F64(n)).sin()))
   var plain = plain_peaks.Finder(length)
-  expect peaks_of(signal) == plain.find(signal)
+  expected = plain.find(signal)
+  expect peaks_of(signal) == expected
+
+  shared_tables = Windows.for_batch([2000, 9000, 1, 1800])
+  var finder = Finder(shared_tables, length)
+  expect finder.find(signal) == expected
+}
+
+test "a batch shares only the tables that two of its lengths need" {
+  expect not Windows.for_batch([500]).can_search(500)
+  expect Windows.for_batch([500, 300]).can_search(500)
+    and not Windows.for_batch([500, 300]).can_search(501)
+  expect Windows.for_batch([5000, 300]).can_search(300)
+    and not Windows.for_batch([5000, 300]).can_search(5000)
+  expect not Windows.for_one(500).can_search(200)
 }

@@ -18,16 +18,17 @@ const least_overlap = 0.03
 
 const max_polishes = 8
 
-type Draft { residual: List<F32>, modes: List<Mode> = [] }
+// `error` is the residual's energy, as it was after the last pass over the modes.
+type Draft { residual: List<F32>, error: F64, modes: List<Mode> = [] }
 
 // Returns at most `count` modes, strongest first.
-pub fn propose(take signal: List<F32>, count: Size) -> List<Mode> {
+pub fn propose(take signal: List<F32>, count: Size, edit finder: Finder) -> List<Mode> {
   if signal.is_empty() { return [] }
   length = signal.size
-  var finder = Finder(length), draft = Draft { residual: signal }
+  var draft = Draft { error: energy_of(signal), residual: signal }
 
   // With less error than this, every sample would round to the right whole number.
-  while draft.modes.size < count and draft.error() >= 0.25 {
+  while draft.modes.size < count and draft.error >= 0.25 {
     found = draft.modes.size
     draft.add_modes(finder.find(draft.residual), count)
     if draft.modes.size == found { break }
@@ -37,11 +38,11 @@ pub fn propose(take signal: List<F32>, count: Size) -> List<Mode> {
   draft.modes.sorted_by(mode => -fit.energy(mode, length))
 }
 
-fn Draft.error(self) -> F64 { F64(math.dot(@residual, @residual)) }
+fn energy_of(signal: [F32]) -> F64 { F64(math.dot(signal, signal)) }
 
 fn Draft.add_modes(edit self, peaks: [Peak], count: Size) {
   first_new = @modes.size
-  negligible = negligible_share * @error()
+  negligible = negligible_share * @error
   for peak in peaks {
     if @modes.size == count { break }
 
@@ -53,14 +54,17 @@ fn Draft.add_modes(edit self, peaks: [Peak], count: Size) {
     oscillator.add(negated(mode), edit @residual)
     @modes.push(mode)
   }
+
+  @error = energy_of(@residual)
 }
 
 // Fits every mode again, for as long as that removes a good part of the error.
 fn Draft.polish(edit self) {
   for _ in 0..max_polishes {
-    error = @error()
-    for index in 0..@modes.size { @refit(@group_of(index), negligible_share * error) }
-    if @error() >= 0.75 * error { break }
+    before = @error
+    for index in 0..@modes.size { @refit(@group_of(index), negligible_share * before) }
+    @error = energy_of(@residual)
+    if @error >= 0.75 * before { break }
   }
 }
 

@@ -136,14 +136,27 @@ inline fn row_at(frames: [u8], at: Size) -> [Sample; 16] {
   row
 }
 
+// Returns a file's length in samples, if its first bytes say so and it's large enough to hold them.
+pub fn stated_length(start: [u8], file_size: Size) -> Size? {
+  format = read_format(find_chunk(start, "fmt ")) catch _ { return none }
+  (at, size) = locate_chunk(start, "data") catch _ { return none }
+  if at + size > file_size { return none }
+  Size.of(size / (format.channels * format.encoding.width))
+}
+
 fn find_chunk(file: [u8], name: [u8]) -> [u8] fails Problem {
+  (at, size) = locate_chunk(file, name)
+  file.slice(at, at + size) else fail :truncated
+}
+
+// Returns where a chunk's body starts, and the size that it claims.
+fn locate_chunk(file: [u8], name: [u8]) -> (Size, u32) fails Problem {
   var at: Size = 12
   loop {
     header = file.slice(at, at + 8) else fail :truncated
-    size = Int(header.load_le32(4))
-    body = file.slice(at + 8, at + 8 + size) else fail :truncated
-    if header[..4] == name { return body }
-    at += 8 + size + size % 2  // A chunk of odd size is padded.
+    size = header.load_le32(4)
+    if header[..4] == name { return (at + 8, size) }
+    at += 8 + Int(size) + Int(size) % 2  // A chunk of odd size is padded.
   }
 }
 
