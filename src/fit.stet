@@ -7,6 +7,7 @@
 // With m modes there are 4m unknowns. The first 2m are the real and imaginary parts of each
 // amplitude. The rest are those of each slope, which multiplies n * e^(exponent * n), and so stands
 // for a small move of that exponent.
+import arrays
 import math { pi }
 import ./complex { Complex }
 import ./oscillator { Mode, power_sums }
@@ -54,10 +55,17 @@ pub fn refine(residual: [F32], modes: [Mode], least_gain: F64) -> List<Mode>? {
 fn try_exponents(residual: [F32], subtracted: [Mode], exponents: [Complex]) -> Trial {
   count = exponents.size
   var products = [[0.0; max_unknowns]; max_unknowns], sums = [0.0; max_unknowns]
+  own = pairings_of(exponents, residual.size)
   for i, exponent in exponents {
     var measured = oscillator.correlate(residual, exponent)
-    for mode in subtracted {
-      pairing = Pairing(exponent, mode.exponent, residual.size)
+    for j, mode in subtracted {
+      if mode.amplitude == complex.zero { continue }
+      pairing = if mode.exponent == exponents[j] {
+        own[i][j]
+      } else {
+        Pairing(exponent, mode.exponent, residual.size)
+      }
+
       for order in 0..2 { measured[order] += pairing.sum(order, mode.amplitude) }
     }
 
@@ -65,12 +73,11 @@ fn try_exponents(residual: [F32], subtracted: [Mode], exponents: [Complex]) -> T
       put(edit sums, order * count + i, measured[order].conjugate())
     }
 
-    for j, other in exponents {
-      pairing = Pairing(exponent, other, residual.size)
+    for j in 0..count {
       for row_order in 0..2 {
         for order in 0..2 {
           for part, unit in [complex.one, Complex { re: 0.0, im: 1.0 }] {
-            product = pairing.sum(row_order + order, unit).conjugate()
+            product = own[i][j].sum(row_order + order, unit).conjugate()
             put(edit products[2 * (row_order * count + j) + part], order * count + i, product)
           }
         }
@@ -94,6 +101,25 @@ fn Pairing.new(exponent: Complex, other: Complex, length: Size) -> Pairing {
     alike: power_sums(exponent + other, length),
     opposed: power_sums(exponent + other.conjugate(), length),
   }
+}
+
+// Pairs each exponent with each. Swapping two only conjugates their opposed sums.
+fn pairings_of(exponents: [Complex], length: Size) -> [[Pairing; max_modes]; max_modes] {
+  unused = Pairing { alike: [complex.zero; 3], opposed: [complex.zero; 3] }
+  var pairings = [[unused; max_modes]; max_modes]
+  for i, exponent in exponents {
+    for j in 0..=i {
+      pairing = Pairing(exponent, exponents[j], length)
+      pairings[j][i] = Pairing {
+        ..pairing,
+        opposed: arrays.map(pairing.opposed, sum => sum.conjugate()),
+      }
+
+      pairings[i][j] = pairing
+    }
+  }
+
+  pairings
 }
 
 // Returns the sum of n^order * e^(exponent * n) times the other's wave, at this amplitude.
@@ -175,7 +201,7 @@ pub fn bandwidth(exponent: Complex, length: Size) -> F64 { 2.0 / F64(length) - e
 
 // Solves the first `size` normal equations by elimination, which needs no pivots since the matrix
 // is positive definite.
-fn solve(
+simd fn solve(
   products: Matrix,
   sums: Vector,
   size: Size,
@@ -191,10 +217,13 @@ fn solve(
       + scale * (least_damping + if row >= first_damped { damping } else { 0.0 })
   }
 
+  // Whole rows are quicker to subtract, and what that leaves before the pivot is never read.
   for pivot in 0..size {
+    var above = [0.0; max_unknowns]
+    for column in 0..max_unknowns { above[column] = matrix[pivot][column] }
     for row in pivot + 1..size {
       factor = matrix[row][pivot] / matrix[pivot][pivot]
-      for column in pivot..size { matrix[row][column] -= factor * matrix[pivot][column] }
+      for column in 0..max_unknowns { matrix[row][column] -= factor * above[column] }
       rest[row] -= factor * rest[pivot]
     }
   }
