@@ -2,6 +2,7 @@
 import cli
 import cores
 import io
+import tasks
 import unicode
 import ./packing { Budget, Packing }
 import ./peaks { Windows }
@@ -16,6 +17,13 @@ pub data Entry { name: Text, outcome: Outcome }
 // Two recordings whose sounds would be saved under one name.
 pub data Clash { first: Text, second: Text }
 
+// A recording's entry in the report, and its file if it has one to save.
+type Draft { entry: Entry, file: List<u8>?, budget: Budget }
+
+// With fewer groups than this, one core could be left with much of the work at the end.
+const groups_per_core = 16
+const max_group_size = 8
+
 pub fn pack_all(files: [cli.File], folder: Path, budget: Budget, attack: Duration) -> List<Entry> {
   // Names are compared as a disk that ignores case would compare them.
   var owners = Map<Text, Text>()
@@ -27,17 +35,15 @@ pub fn pack_all(files: [cli.File], folder: Path, budget: Budget, attack: Duratio
 
   io.make_folders(folder)
   tables = Windows.for_batch(cores.map(files, file => guess_length(file.path())))
-  cores.map(files, file => {
-    target: Path = "{folder}/{stored_name(file.text())}"
-    outcome = pack_file(file.path(), target, budget, attack, tables) catch failure {
-      match failure {
-        wav.Problem(problem) => Outcome.failed("{file.text()}: {problem.message}")
-        io.Error(e) => Outcome.failed("{e.unquoted()}")
-      }
-    }
 
-    Entry { name: file.text(), outcome }
+  // A core that waits for the disk is idle, so each packs a few files and then saves them together.
+  group_size = (files.size / (groups_per_core * cores.count())).clamp(1, max_group_size)
+  groups = cores.map(files.chunks(group_size).list(), group => {
+    drafts = group.map(file => prepare(file, folder, budget, attack, tables))
+    tasks.map(drafts, draft => finish(draft, folder))
   })
+
+  groups.flatten()
 }
 
 // Returns how long a recording is, or 0 if that can't be told from a quick look. A pipe is
@@ -54,28 +60,68 @@ fn guess_length(source: Path) -> Size {
   }
 }
 
+fn prepare(
+  source: cli.File,
+  folder: Path,
+  budget: Budget,
+  attack: Duration,
+  tables: Windows,
+) -> Draft {
+  name = source.text()
+  (file, outcome) = pack_file(
+    source.path(),
+    target_of(name, folder),
+    budget,
+    attack,
+    tables,
+  ) catch failure {
+    (
+      none,
+      match failure {
+        wav.Problem(problem) => Outcome.failed("{name}: {problem.message}")
+        io.Error(e) => Outcome.failed("{e.unquoted()}")
+      },
+    )
+  }
+
+  Draft { entry: Entry { name, outcome }, file, budget }
+}
+
+fn finish(draft: Draft, folder: Path) -> Entry {
+  claim before io.save(_, contents) { contents.size <= draft.budget }
+
+  if draft.file is some(file) {
+    io.save(target_of(draft.entry.name, folder), file) catch e {
+      return Entry { name: draft.entry.name, outcome: :failed("{e.unquoted()}") }
+    }
+  }
+
+  draft.entry
+}
+
 fn pack_file(
   source: Path,
   target: Path,
   budget: Budget,
   attack: Duration,
   tables: Windows,
-) -> Outcome {
-  claim before io.save(_, contents) { contents.size <= budget }
-
+) -> (List<u8>?, Outcome) {
   recording = wav.decode(io.read(source))
   if io.is_same_file(source, target) { fail io.error(target, :exists) }
   Packing { sound: packed, played } = packing.pack(recording, budget, attack, tables)
   file = sound.encode(packed)
-  io.save(target, file)
   measured = quality.measure(recording, packed, played)
-  :packed(Packed {
+  outcome = Outcome.packed(Packed {
     bytes: file.size,
     tones: packed.tones.size,
     decibels: measured.decibels(),
     verdict: measured.verdict(is_full: file.size + sound.tone_size > budget),
   })
+
+  (file, outcome)
 }
+
+fn target_of(source: Str, folder: Path) -> Path { "{folder}/{stored_name(source)}" }
 
 fn stored_name(source: Str) -> Text {
   (before, after) = source.cut_last('/')
