@@ -6,9 +6,9 @@
 import math { tau }
 import ./complex
 
-const lanes = 16
+pub const lanes = 16
 
-type Row = [F32; lanes]
+pub type Row = [F32; lanes]
 type Point { re: F32, im: F32 }
 type Points { re: Row, im: Row }
 
@@ -16,18 +16,18 @@ const zeros = Points { re: [0.0; lanes], im: [0.0; lanes] }
 
 // The tables for one size of transform. Turn k is k steps of `size` around the circle.
 pub type Fft {
-  half: Size,
+  pub readonly half: Size,
   turns: List<Points>,        // the first `half` turns
   first_turns: List<Points>,  // those of the first four halvings, in the order that they're used
   later_turns: List<Point>,   // every 32nd, for the other halvings
   places: List<u32>,          // where each row of bins ends up
 }
 
-// Room for transforms of up to some size.
-pub type Scratch { rows: List<Points>, power: List<F32> }
+// Room for transforms of up to some size, which holds the last one's points.
+pub type Scratch { rows: List<Points> }
 
 pub fn Scratch.new(size: Size) -> Scratch {
-  Scratch { rows: List.filled(size / 2 / lanes, zeros), power: List.filled(size / 2 + 1, F32(0)) }
+  Scratch { rows: List.filled(size.ceil_div(2 * lanes), zeros) }
 }
 
 pub fn Fft.new(size: Size) -> Fft {
@@ -60,7 +60,8 @@ pub fn Fft.new(size: Size) -> Fft {
   }
 
   later_turns = List.filled_by(rows / 2, i => point_at(turns, 2 * lanes * i))
-  Fft { half, turns, first_turns, later_turns, places: reversed_order(rows) }
+  places = if rows < lanes { List.filled_by(turns.size, n => u32(n)) } else { reversed_order(rows) }
+  Fft { half, turns, first_turns, later_turns, places }
 }
 
 inline fn point_at(rows: [Points], at: Size) -> Point {
@@ -74,21 +75,17 @@ fn reversed_order(count: Size) -> List<u32> {
   order
 }
 
-// Returns the squared size of each bin, from 0 to half the sample rate. The samples are multiplied
-// by the window, and padded with zeros.
-pub fn Scratch.measure(edit self, fft: Fft, samples: [F32], window: [F32]) -> edit [F32] {
+// Transforms the samples, multiplied by the window and padded with zeros.
+pub fn Scratch.transform(edit self, fft: Fft, samples: [F32], window: [F32]) {
   require samples.size == window.size, samples.size <= 2 * fft.half
 
-  if fft.half < lanes * lanes {
-    fft.measure_few(samples, window, edit @power)
+  edit rows = @rows[..fft.places.size]
+  if rows.size < lanes {
+    fft.transform_few(samples, window, edit rows)
   } else {
-    edit rows = @rows[..fft.half / lanes]
     first_halvings(samples, window, fft.first_turns, edit rows)
     later_halvings(edit rows, fft.later_turns, 1)
-    fft.separate(rows, edit @power)
   }
-
-  @power[..fft.half + 1]
 }
 
 // Leaves row n with point n of each of the sixteen transforms.
@@ -257,27 +254,36 @@ inline fn halve_column<n>(
   for i in 0..n { rows[column + i * gap] = own[i] }
 }
 
-simd fn Fft.separate(self, rows: [Points], edit power: [F32]) {
-  for n, place in @places {
-    // Bin k pairs with bin `half` - k, which is in one of these two rows.
-    own = rows[place]
-    first = rows[@places[if n == 0 { 0 } else { rows.size - n }]]
-    rest = rows[@places[rows.size - n - 1]]
-    turns = @turns[n]
-    var mirrored = zeros
-    for k in 0..lanes {
-      mirrored.re[k] = if k == 0 { first.re[0] } else { rest.re[(lanes - k) % lanes] }
-    }
+// Returns the squared size of a bin, from 0 to half the sample rate. The spectrum isn't stored,
+// since each bin is only looked at once.
+pub fn Scratch.power(self, fft: Fft, bin: Size) -> F32 {
+  require bin <= fft.half
 
-    for k in 0..lanes {
-      mirrored.im[k] = if k == 0 { first.im[0] } else { rest.im[(lanes - k) % lanes] }
-    }
+  own = @point(fft, bin % fft.half)
+  if bin == fft.half { return (own.re - own.im) * (own.re - own.im) }
+  power_of(own, @point(fft, (fft.half - bin) % fft.half), point_at(fft.turns, bin))
+}
 
-    edit out = power.chunk(n, lanes)
-    for k in 0..lanes { out[k] = power_of(own.at(k), mirrored.at(k), turns.at(k)) }
+fn Scratch.point(self, fft: Fft, k: Size) -> Point { @rows[fft.places[k / lanes]].at(k % lanes) }
+
+// The same for the nth whole row of bins below half the sample rate.
+pub inline fn Scratch.power_row(self, fft: Fft, n: Size) -> Row {
+  // Bin k pairs with bin `half` - k, which is in one of these two rows.
+  count = fft.places.size
+  first = @rows[fft.places[if n == 0 { 0 } else { count - n }]]
+  rest = @rows[fft.places[count - n - 1]]
+  (own, turns) = (@rows[fft.places[n]], fft.turns[n])
+  var mirrored = zeros, power = [F32(0); lanes]
+  for k in 0..lanes {
+    mirrored.re[k] = if k == 0 { first.re[0] } else { rest.re[(lanes - k) % lanes] }
   }
 
-  set_ends(rows[0].at(0), edit power[..@half + 1])
+  for k in 0..lanes {
+    mirrored.im[k] = if k == 0 { first.im[0] } else { rest.im[(lanes - k) % lanes] }
+  }
+
+  for k in 0..lanes { power[k] = power_of(own.at(k), mirrored.at(k), turns.at(k)) }
+  power
 }
 
 inline fn Points.at(self, k: Int) -> Point { Point { re: @re[k], im: @im[k] } }
@@ -291,13 +297,8 @@ inline fn power_of(own: Point, mirrored: Point, turn: Point) -> F32 {
   0.25 * (bin_re * bin_re + bin_im * bin_im)
 }
 
-fn set_ends(first: Point, edit power: [F32]) {
-  power[0] = (first.re + first.im) * (first.re + first.im)
-  power[power.size - 1] = (first.re - first.im) * (first.re - first.im)
-}
-
 // A transform that's too small to fill the lanes is done a point at a time.
-fn Fft.measure_few(self, samples: [F32], window: [F32], edit power: [F32]) {
+fn Fft.transform_few(self, samples: [F32], window: [F32], edit rows: [Points]) {
   var points = List.filled(@half, Point { re: 0.0, im: 0.0 }), apart = @half / 2
   for n, sample in samples {
     if n % 2 == 0 {
@@ -324,10 +325,8 @@ fn Fft.measure_few(self, samples: [F32], window: [F32], edit power: [F32]) {
     apart /= 2
   }
 
-  places = reversed_order(@half)
-  for k in 1..@half {
-    power[k] = power_of(points[places[k]], points[places[@half - k]], point_at(@turns, k))
+  for k, place in reversed_order(@half) {
+    (rows[k / lanes].re[k % lanes], rows[k / lanes].im[k % lanes]) =
+      (points[place].re, points[place].im)
   }
-
-  set_ends(points[0], edit power[..@half + 1])
 }

@@ -3,7 +3,7 @@
 import math { tau }
 import parallel
 import ./complex { Complex }
-import ./fft { Fft, Scratch }
+import ./fft { Fft, Scratch, lanes }
 
 // A guess at a mode's exponent, and about how much energy that mode would remove.
 pub data Peak { exponent: Complex, energy: F64 }
@@ -116,10 +116,8 @@ pub fn Finder.find(edit self, signal: [F32]) -> List<Peak> {
   // The shorter windows go first, so that the longest has few bins that are high enough to look at.
   var highest = 0.0, found = List<List<Top>>()
   for view in @views {
-    power =
-      @scratch.measure(view.window.fft, signal[..view.length], view.window.weights[..view.length])
-    highest = max(highest, view.energy_of(largest(power)))
-    found.push(tops_above(view.least_power(highest), power))
+    @scratch.transform(view.window.fft, signal[..view.length], view.window.weights[..view.length])
+    found.push(view.tops(@scratch, edit highest))
   }
 
   var peaks = List<Peak>()
@@ -141,36 +139,64 @@ fn View.least_power(self, highest: F64) -> F32 { F32(highest * least_share * @en
 // A bin that's no lower than those beside it, and the power in all three.
 type Top { bin: Size, below: F32, here: F32, above: F32 }
 
-simd fn tops_above(least_power: F32, power: [F32]) -> List<Top> {
-  var tops = List<Top>(), at: Size = 1
-  push_if_top(0, least_power, power, edit tops)
-  while at + 17 <= power.size {
-    var found: u32 = 0
-    for k in 0..16 {
-      here = power[at + k]
-      is_top = (here > least_power) & (here >= power[at + k - 1]) & (here >= power[at + k + 1])
-      found |= if is_top { u32(1) << k } else { 0 }
-    }
+// Returns the tops that are high enough beside the highest energy up to there, which it raises.
+simd fn View.tops(self, spectrum: Scratch, edit highest: F64) -> List<Top> {
+  fft = @window.fft
+  var tops = List<Top>(), least_power = @least_power(highest)
 
-    while found != 0 {
-      push_if_top(at + found.trailing_zeros(), least_power, power, edit tops)
-      found &= found - 1
-    }
-
-    at += 16
-  }
-
-  for bin in at..power.size { push_if_top(bin, least_power, power, edit tops) }
-  tops
-}
-
-inline fn push_if_top(bin: Size, least_power: F32, power: [F32], edit tops: List<Top>) {
   // The spectrum is mirrored at both ends.
-  last = power.size - 1
-  (below, here, above) = (power[(bin - 1).abs()], power[bin], power[last - (last - bin - 1).abs()])
-  if here > least_power and here >= below and here >= above {
-    tops.push(Top { bin, below, here, above })
+  rows = fft.half / lanes
+  if rows > 0 {
+    var before = [spectrum.power(fft, 1); lanes], row = spectrum.power_row(fft, 0)
+    last = spectrum.power(fft, fft.half)
+    for n in 0..rows {
+      after = if n + 1 < rows { spectrum.power_row(fft, n + 1) } else { [last; lanes] }
+      var below = [F32(0); lanes], above = [F32(0); lanes], found: u32 = 0
+      for k in 0..lanes {
+        below[k] = if k == 0 { before[lanes - 1] } else { row[(k + lanes - 1) % lanes] }
+      }
+
+      for k in 0..lanes {
+        above[k] = if k == lanes - 1 { after[0] } else { row[(k + 1) % lanes] }
+      }
+
+      for k in 0..lanes {
+        is_top = (row[k] > least_power) & (row[k] >= below[k]) & (row[k] >= above[k])
+        found |= if is_top { u32(1) << k } else { 0 }
+      }
+
+      if found != 0 {
+        three = [below, row, above]
+        while found != 0 {
+          k = found.trailing_zeros()
+          tops.push(Top {
+            bin: lanes * n + k,
+            below: three[0][k],
+            here: three[1][k],
+            above: three[2][k],
+          })
+
+          highest = max(highest, @energy_of(three[1][k]))
+          found &= found - 1
+        }
+
+        least_power = @least_power(highest)
+      }
+
+      (before, row) = (row, after)
+    }
   }
+
+  for bin in lanes * rows..=fft.half {
+    (below, here) = (spectrum.power(fft, (bin - 1).abs()), spectrum.power(fft, bin))
+    above = spectrum.power(fft, fft.half - (fft.half - bin - 1).abs())
+    if here >= below and here >= above {
+      tops.push(Top { bin, below, here, above })
+      highest = max(highest, @energy_of(here))
+    }
+  }
+
+  tops
 }
 
 fn View.peak_at(self, top: Top) -> Peak {
@@ -186,20 +212,4 @@ fn View.peak_at(self, top: Top) -> Peak {
 fn offset_of_top(below: F64, here: F64, above: F64) -> F64 {
   curve = here * (above + below) - 2.0 * above * below
   if curve > 0.0 { 0.5 * here * (above - below) / curve } else { 0.0 }
-}
-
-simd fn largest(power: [F32]) -> F32 {
-  var lanes = [F32(0); 16], at: Size = 0
-  while at + 16 <= power.size {
-    for k in 0..16 {
-      lanes[k] = if power[at + k] > lanes[k] { power[at + k] } else { lanes[k] }
-    }
-
-    at += 16
-  }
-
-  var top = F32(0)
-  for value in lanes { top = max(top, value) }
-  for value in power[at..] { top = max(top, value) }
-  top
 }
