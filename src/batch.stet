@@ -4,6 +4,7 @@ import cores
 import io
 import tasks
 import unicode
+import ./agenda { Agenda, Jobs }
 import ./packing { Budget, Packing }
 import ./peaks { Windows }
 import ./quality { Verdict }
@@ -20,10 +21,6 @@ pub data Clash { first: Text, second: Text }
 // A recording's entry in the report, and its file if it has one to save.
 type Draft { entry: Entry, file: List<u8>?, budget: Budget }
 
-// With fewer groups than this, one core could be left with much of the work at the end.
-const groups_per_core = 16
-const max_group_size = 8
-
 pub fn pack_all(files: [cli.File], folder: Path, budget: Budget, attack: Duration) -> List<Entry> {
   // Names are compared as a disk that ignores case would compare them.
   var owners = Map<Text, Text>()
@@ -34,16 +31,26 @@ pub fn pack_all(files: [cli.File], folder: Path, budget: Budget, attack: Duratio
   }
 
   io.make_folders(folder)
-  tables = Windows.for_batch(cores.map(files, file => guess_length(file.path())))
+  lengths = cores.map(files, file => guess_length(file.path()))
+  tables = Windows.for_batch(lengths)
+  count = cores.count().clamp(1, max(files.size, 1))
+  shares = with Jobs = Agenda(lengths, count) {
+    cores.map(List.filled_by(count, core => core), core => {
+      var entries = List<(Size, Entry)>()
+      loop {
+        group = Jobs.next(core)
+        if group.is_empty() { break }
+        drafts = group.map(at => prepare(files[at], folder, budget, attack, tables))
+        for i, entry in tasks.map(drafts, draft => finish(draft, folder)) {
+          entries.push((group[i], entry))
+        }
+      }
 
-  // A core that waits for the disk is idle, so each packs a few files and then saves them together.
-  group_size = (files.size / (groups_per_core * cores.count())).clamp(1, max_group_size)
-  groups = cores.map(files.chunks(group_size).list(), group => {
-    drafts = group.map(file => prepare(file, folder, budget, attack, tables))
-    tasks.map(drafts, draft => finish(draft, folder))
-  })
+      entries
+    })
+  }
 
-  groups.flatten()
+  shares.flatten().sorted_by(((at, _)) => at).map(((_, entry)) => entry)
 }
 
 // Returns how long a recording is, or 0 if that can't be told from a quick look. A pipe is
