@@ -5,11 +5,11 @@ import io
 import tasks
 import unicode
 import ./agenda { Agenda, Jobs }
-import ./packing { Budget, Packing }
+import ./packing { Budget, Workspace }
 import ./peaks { Windows }
 import ./quality { Verdict }
 import ./sound
-import ./wav
+import ./wav { Sample }
 
 pub data Packed { bytes: Size, tones: Size, decibels: F64?, verdict: Verdict }
 pub type Outcome = packed(Packed) | failed(Text)
@@ -20,6 +20,16 @@ pub data Clash { first: Text, second: Text }
 
 // A recording's entry in the report, and its file if it has one to save.
 type Draft { entry: Entry, file: List<u8>?, budget: Budget }
+
+// What one core needs. It keeps its lists from one recording to the next.
+type Packer {
+  folder: Path,
+  budget: Budget,
+  attack: Duration,
+  tables: read Windows,
+  samples: List<Sample>,
+  workspace: Workspace,
+}
 
 pub fn pack_all(files: [cli.File], folder: Path, budget: Budget, attack: Duration) -> List<Entry> {
   // Names are compared as a disk that ignores case would compare them.
@@ -36,17 +46,8 @@ pub fn pack_all(files: [cli.File], folder: Path, budget: Budget, attack: Duratio
   count = cores.count().clamp(1, max(files.size, 1))
   shares = with Jobs = Agenda(lengths, count) {
     cores.map(List.filled_by(count, core => core), core => {
-      var entries = List<(Size, Entry)>()
-      loop {
-        group = Jobs.next(core)
-        if group.is_empty() { break }
-        drafts = group.map(at => prepare(files[at], folder, budget, attack, tables))
-        for i, entry in tasks.map(drafts, draft => finish(draft, folder)) {
-          entries.push((group[i], entry))
-        }
-      }
-
-      entries
+      var packer = Packer { folder, budget, attack, tables, samples: [], workspace: Workspace() }
+      packer.pack_share(files, core)
     })
   }
 
@@ -67,21 +68,23 @@ fn guess_length(source: Path) -> Size {
   }
 }
 
-fn prepare(
-  source: cli.File,
-  folder: Path,
-  budget: Budget,
-  attack: Duration,
-  tables: Windows,
-) -> Draft {
+// Packs recordings until none are left, and returns their positions and entries.
+fn Packer.pack_share(edit self, files: [cli.File], core: Int) -> List<(Size, Entry)> {
+  var entries = List<(Size, Entry)>()
+  folder = copy @folder
+  loop {
+    group = Jobs.next(core)
+    if group.is_empty() { return entries }
+    drafts = group.map(at => @prepare(files[at]))
+    for i, entry in tasks.map(drafts, draft => finish(draft, folder)) {
+      entries.push((group[i], entry))
+    }
+  }
+}
+
+fn Packer.prepare(edit self, source: cli.File) -> Draft {
   name = source.text()
-  (file, outcome) = pack_file(
-    source.path(),
-    target_of(name, folder),
-    budget,
-    attack,
-    tables,
-  ) catch failure {
+  (file, outcome) = @pack_file(source.path(), target_of(name, @folder)) catch failure {
     (
       none,
       match failure {
@@ -91,7 +94,7 @@ fn prepare(
     )
   }
 
-  Draft { entry: Entry { name, outcome }, file, budget }
+  Draft { entry: Entry { name, outcome }, file, budget: @budget }
 }
 
 fn finish(draft: Draft, folder: Path) -> Entry {
@@ -106,23 +109,18 @@ fn finish(draft: Draft, folder: Path) -> Entry {
   draft.entry
 }
 
-fn pack_file(
-  source: Path,
-  target: Path,
-  budget: Budget,
-  attack: Duration,
-  tables: Windows,
-) -> (List<u8>?, Outcome) {
-  recording = wav.decode(io.read(source))
+fn Packer.pack_file(edit self, source: Path, target: Path) -> (List<u8>?, Outcome) {
+  recording = wav.decode(io.read(source), replace(edit @samples, []))
   if io.is_same_file(source, target) { fail io.error(target, :exists) }
-  Packing { sound: packed, played } = packing.pack(recording, budget, attack, tables)
+  packed = @workspace.pack(recording, @budget, @attack, @tables)
   file = sound.encode(packed)
-  measured = quality.measure(recording, packed, played)
+  measured = quality.measure(recording, packed, edit @workspace.misses)
+  @samples = take recording.samples
   outcome = Outcome.packed(Packed {
     bytes: file.size,
     tones: packed.tones.size,
     decibels: measured.decibels(),
-    verdict: measured.verdict(is_full: file.size + sound.tone_size > budget),
+    verdict: measured.verdict(is_full: file.size + sound.tone_size > @budget),
   })
 
   (file, outcome)

@@ -23,11 +23,17 @@ pub type Fft {
   places: List<u32>,          // where each row of bins ends up
 }
 
-// Room for transforms of up to some size, which holds the last one's points.
+// Holds the last transform's points, and grows to fit.
 pub type Scratch { rows: List<Points> }
 
-pub fn Scratch.new(size: Size) -> Scratch {
-  Scratch { rows: List.filled(size.ceil_div(2 * lanes), zeros) }
+pub fn Scratch.new() -> Scratch { Scratch { rows: [] } }
+
+// Growing once, to the largest size, leaves no smaller lists behind.
+pub fn Scratch.make_room(edit self, fft: Fft) {
+  if @rows.size < fft.places.size {
+    @rows = []
+    @rows = List.filled(fft.places.size, zeros)
+  }
 }
 
 pub fn Fft.new(size: Size) -> Fft {
@@ -79,6 +85,7 @@ fn reversed_order(count: Size) -> List<u32> {
 pub fn Scratch.transform(edit self, fft: Fft, samples: [F32], window: [F32]) {
   require samples.size == window.size, samples.size <= 2 * fft.half
 
+  @make_room(fft)
   edit rows = @rows[..fft.places.size]
   if rows.size < lanes {
     fft.transform_few(samples, window, edit rows)

@@ -23,7 +23,7 @@ fn spectrum(edit scratch: Scratch, size: Size, samples: [F32], window: [F32]) ->
 
 test "the FFT matches the plain transform, whatever it measured before" {
   size = each(2, 4, 8, 16, 32, 64, 128, 512)
-  var rng = random.new(size), scratch = Scratch(size)
+  var rng = random.new(size), scratch = Scratch()
   for length in [size, size - 1, size / 2, 0] {
     samples = List.filled_by(length, _ => F32(rng.normal()))
     window = List.filled_by(length, _ => F32(rng.float()))
@@ -36,7 +36,7 @@ test "the FFT matches the plain transform, whatever it measured before" {
 }
 
 test "each bin has the very bits of the Stockham version's" {
-  var rng = random.new(1), scratch = Scratch(16_384)
+  var rng = random.new(1), scratch = Scratch()
   for size in [each(512, 1024, 2048, 4096, 16_384), 256, 16] {
     var plain = plain_fft.Fft(size)
     for length in [size, size - 1, size / 2 + 3] {

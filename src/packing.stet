@@ -1,11 +1,12 @@
 // Reduces a recording to a sound that fits a budget.
 import ./attack
+import ./fft { Scratch }
 import ./peaks { Finder, Windows }
-import ./residual { Residual }
+import ./residual { Near, Residual }
 import ./search
 import ./sound { Sound, overhead, tone_size }
 import ./tone
-import ./wav { Length, Rate, Recording, Sample, full_scale }
+import ./wav { Length, Rate, Recording, Sample, clip }
 
 // No WAV file is larger than the upper limit.
 pub type Budget = Int where overhead <= it <= 1 << 32, "has to be from 26 bytes to 4 GiB"
@@ -16,20 +17,23 @@ const onset_ratio = 10
 // The search compares each of its modes with all the others, so a large budget is spent in parts.
 const max_modes_at_once = 128
 
-// A sound, and the samples that it plays at its original tuning.
-pub data Packing { sound: Sound, played: List<i32> }
+// The lists that a core reuses from one recording to the next. After `pack`, `misses` says how far
+// the sound's playback is from each of the recording's samples.
+pub type Workspace { pub misses: List<Near>, signal: List<F32>, scratch: Scratch }
+
+pub fn Workspace.new() -> Workspace { Workspace { misses: [], signal: [], scratch: Scratch() } }
 
 // `tables` only saves time. If they don't suit the recording, it gets its own.
-pub fn pack(
+pub fn Workspace.pack(
+  edit self,
   recording: Recording,
   budget: Budget,
   attack_time: Duration,
   tables: Windows = Windows.for_batch([]),
-) -> Packing {
-  spec sound = result.sound
-  claim sound.length == recording.samples.size and sound.rate == recording.rate
-  claim overhead + sound.attack.codes.size + tone_size * sound.tones.size <= budget
-  claim sound.attack == attack.compress(recording.samples[sound.silence..sound.tones_start()])
+) -> Sound {
+  claim result.length == recording.samples.size and result.rate == recording.rate
+  claim overhead + result.attack.codes.size + tone_size * result.tones.size <= budget
+  claim result.attack == attack.compress(recording.samples[result.silence..result.tones_start()])
 
   samples = recording.samples[..]
 
@@ -40,12 +44,14 @@ pub fn pack(
   silence = if onset(samples) is some(at) { max(at - wanted / 8, 0) } else { samples.size }
   end = min(silence + wanted, samples.size)
   (ringing, room) = (samples[end..], (budget - overhead - (end - silence)) / tone_size)
-  residual = if room == 0 {
-    Residual(ringing)
-  } else if tables.can_search(ringing.size) {
-    subtract_tones(ringing, room, tables)
-  } else {
-    subtract_tones(ringing, room, Windows.for_one(ringing.size))
+  @misses.clear()
+  @misses.reserve(samples.size)
+  var residual = Residual(ringing, replace(edit @misses, []))
+  if tables.can_search(ringing.size) {
+    @subtract_tones(edit residual, room, Finder(tables, ringing.size))
+  } else if room > 0 {
+    own_tables = Windows.for_one(ringing.size)
+    @subtract_tones(edit residual, room, Finder(own_tables, ringing.size))
   }
 
   packed = Sound {
@@ -56,20 +62,15 @@ pub fn pack(
     tones: residual.tones,
   }
 
-  Packing { played: played_by(packed, ringing, residual), sound: packed }
-}
+  @misses = residual.into_misses(ringing)
+  @misses.grow_by(end, 0)
+  @misses.copy_items(0, end, ringing.size)
+  for n, sample in samples[..end] {
+    @misses[n] = if n < silence { sample } else { sample - clip(packed.attack.sample(n - silence)) }
+  }
 
-// The tones add up to what they took from the recording, so they needn't be played again.
-simd fn played_by(sound: Sound, ringing: [Sample], residual: Residual) -> List<i32> {
-  var played = List<i32>()
-  played.reserve(sound.length)
-  played.grow_by(sound.silence, 0)
-  for i in 0..sound.attack.codes.size { played.push(clip(sound.attack.sample(i))) }
-  residual.push_each(edit played, (i, left) => clip(Int(ringing[i]) - left))
-  played
+  packed
 }
-
-fn clip(level: Int) -> i32 { i32(level.clamp(-full_scale, full_scale - 1)) }
 
 fn samples_in(time: Duration, rate: Rate) -> Length {
   (time.float_seconds() * F64(rate)).round().to_int_clamped(0, wav.max_length)
@@ -83,30 +84,30 @@ simd fn onset(samples: [Sample]) -> Size? {
 }
 
 // Subtracts tones one at a time, until there are `room` of them or no more can be found that help.
-fn subtract_tones(ringing: [Sample], room: Size, tables: Windows) -> Residual {
-  claim result.tones.size <= room
+fn Workspace.subtract_tones(edit self, edit residual: Residual, room: Size, finder: Finder) {
+  require residual.tones.is_empty()
 
-  var residual = Residual(ringing), finder = Finder(tables, ringing.size)
+  claim residual.tones.size <= room
+
   while residual.tones.size < room {
     count = min(room - residual.tones.size, max_modes_at_once)
 
     // Modes that were fitted together may each be refused, when one that's fitted alone isn't.
-    if not offer_modes(edit residual, count, edit finder)
-        and not offer_modes(edit residual, 1, edit finder) {
+    if not @offer_modes(edit residual, count, finder)
+        and not @offer_modes(edit residual, 1, finder) {
       break
     }
   }
-
-  residual
 }
 
 // Offers up to `count` new tones, and returns whether any were kept.
-fn offer_modes(edit residual: Residual, count: Size, edit finder: Finder) -> Bool {
+fn Workspace.offer_modes(edit self, edit residual: Residual, count: Size, finder: Finder) -> Bool {
   claim residual.tones.size <= old residual.tones.size + count
   claim if not result { residual.tones.size == old residual.tones.size }
 
   had = residual.tones.size
-  modes = search.propose(residual.floats(), count, edit finder)
+  residual.copy_to(edit @signal)
+  modes = search.propose(edit @signal, count, finder, edit @scratch)
   for mode in modes.first_items(count) { _ = residual.offer(tone.nearest(mode)) }
   residual.tones.size > had
 }

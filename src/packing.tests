@@ -3,8 +3,11 @@ import ./plain_playback
 
 // Each test also checks that packing knows what its sound plays.
 fn sound_for(recording: Recording, budget: Budget, attack_time: Duration) -> Sound {
-  Packing { sound: packed, played } = pack(recording, budget, attack_time)
-  expect played == plain_playback.play(packed).samples.map(sample => i32(sample))
+  var workspace = Workspace()
+  packed = workspace.pack(recording, budget, attack_time)
+  played = plain_playback.play(packed).samples
+  expect workspace.misses
+    == List.filled_by(played.size, n => Near(recording.samples[n] - played[n]))
   packed
 }
 
@@ -72,4 +75,13 @@ test "any recording fits its budget and keeps its length" (
   file = sound.encode(sound_for(recording, budget, attack_time))
   expect file.size <= budget
   expect plain_playback.play(sound.decode(file)).samples.size == recording.samples.size
+}
+
+test "a sound doesn't depend on what the workspace held, or on whose tables it uses" {
+  var workspace = Workspace()
+  tables = Windows.for_batch([600, 600])
+  for length in [300, 700, 0, 90] {
+    recording = recorded(hiss(1e6, 0.004, length))
+    expect workspace.pack(recording, 70, 1ms, tables) == sound_for(recording, 70, 1ms)
+  }
 }

@@ -96,7 +96,7 @@ fn Window.view(self, signal_length: Size) -> View {
   View { window: self, length, energy: mark.energy }
 }
 
-pub type Finder { views: List<View>, scratch: Scratch }
+pub type Finder { views: List<View> }
 
 // Prepares to search signals of one length.
 pub fn Finder.new(tables: Windows, length: Size) -> Finder {
@@ -108,16 +108,18 @@ pub fn Finder.new(tables: Windows, length: Size) -> Finder {
     if sizes.has(window.size) { views.push(window.view(length)) }
   }
 
-  Finder { views, scratch: Scratch(size_for(length)) }
+  Finder { views }
 }
 
 // Returns the highest peaks, in order. Several of them may come from the same tone.
-pub fn Finder.find(edit self, signal: [F32]) -> List<Peak> {
+pub fn Finder.find(self, signal: [F32], edit scratch: Scratch) -> List<Peak> {
+  if @views.last() is some(longest) { scratch.make_room(longest.window.fft) }
+
   // The shorter windows go first, so that the longest has few bins that are high enough to look at.
   var highest = 0.0, found = List<List<Top>>()
   for view in @views {
-    @scratch.transform(view.window.fft, signal[..view.length], view.window.weights[..view.length])
-    found.push(view.tops(@scratch, edit highest))
+    scratch.transform(view.window.fft, signal[..view.length], view.window.weights[..view.length])
+    found.push(view.tops(scratch, edit highest))
   }
 
   var peaks = List<Peak>()

@@ -3,8 +3,8 @@ import ./plain_peaks
 
 fn peaks_of(signal: [F32]) -> List<Peak> {
   tables = Windows.for_one(signal.size)
-  var finder = Finder(tables, signal.size)
-  finder.find(signal)
+  var scratch = Scratch()
+  Finder(tables, signal.size).find(signal, edit scratch)
 }
 
 test "the highest peak has about the pitch, the fade and the energy of a lone tone" {
@@ -39,8 +39,8 @@ test "the peaks are the plain version's, in its order" (seed: u16) {
   expect peaks_of(signal) == expected
 
   shared_tables = Windows.for_batch([2000, 9000, 1, 1800])
-  var finder = Finder(shared_tables, length)
-  expect finder.find(signal) == expected
+  var scratch = Scratch()
+  expect Finder(shared_tables, length).find(signal, edit scratch) == expected
 }
 
 test "a batch shares only the tables that two of its lengths need" {

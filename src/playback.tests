@@ -41,7 +41,8 @@ test "tones that add up past full scale are clipped, and don't wrap" {
 }
 
 fn stored(rings: [Ring]) -> Sound {
-  packing.pack(recorded(ringing(rings, 1000)), 200, 10ms).sound
+  var workspace = packing.Workspace()
+  workspace.pack(recorded(ringing(rings, 1000)), 200, 10ms)
 }
 
 // Compares every sample, through the join, apart from the first few, where the hit's sudden start

@@ -1,8 +1,8 @@
 // Judges a stored sound by comparing what it plays with the recording.
 import math
-import ./oscillator { Level }
+import ./residual { Near }
 import ./sound { Sound }
-import ./wav { Recording, Sample }
+import ./wav { Recording }
 
 // Sums of squares: of the recording, of what playback misses, and of what it would miss without
 // its last tone, if it has one.
@@ -20,55 +20,39 @@ const tolerable_error = 0.05
 // In noise, each tone removes only a sliver of the error. One that removes this share was real.
 const real_tone_share = 0.05
 
-// `played` is the sound's samples at its original tuning.
-pub fn measure(recording: Recording, sound: Sound, take played: List<i32>) -> Quality {
-  require sound.length == recording.samples.size, played.size == sound.length
+// `misses` is how far playback is from each recorded sample. It's used up.
+pub fn measure(recording: Recording, sound: Sound, edit misses: [Near]) -> Quality {
+  require sound.length == recording.samples.size, misses.size == sound.length
 
   var quality = Quality {
-    energy: sum_of_squares(recording.samples, played, 0.0),
-    error: sum_of_squares(recording.samples, played, 1.0),
+    energy: sum_of_squares(recording.samples),
+    error: sum_of_squares(misses),
     error_before_last: none,
   }
 
   if sound.tones.last() is some(last) {
-    var without = played
-    edit ringing = without[sound.tones_start()..]
-    subtract(last.wave(ringing.size), edit ringing)
-    quality.error_before_last = sum_of_squares(recording.samples, without, 1.0)
+    residual.put_back(last, edit misses[sound.tones_start()..])
+    quality.error_before_last = sum_of_squares(misses)
   }
 
   quality
 }
 
-simd fn subtract(wave: [Level], edit played: [i32]) {
-  require wave.size <= played.size
-
-  for i, level in wave { played[i] -= level }
-}
-
-// Takes `share` of each played sample from the recorded one, and adds up the squares. The order is
-// that of math.dot, which would need a list of floats.
-simd fn sum_of_squares(recorded: [Sample], played: [i32], share: F64) -> F64 {
-  require played.size == recorded.size
-
+// Adds in the same order as math.dot, which would need a list of floats.
+simd fn sum_of_squares(samples: [i32]) -> F64 {
   var lanes = [0.0; 32], at: Size = 0
-  while at + 32 <= played.size {
-    var wanted = [0.0; 32], got = [0.0; 32]
-    for k in 0..32 { wanted[k] = F64(recorded[at + k]) }
-    for k in 0..32 { got[k] = F64(played[at + k]) }
-    for k in 0..32 { lanes[k] += square(wanted[k] - share * got[k]) }
+  while at + 32 <= samples.size {
+    var row = [0.0; 32]
+    for k in 0..32 { row[k] = F64(samples[at + k]) }
+    for k in 0..32 { lanes[k] += row[k] * row[k] }
     at += 32
   }
 
-  var terms: List<F64> = if at > 0 { lanes.list() } else { [] }
-  for i in at..played.size {
-    terms.push(square(F64(recorded[i]) - share * F64(played[i])))
-  }
-
+  var terms = List<F64>()
+  if at > 0 { terms.extend(lanes) }
+  for sample in samples[at..] { terms.push(F64(sample) * F64(sample)) }
   math.sum(terms)
 }
-
-fn square(x: F64) -> F64 { x * x }
 
 // `is_full` says whether the budget had no room for another tone.
 pub fn Quality.verdict(self, is_full: Bool) -> Verdict {

@@ -26,9 +26,10 @@ fn plain_measure(recording: Recording, sound: Sound) -> Quality {
 
 fn verdict_on(levels: [F64], budget: packing.Budget) -> Verdict {
   recording = recorded(levels)
-  packed = packing.pack(recording, budget, 1ms)
-  quality = measure(recording, packed.sound, packed.played)
-  expect quality == plain_measure(recording, packed.sound)
+  var workspace = packing.Workspace()
+  packed = workspace.pack(recording, budget, 1ms)
+  quality = measure(recording, packed, edit workspace.misses)
+  expect quality == plain_measure(recording, packed)
   quality.verdict(is_full: true)
 }
 
@@ -48,7 +49,8 @@ test "the sums, worked by hand" {
     tones: [blip],
   }
 
-  expect measure(Recording { rate: 8000, samples: [2, 7, 1000] }, stored, [0, 10, 1024])
+  var misses: List<Near> = [2, -3, -24]
+  expect measure(Recording { rate: 8000, samples: [2, 7, 1000] }, stored, edit misses)
     == Quality { energy: 1_000_053.0, error: 589.0, error_before_last: 1_000_013.0 }
 }
 

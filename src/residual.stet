@@ -2,14 +2,14 @@
 // the error in whole numbers, so no rounding can make a useless tone look useful.
 import ./oscillator { Blocks, Level, Mode, block_size, max_level }
 import ./tone { Tone }
-import ./wav { Sample }
+import ./wav { Sample, clip }
 
 // With samples of up to this size, a block's gain fits in an Int.
 const max_near = 8 * max_level
 const max_sum = 2 * max_near + max_level
 const max_pair_gain = 2 * max_level * max_sum
 
-type Near = i32 where -max_near <= it <= max_near
+pub type Near = i32 where -max_near <= it <= max_near
 type BeforePlusAfter = i32 where -max_sum <= it <= max_sum
 type PairGain = Int where -max_pair_gain <= it <= max_pair_gain
 
@@ -29,32 +29,45 @@ pub spec fn minus(samples: [Int], wave: [Level]) -> [Int] {
   range_list(0, samples.size).map(i => samples[i] - if i < wave.size { Int(wave[i]) } else { 0 })
 }
 
-pub simd fn Residual.new(recorded: [Sample]) -> Residual {
+// It reuses the memory of `spare`.
+pub simd fn Residual.new(recorded: [Sample], take spare: List<Near> = []) -> Residual {
   tested claim result.tones.is_empty() and result.samples() == recorded.map(sample => Int(sample))
 
-  Residual { near: recorded.map(sample => Near(sample)), far: [], peak: wav.full_scale, tones: [] }
+  var near = spare
+  near.clear()
+  near.reserve(recorded.size)
+  for sample in recorded { near.push(Near(sample)) }
+  Residual { near, far: [], peak: wav.full_scale, tones: [] }
 }
 
 pub fn Residual.samples(self) -> List<Int> {
-  var samples = List<Int>()
-  @push_each(edit samples, (_, sample) => sample)
-  samples
+  List.filled_by(@near.size, i => Int(@near[i]) + if @far.is_empty() { 0 } else { @far[i] })
 }
 
-pub simd fn Residual.floats(self) -> List<F32> {
-  var floats = List<F32>()
-  @push_each(edit floats, (_, sample) => F32(sample))
-  floats
-}
-
-// Adds an item to `out` for each position and the sample there.
-pub inline fn Residual.push_each<T>(self, edit out: List<T>, item: fn(Int, Int) -> T) {
-  out.reserve(@near.size)
+pub simd fn Residual.copy_to(self, edit floats: List<F32>) {
+  floats.clear()
+  floats.reserve(@near.size)
   if @far.is_empty() {
-    for i, near in @near { out.push(item(i, Int(near))) }
+    for sample in @near { floats.push(F32(sample)) }
   } else {
-    for i, near in @near { out.push(item(i, Int(near) + @far[i])) }
+    for sample in @samples() { floats.push(F32(sample)) }
   }
+}
+
+// Returns how far playback is from each sample that the residual began with. That's what's left,
+// except where playback clips, so the tones needn't be played again.
+pub simd fn Residual.into_misses(take self, recorded: [Sample]) -> List<Near> {
+  Residual { near, far, .. } = take self
+  var misses = near
+  if far.is_empty() {
+    for i, edit miss in misses { miss = recorded[i] - clip(recorded[i] - miss) }
+  } else {
+    for i, edit miss in misses {
+      miss = recorded[i] - clip(Int(recorded[i]) - Int(miss) - far[i])
+    }
+  }
+
+  misses
 }
 
 // Keeps and subtracts the tone if that reduces the error, and returns whether it did.
@@ -75,7 +88,7 @@ pub fn Residual.offer(edit self, tone: Tone) -> Bool {
   }
 
   if gain <= 0 {
-    put_back(tone.wave(size), edit @near)
+    put_back(tone, edit @near)
     return false
   }
 
@@ -147,8 +160,14 @@ inline fn block_gain(samples: [Near], levels: [Level; block_size]) -> Int {
   gain
 }
 
-simd fn put_back(wave: [Level], edit samples: [Near]) {
-  require wave.size <= samples.size
-
-  for i, level in wave { samples[i] = Near(samples[i] + level) }
+// Adds the tone's wave to the samples.
+pub simd fn put_back(tone: Tone, edit samples: [Near]) {
+  var blocks = Blocks(tone.mode()), levels = [Level(0); block_size]
+  end = min(samples.size, tone.life())
+  for at in 0..end by block_size {
+    blocks.next(edit levels)
+    for k, edit sample in samples[at..min(at + block_size, end)] {
+      sample = Near(sample + levels[k])
+    }
+  }
 }

@@ -6,6 +6,7 @@
 // first of a pair to be found is a blend of both.
 import math
 import ./complex { Complex }
+import ./fft { Scratch }
 import ./fit { bandwidth }
 import ./oscillator { Mode }
 import ./peaks { Finder, Peak }
@@ -21,20 +22,26 @@ const max_polishes = 8
 // `error` is the residual's energy, as it was after the last pass over the modes.
 type Draft { residual: List<F32>, error: F64, modes: List<Mode> = [] }
 
-// Returns at most `count` modes, strongest first.
-pub fn propose(take signal: List<F32>, count: Size, edit finder: Finder) -> List<Mode> {
+// Returns at most `count` modes, strongest first, and leaves them subtracted from the signal.
+pub fn propose(
+  edit signal: List<F32>,
+  count: Size,
+  finder: Finder,
+  edit scratch: Scratch,
+) -> List<Mode> {
   if signal.is_empty() { return [] }
   length = signal.size
-  var draft = Draft { error: energy_of(signal), residual: signal }
+  var draft = Draft { error: energy_of(signal), residual: replace(edit signal, []) }
 
   // With less error than this, every sample would round to the right whole number.
   while draft.modes.size < count and draft.error >= 0.25 {
     found = draft.modes.size
-    draft.add_modes(finder.find(draft.residual), count)
+    draft.add_modes(finder.find(draft.residual, edit scratch), count)
     if draft.modes.size == found { break }
     draft.polish()
   }
 
+  swap(edit signal, edit draft.residual)
   draft.modes.sorted_by(mode => -fit.energy(mode, length))
 }
 

@@ -14,6 +14,8 @@ pub type Length = Int where 0 <= it <= max_length
 pub type Rate = Int where 1 <= it <= max_rate
 pub data Recording { rate: Rate, samples: List<Sample> } where samples.size <= max_length
 
+pub inline fn clip(level: Int) -> Sample { Sample(level.clamp(-full_scale, full_scale - 1)) }
+
 pub table Problem | message: Str {
   not_wav         | "it isn't a WAV file"
   truncated       | "the WAV file is cut short"
@@ -50,7 +52,8 @@ table encoding_of(tag: u16, bits: u16) -> Encoding? {
   _               | _  => none
 }
 
-pub fn decode(file: [u8]) -> Recording fails Problem {
+// The samples reuse the memory of `spare`.
+pub fn decode(file: [u8], take spare: List<Sample> = []) -> Recording fails Problem {
   if file.size < 12 or file[..4] != "RIFF".bytes or file[8..12] != "WAVE".bytes { fail :not_wav }
   format = read_format(find_chunk(file, "fmt "))
   frames = find_chunk(file, "data")
@@ -58,7 +61,8 @@ pub fn decode(file: [u8]) -> Recording fails Problem {
   if frames.size % frame_size != 0 { fail :truncated }
   length = Length.of(frames.size / frame_size) else fail :too_long
 
-  var samples = List<Sample>()
+  var samples = spare
+  samples.clear()
   samples.reserve(length)
   if format.encoding == :signed24 and format.channels <= 2 {
     if format.channels == 1 {
