@@ -1,7 +1,6 @@
 // Reduces a recording to a sound that fits a budget.
 import ./attack
-import ./fft { Scratch }
-import ./peaks { Finder, Windows }
+import ./peaks { Finder, Survey, Windows }
 import ./residual { Near, Residual }
 import ./search
 import ./sound { Sound, overhead, tone_size }
@@ -19,9 +18,9 @@ const max_modes_at_once = 128
 
 // The lists that a core reuses from one recording to the next. After `pack`, `misses` says how far
 // the sound's playback is from each of the recording's samples.
-pub type Workspace { pub misses: List<Near>, signal: List<F32>, scratch: Scratch }
+pub type Workspace { pub misses: List<Near>, signal: List<F32>, survey: Survey }
 
-pub fn Workspace.new() -> Workspace { Workspace { misses: [], signal: [], scratch: Scratch() } }
+pub fn Workspace.new() -> Workspace { Workspace { misses: [], signal: [], survey: Survey() } }
 
 // `tables` only saves time. If they don't suit the recording, it gets its own.
 pub fn Workspace.pack(
@@ -107,7 +106,7 @@ fn Workspace.offer_modes(edit self, edit residual: Residual, count: Size, finder
 
   had = residual.tones.size
   residual.copy_to(edit @signal)
-  modes = search.propose(edit @signal, count, finder, edit @scratch)
+  modes = search.propose(edit @signal, count, finder, edit @survey)
   for mode in modes.first_items(count) { _ = residual.offer(tone.nearest(mode)) }
   residual.tones.size > had
 }

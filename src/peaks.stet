@@ -111,48 +111,68 @@ pub fn Finder.new(tables: Windows, length: Size) -> Finder {
   Finder { views }
 }
 
-// Returns the highest peaks, in order. Several of them may come from the same tone.
-pub fn Finder.find(self, signal: [F32], edit scratch: Scratch) -> List<Peak> {
-  if @views.last() is some(longest) { scratch.make_room(longest.window.fft) }
+// A bin that's no lower than those beside it, and the power in all three.
+type Top { energy: F64, view: u8, bin: u32, below: F32, here: F32, above: F32 }
 
-  // The shorter windows go first, so that the longest has few bins that are high enough to look at.
-  var highest = 0.0, found = List<List<Top>>()
-  for view in @views {
-    scratch.transform(view.window.fft, signal[..view.length], view.window.weights[..view.length])
-    found.push(view.tops(scratch, edit highest))
+// A tie goes to the longer window, and then to the lower pitch.
+fn is_before(a: Top, b: Top) -> Bool {
+  if a.energy != b.energy { return a.energy > b.energy }
+  if a.view != b.view { a.view > b.view } else { a.bin < b.bin }
+}
+
+// What one look at a signal found. Noise has thousands of peaks and few are asked for, so they're
+// kept in a heap.
+pub type Survey { spectrum: Scratch, tops: Heap<Top>, highest: F64 }
+
+pub fn Survey.new() -> Survey { Survey { spectrum: Scratch(), tops: Heap(), highest: 0.0 } }
+
+pub fn Finder.look(self, signal: [F32], edit survey: Survey) {
+  survey.tops.clear()
+  survey.highest = 0.0
+
+  // Room that's never used costs nothing, but a list that grows leaves its old memory behind.
+  if @views.last() is some(longest) {
+    survey.spectrum.make_room(longest.window.fft)
+    survey.tops.reserve(longest.window.fft.half / 2)
   }
 
-  var peaks = List<Peak>()
-  for i, view in reverse @views {
-    least_power = view.least_power(highest)
-    for top in found[i] {
-      if top.here > least_power { peaks.push(view.peak_at(top)) }
-    }
+  // The shorter windows go first, so that the longest has few bins that are high enough to keep.
+  for i, view in @views {
+    survey.spectrum.transform(
+      view.window.fft,
+      signal[..view.length],
+      view.window.weights[..view.length],
+    )
+    survey.add_tops(view, u8(i))
+  }
+}
+
+// Returns the highest peak that's left. Several of them may come from the same tone.
+pub fn Finder.next_peak(self, edit survey: Survey) -> Peak? {
+  while survey.tops.pop(is_before) is some(top) {
+    view = @views[top.view]
+    if top.here > view.least_power(survey.highest) { return view.peak_at(top) }
   }
 
-  peaks.sort_by(peak => -peak.energy)
-  peaks
+  none
 }
 
 fn View.energy_of(self, power: F32) -> F64 { 2.0 * F64(power) / @energy }
 
 fn View.least_power(self, highest: F64) -> F32 { F32(highest * least_share * @energy / 2.0) }
 
-// A bin that's no lower than those beside it, and the power in all three.
-type Top { bin: Size, below: F32, here: F32, above: F32 }
-
-// Returns the tops that are high enough beside the highest energy up to there, which it raises.
-simd fn View.tops(self, spectrum: Scratch, edit highest: F64) -> List<Top> {
-  fft = @window.fft
-  var tops = List<Top>(), least_power = @least_power(highest)
+// Adds the tops that are high enough beside the highest so far.
+simd fn Survey.add_tops(edit self, view: View, number: u8) {
+  fft = view.window.fft
+  var least_power = view.least_power(@highest)
 
   // The spectrum is mirrored at both ends.
   rows = fft.half / lanes
   if rows > 0 {
-    var before = [spectrum.power(fft, 1); lanes], row = spectrum.power_row(fft, 0)
-    last = spectrum.power(fft, fft.half)
+    var before = [@spectrum.power(fft, 1); lanes], row = @spectrum.power_row(fft, 0)
+    last = @spectrum.power(fft, fft.half)
     for n in 0..rows {
-      after = if n + 1 < rows { spectrum.power_row(fft, n + 1) } else { [last; lanes] }
+      after = if n + 1 < rows { @spectrum.power_row(fft, n + 1) } else { [last; lanes] }
       var below = [F32(0); lanes], above = [F32(0); lanes], found: u32 = 0
       for k in 0..lanes {
         below[k] = if k == 0 { before[lanes - 1] } else { row[(k + lanes - 1) % lanes] }
@@ -171,18 +191,11 @@ simd fn View.tops(self, spectrum: Scratch, edit highest: F64) -> List<Top> {
         three = [below, row, above]
         while found != 0 {
           k = found.trailing_zeros()
-          tops.push(Top {
-            bin: lanes * n + k,
-            below: three[0][k],
-            here: three[1][k],
-            above: three[2][k],
-          })
-
-          highest = max(highest, @energy_of(three[1][k]))
+          @add_top(view, number, lanes * n + k, three[0][k], three[1][k], three[2][k])
           found &= found - 1
         }
 
-        least_power = @least_power(highest)
+        least_power = view.least_power(@highest)
       }
 
       (before, row) = (row, after)
@@ -190,24 +203,22 @@ simd fn View.tops(self, spectrum: Scratch, edit highest: F64) -> List<Top> {
   }
 
   for bin in lanes * rows..=fft.half {
-    (below, here) = (spectrum.power(fft, (bin - 1).abs()), spectrum.power(fft, bin))
-    above = spectrum.power(fft, fft.half - (fft.half - bin - 1).abs())
-    if here >= below and here >= above {
-      tops.push(Top { bin, below, here, above })
-      highest = max(highest, @energy_of(here))
-    }
+    (below, here) = (@spectrum.power(fft, (bin - 1).abs()), @spectrum.power(fft, bin))
+    above = @spectrum.power(fft, fft.half - (fft.half - bin - 1).abs())
+    if here >= below and here >= above { @add_top(view, number, bin, below, here, above) }
   }
+}
 
-  tops
+fn Survey.add_top(edit self, view: View, number: u8, bin: Size, below: F32, here: F32, above: F32) {
+  energy = view.energy_of(here)
+  @tops.push(Top { energy, view: number, bin: u32(bin), below, here, above }, is_before)
+  @highest = max(@highest, energy)
 }
 
 fn View.peak_at(self, top: Top) -> Peak {
   offset = offset_of_top(F64(top.below), F64(top.here), F64(top.above))
   pitch = tau * (F64(top.bin) + offset) / F64(@window.size)
-  Peak {
-    exponent: Complex { re: -window_fade / F64(@window.size), im: pitch },
-    energy: @energy_of(top.here),
-  }
+  Peak { exponent: Complex { re: -window_fade / F64(@window.size), im: pitch }, energy: top.energy }
 }
 
 // Returns how far a peak's top is from its middle bin. Near a fading tone, 1 / power is a parabola.

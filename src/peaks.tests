@@ -1,11 +1,15 @@
 import random
 import ./plain_peaks
 
-fn peaks_of(signal: [F32]) -> List<Peak> {
-  tables = Windows.for_one(signal.size)
-  var scratch = Scratch()
-  Finder(tables, signal.size).find(signal, edit scratch)
+fn peaks_by(tables: Windows, signal: [F32]) -> List<Peak> {
+  finder = Finder(tables, signal.size)
+  var survey = Survey(), found = List<Peak>()
+  finder.look(signal, edit survey)
+  while finder.next_peak(edit survey) is some(peak) { found.push(peak) }
+  found
 }
+
+fn peaks_of(signal: [F32]) -> List<Peak> { peaks_by(Windows.for_one(signal.size), signal) }
 
 test "the highest peak has about the pitch, the fade and the energy of a lone tone" {
   pitch = each(0.3, 1.0, 2.71)
@@ -37,10 +41,7 @@ test "the peaks are the plain version's, in its order" (seed: u16) {
   var plain = plain_peaks.Finder(length)
   expected = plain.find(signal)
   expect peaks_of(signal) == expected
-
-  shared_tables = Windows.for_batch([2000, 9000, 1, 1800])
-  var scratch = Scratch()
-  expect Finder(shared_tables, length).find(signal, edit scratch) == expected
+  expect peaks_by(Windows.for_batch([2000, 9000, 1, 1800]), signal) == expected
 }
 
 test "a batch shares only the tables that two of its lengths need" {
@@ -50,4 +51,10 @@ test "a batch shares only the tables that two of its lengths need" {
   expect Windows.for_batch([5000, 300]).can_search(300)
     and not Windows.for_batch([5000, 300]).can_search(5000)
   expect not Windows.for_one(500).can_search(200)
+}
+
+test "peaks that tie are in the plain version's order too" {
+  click = List.filled_by(each(1, 40, 600), n => F32(Int(n == 0)))
+  var plain = plain_peaks.Finder(click.size)
+  expect peaks_of(click) == plain.find(click)
 }

@@ -6,10 +6,9 @@
 // first of a pair to be found is a blend of both.
 import math
 import ./complex { Complex }
-import ./fft { Scratch }
 import ./fit { bandwidth }
 import ./oscillator { Mode }
-import ./peaks { Finder, Peak }
+import ./peaks { Finder, Survey }
 
 // A fit stops when it could only gain this share of the remaining error.
 const negligible_share = 2e-4
@@ -27,7 +26,7 @@ pub fn propose(
   edit signal: List<F32>,
   count: Size,
   finder: Finder,
-  edit scratch: Scratch,
+  edit survey: Survey,
 ) -> List<Mode> {
   if signal.is_empty() { return [] }
   length = signal.size
@@ -36,7 +35,8 @@ pub fn propose(
   // With less error than this, every sample would round to the right whole number.
   while draft.modes.size < count and draft.error >= 0.25 {
     found = draft.modes.size
-    draft.add_modes(finder.find(draft.residual, edit scratch), count)
+    finder.look(draft.residual, edit survey)
+    draft.add_modes(finder, edit survey, count)
     if draft.modes.size == found { break }
     draft.polish()
   }
@@ -47,11 +47,11 @@ pub fn propose(
 
 fn energy_of(signal: [F32]) -> F64 { F64(math.dot(signal, signal)) }
 
-fn Draft.add_modes(edit self, peaks: [Peak], count: Size) {
+fn Draft.add_modes(edit self, finder: Finder, edit survey: Survey, count: Size) {
   first_new = @modes.size
   negligible = negligible_share * @error
-  for peak in peaks {
-    if @modes.size == count { break }
+  while @modes.size < count {
+    peak = finder.next_peak(edit survey) else break
 
     // The spectrum is out of date near each mode that has been subtracted since it was taken.
     if @modes[first_new..].any(mode => @is_near(mode.exponent, peak.exponent)) { continue }

@@ -4,8 +4,8 @@ fn narrowed(levels: [F64]) -> List<F32> { levels.map(level => F32(level)) }
 
 fn modes_of(signal: [F32], count: Size) -> List<Mode> {
   tables = peaks.Windows.for_one(signal.size)
-  var left = copy signal, scratch = Scratch()
-  propose(edit left, count, Finder(tables, signal.size), edit scratch)
+  var left = copy signal, survey = Survey()
+  propose(edit left, count, Finder(tables, signal.size), edit survey)
 }
 
 test "a glass's modes are found, strongest first, even two that beat and one that's faint" {
