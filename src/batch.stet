@@ -9,6 +9,7 @@ import ./packing { Budget, Workspace }
 import ./peaks { Windows }
 import ./quality { Verdict }
 import ./sound
+import ./takes
 import ./wav { Sample }
 
 pub data Packed { bytes: Size, tones: Size, decibels: F64?, verdict: Verdict }
@@ -41,31 +42,18 @@ pub fn pack_all(files: [cli.File], folder: Path, budget: Budget, attack: Duratio
   }
 
   io.make_folders(folder)
-  lengths = cores.map(files, file => guess_length(file.path()))
+  lengths = cores.map(files, file => takes.guess_length(file.path()))
   tables = Windows.for_batch(lengths)
   count = cores.count().clamp(1, max(files.size, 1))
   shares = with Jobs = Agenda(lengths, count) {
     cores.map(List.filled_by(count, core => core), core => {
       var packer = Packer { folder, budget, attack, tables, samples: [], workspace: Workspace() }
+
       packer.pack_share(files, core)
     })
   }
 
   shares.flatten().sorted_by(((at, _)) => at).map(((_, entry)) => entry)
-}
-
-// Returns how long a recording is, or 0 if that can't be told from a quick look. A pipe is
-// left unread, and any failure is left for `pack_file` to report.
-fn guess_length(source: Path) -> Size {
-  {
-    stat = io.stat(source) else return 0
-    if stat.kind != :file { return 0 }
-    var start = [u8(0); 4096]
-    count = io.open(source).read_at(0, edit start)
-    wav.stated_length(start[..count], stat.size) else 0
-  } catch _ {
-    0
-  }
 }
 
 // Packs recordings until none are left, and returns their positions and entries.
@@ -110,7 +98,7 @@ fn finish(draft: Draft, folder: Path) -> Entry {
 }
 
 fn Packer.pack_file(edit self, source: Path, target: Path) -> (List<u8>?, Outcome) {
-  recording = wav.decode(io.read(source), replace(edit @samples, []))
+  recording = takes.load(source, replace(edit @samples, []))
   if io.is_same_file(source, target) { fail io.error(target, :exists) }
   packed = @workspace.pack(recording, @budget, @attack, @tables)
   file = sound.encode(packed)

@@ -52,71 +52,99 @@ table encoding_of(tag: u16, bits: u16) -> Encoding? {
   _               | _  => none
 }
 
-// The samples reuse the memory of `spare`.
-pub fn decode(file: [u8], take spare: List<Sample> = []) -> Recording fails Problem {
-  if file.size < 12 or file[..4] != "RIFF".bytes or file[8..12] != "WAVE".bytes { fail :not_wav }
-  format = read_format(find_chunk(file, "fmt "))
-  frames = find_chunk(file, "data")
-  frame_size = format.channels * format.encoding.width
-  if frames.size % frame_size != 0 { fail :truncated }
-  length = Length.of(frames.size / frame_size) else fail :too_long
+// Where a file's frames are, and how to read them.
+pub type Layout { format: Format, pub readonly start: Size, pub readonly length: Length }
 
-  var samples = spare
-  samples.clear()
-  samples.reserve(length)
-  if format.encoding == :signed24 and format.channels <= 2 {
-    if format.channels == 1 {
-      read_mono24(frames, edit samples)
-    } else {
-      read_stereo24(frames, edit samples)
-    }
+// `file` may be only the first bytes of a file of `file_size`. If they're too few, it's truncated.
+pub fn layout_of(file: [u8], file_size: Size) -> Layout fails Problem {
+  claim if succeeds {
+    result.start + result.length * result.frame_size() <= file_size
   }
+
+  if file.size < 12 or file[..4] != "RIFF".bytes or file[8..12] != "WAVE".bytes { fail :not_wav }
+  (format_at, format_size) = find_chunk(file, "fmt ")
+  format = read_format(file.slice(format_at, format_at + format_size) else fail :truncated)
+  (start, size) = find_chunk(file, "data")
+  if start + size > file_size or size % format.frame_size() != 0 { fail :truncated }
+  Layout { format, start, length: Length.of(size / format.frame_size()) else fail :too_long }
+}
+
+fn Format.frame_size(self) -> Size { @channels * @encoding.width }
+
+pub fn Layout.frame_size(self) -> Size { @format.frame_size() }
+pub fn Layout.rate(self) -> Rate { @format.rate }
+
+// Floats can't be read in pieces, since their level depends on the loudest of them.
+pub fn Layout.has_floats(self) -> Bool { @format.encoding is :float32 | :float64 }
+
+pub fn decode(file: [u8]) -> Recording fails Problem {
+  layout = layout_of(file, file.size)
+  (format, frame_size) = (layout.format, layout.frame_size())
+  frames = file[layout.start..layout.start + layout.length * frame_size]
 
   // Floats can go past full scale. Such a recording is turned down, since clipping it would add
   // tones.
   var peak = 1.0
-  if format.encoding is :float32 | :float64 {
-    for i in 0..length {
+  if layout.has_floats() {
+    for i in 0..layout.length {
       level = mix_channels(frames[i * frame_size..(i + 1) * frame_size], format)
       if not level.is_finite() { fail :not_finite }
       if level.abs() > peak { peak = level.abs() }
     }
   }
 
-  // The clamp is for exactly 1.0, which is one step more than a sample can hold.
-  gain = F64(full_scale) / peak
-  for i in samples.size..length {
-    level = mix_channels(frames[i * frame_size..(i + 1) * frame_size], format)
-    samples.push(
-      Sample((level * gain).round_half_even().to_int_clamped(-full_scale, full_scale - 1))
-    )
-  }
-
+  var samples = List.filled(layout.length, Sample(0))
+  layout.read_frames(frames, edit samples, peak)
   Recording { rate: format.rate, samples }
 }
 
-// These two read the commonest files a row at a time, and leave the last few frames.
-simd fn read_mono24(frames: [u8], edit samples: List<Sample>) {
-  require samples.is_empty()
+// Sets a sample for each frame. A level of `peak` becomes full scale.
+pub fn Layout.read_frames(self, frames: [u8], edit samples: [Sample], peak: F64 = 1.0) {
+  require frames.size == samples.size * @frame_size()
 
-  claim 3 * samples.size <= frames.size
+  done = match (@format.encoding, @format.channels) {
+    (:signed24, 1) => read_mono24(frames, edit samples)
+    (:signed24, 2) => read_stereo24(frames, edit samples)
+    else => 0
+  }
 
-  while 3 * samples.size + 64 <= frames.size { samples.extend(row_at(frames, 3 * samples.size)) }
+  // The clamp is for exactly 1.0, which is one step more than a sample can hold.
+  (gain, frame_size) = (F64(full_scale) / peak, @frame_size())
+  for i in done..samples.size {
+    level = gain * mix_channels(frames[i * frame_size..(i + 1) * frame_size], @format)
+    samples[i] = Sample(level.round_half_even().to_int_clamped(-full_scale, full_scale - 1))
+  }
 }
 
-simd fn read_stereo24(frames: [u8], edit samples: List<Sample>) {
-  require samples.is_empty()
+// These two read the commonest frames a row at a time. They leave the last few, and return how many
+// they read.
+simd fn read_mono24(frames: [u8], edit samples: [Sample]) -> Size {
+  require frames.size == 3 * samples.size
 
-  claim 6 * samples.size <= frames.size
+  var at: Size = 0
+  while 3 * at + 64 <= frames.size {
+    row = row_at(frames, 3 * at)
+    for k in 0..16 { samples[at + k] = row[k] }
+    at += 16
+  }
 
-  while 6 * samples.size + 48 + 64 <= frames.size {
-    (early, late) = (row_at(frames, 6 * samples.size), row_at(frames, 6 * samples.size + 48))
-    var both = [Sample(0); 32], means = [Sample(0); 16]
+  at
+}
+
+simd fn read_stereo24(frames: [u8], edit samples: [Sample]) -> Size {
+  require frames.size == 6 * samples.size
+
+  var at: Size = 0
+  while 6 * at + 48 + 64 <= frames.size {
+    (early, late) = (row_at(frames, 6 * at), row_at(frames, 6 * at + 48))
+    var both = [Sample(0); 32]
     for k in 0..16 { both[k] = early[k] }
     for k in 0..16 { both[16 + k] = late[k] }
-    for k in 0..16 { means[k] = mean_of(both[2 * k], both[2 * k + 1]) }
-    samples.extend(means)
+    for k in 0..16 { samples[at + k] = mean_of(both[2 * k], both[2 * k + 1]) }
+    at += 16
   }
+
+  at
 }
 
 // A half is rounded to the even number.
@@ -140,21 +168,8 @@ inline fn row_at(frames: [u8], at: Size) -> [Sample; 16] {
   row
 }
 
-// Returns a file's length in samples, if its first bytes say so and it's large enough to hold them.
-pub fn stated_length(start: [u8], file_size: Size) -> Size? {
-  format = read_format(find_chunk(start, "fmt ")) catch _ { return none }
-  (at, size) = locate_chunk(start, "data") catch _ { return none }
-  if at + size > file_size { return none }
-  Size.of(size / (format.channels * format.encoding.width))
-}
-
-fn find_chunk(file: [u8], name: [u8]) -> [u8] fails Problem {
-  (at, size) = locate_chunk(file, name)
-  file.slice(at, at + size) else fail :truncated
-}
-
 // Returns where a chunk's body starts, and the size that it claims.
-fn locate_chunk(file: [u8], name: [u8]) -> (Size, u32) fails Problem {
+fn find_chunk(file: [u8], name: [u8]) -> (Size, u32) fails Problem {
   var at: Size = 12
   loop {
     header = file.slice(at, at + 8) else fail :truncated

@@ -111,7 +111,7 @@ test "24-bit frames are read as the plain version reads them" (seed: u8, length:
 
 test "a file's start gives its length, unless the file is too small for that" {
   file = file_of(format_of(1, 2, 24), List.filled(600, u8(0)))
-  expect stated_length(file[..56], file.size) == 100
-  expect stated_length(file[..55], file.size) is none
-  expect stated_length(file[..56], file.size - 1) is none
+  expect layout_of(file[..56], file.size).length == 100
+  expect layout_of(file[..55], file.size) fails :truncated
+  expect layout_of(file[..56], file.size - 1) fails :truncated
 }

@@ -1,0 +1,62 @@
+// Reads recordings from the disk. Most are plain files whose first bytes give their layout, and
+// those are read in pieces, so that their bytes needn't be held beside their samples.
+import io
+import ./wav { Layout, Recording, Sample }
+
+const start_size = 4096
+const piece_size = 1 << 16
+
+// Returns how long a recording is, or 0 if that can't be told from a quick look. Any failure is
+// left for `load` to report.
+pub fn guess_length(source: Path) -> Size {
+  {
+    file = open_if_plain(source) else return 0
+    layout_of(file).length
+  } catch _ {
+    0
+  }
+}
+
+// The samples reuse the memory of `spare`.
+pub fn load(source: Path, take spare: List<Sample>) -> Recording {
+  // Whatever stops the quick way, the whole file is read, which gives the right reason for a
+  // failure.
+  quick = read_in_pieces(source, spare) catch _ { none }
+  quick else wav.decode(io.read(source))
+}
+
+// A pipe isn't even opened, since it can only be read once.
+fn open_if_plain(source: Path) -> io.File? {
+  stat = try io.stat(source)
+  if stat.kind == :file { io.open(source) } else { none }
+}
+
+fn layout_of(file: io.File) -> Layout {
+  var start = [u8(0); start_size]
+  count = file.read_at(0, edit start)
+  wav.layout_of(start[..count], file.size())
+}
+
+fn read_in_pieces(source: Path, take spare: List<Sample>) -> Recording? {
+  file = try open_if_plain(source)
+  var samples = spare
+  rate = try file.fail_if_changed(() => {
+    layout = layout_of(file)
+    if layout.has_floats() { return none }
+    samples.truncate(layout.length)
+    samples.grow_to(layout.length, 0)
+
+    var piece = [u8(0); piece_size]
+    (frame_size, frames_at_once) = (layout.frame_size(), piece_size / layout.frame_size())
+    for at in 0..layout.length by frames_at_once {
+      count = min(frames_at_once, layout.length - at)
+      edit frames = piece[..count * frame_size]
+      if file.read_at(layout.start + at * frame_size, edit frames) < frames.size { return none }
+      layout.read_frames(frames, edit samples[at..at + count])
+    }
+
+    some(layout.rate())
+  })
+
+  Recording { rate, samples }
+}

@@ -1,0 +1,36 @@
+import system { FakeDisk }
+import ./plain_playback { wav_file }
+
+fn long_take() -> Recording {
+  Recording {
+    rate: 8000,
+    samples: List.filled_by(23_000, n => Sample(n * 701 % 9_000_000 - 4_500_000)),
+  }
+}
+
+fn disk_with_takes() -> FakeDisk {
+  var disk = FakeDisk.new()
+  file = wav_file(long_take())
+  disk.files["long.wav"] = file
+  disk.files["cut.wav"] = file[..file.size - 3]
+  notes = concat(["note", u32(5000).le_bytes(), List.filled(5000, u8(0))])
+  disk.files["noted.wav"] = concat([file[..12], notes, file[12..]])
+  disk
+}
+
+with Fs, Disk, FileInfo, FileControl = disk_with_takes()
+
+test "a take of several pieces is read whole, whatever the spare list held" {
+  expect guess_length("long.wav") == 23_000
+  expect read_in_pieces("long.wav", List.filled(each(0, 30_000), Sample(7))) == long_take()
+}
+
+test "a take whose format comes late is still read" {
+  expect guess_length("noted.wav") == 0
+  expect load("noted.wav", []) == long_take()
+}
+
+test "a take that's cut short is refused" {
+  expect guess_length("cut.wav") == 0
+  expect load("cut.wav", []) fails wav.Problem.truncated
+}
