@@ -21,6 +21,7 @@ pub data Clash { first: Text, second: Text }
 
 // A recording's entry in the report, and its file if it has one to save.
 type Draft { entry: Entry, file: List<u8>?, budget: Budget }
+  claim if @file is some(bytes) { bytes.size <= @budget }
 
 // What one core needs. It keeps its lists from one recording to the next.
 type Packer {
@@ -98,6 +99,9 @@ fn finish(draft: Draft, folder: Path) -> Entry {
 }
 
 fn Packer.pack_file(edit self, source: Path, target: Path) -> (List<u8>?, Outcome) {
+  claim @budget == old @budget
+  claim if succeeds and result.0 is some(file) { file.size <= @budget }
+
   recording = takes.load(source, replace(edit @samples, []))
   if io.is_same_file(source, target) { fail io.error(target, :exists) }
   packed = @workspace.pack(recording, @budget, @attack, @tables)

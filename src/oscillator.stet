@@ -60,13 +60,46 @@ inline fn Blocks.advance(edit self) -> (F32, F32) {
   start
 }
 
+// The mode's sample n from here, as a whole number.
+pub spec fn Blocks.level_at(self, n: Int) -> Level {
+  require n >= 0
+
+  @after(n / block_size).level_in_block(n % block_size)
+}
+
+pub spec fn Blocks.after(self, count: Int) -> Blocks {
+  decreases count
+
+  if count <= 0 { self } else { @after(count - 1).advanced() }
+}
+
+pub spec fn Blocks.advanced(self) -> Blocks {
+  Blocks { turns: @turns, value: @value * @turns.whole_block }
+}
+
+pub spec fn Blocks.level_in_block(self, k: Int) -> Level {
+  require 0 <= k < block_size
+
+  rounded(@turns.level(F32(@value.re), F32(@value.im), k))
+}
+
+inline fn rounded(level: F32) -> Level {
+  Level(level.round_half_even().to_int_clamped(-max_level, max_level))
+}
+
 // Sets `levels` to the next block, in whole numbers.
 pub inline fn Blocks.next(edit self, edit levels: [Level; block_size]) {
+  claim every k in 0..block_size { levels[k] == (old self).level_in_block(k) }
+  claim identical(self, (old self).advanced())
+
   (re, im) = @advance()
   for row in 0..block_size by row_size {
+    invariant every n in 0..row { levels[n] == (old self).level_in_block(n) }
+
     for k in 0..row_size {
-      level = @turns.level(re, im, row + k)
-      levels[row + k] = Level(level.round_half_even().to_int_clamped(-max_level, max_level))
+      invariant every n in 0..row + k { levels[n] == (old self).level_in_block(n) }
+
+      levels[row + k] = rounded(@turns.level(re, im, row + k))
     }
   }
 }
@@ -110,10 +143,17 @@ inline fn add_together(
 // Returns the mode's first samples, as whole numbers.
 pub simd fn wave(mode: Mode, length: Size) -> List<Level> {
   claim result.size == length
+  claim every n in 0..length { result[n] == Blocks(mode).level_at(n) }
 
   var samples = List<Level>(), blocks = Blocks(mode), levels = [Level(0); block_size]
   samples.reserve(length)
   while samples.size < length {
+    invariant samples.size <= length
+    invariant every n in 0..samples.size { samples[n] == Blocks(mode).level_at(n) }
+    invariant samples.size == length
+      or (samples.size % block_size == 0
+        and identical(blocks, Blocks(mode).after(samples.size / block_size)))
+
     blocks.next(edit levels)
     samples.extend(levels[..min(block_size, length - samples.size)])
   }

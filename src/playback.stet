@@ -51,14 +51,19 @@ fn scaled(length: Length, speed: F64) -> Length {
   (F64(length) / speed).ceil().to_int(0, wav.max_length) else fail TooLong {}
 }
 
-// Passes the WAV file to `add`, in pieces.
-pub fn Player.write<E>(self, add: fn([u8]) fails E) {
-  var voices = copy @voices, at: Length = 0
+// Passes the WAV file to `add`, in pieces, and returns its size.
+pub fn Player.write<E>(self, add: fn([u8]) fails E) -> ignorable Size {
+  // The file holds three bytes for each sample.
+  claim if succeeds { result == wav.header_size + (3 * @length).round_up(2) }
+
+  var voices = copy @voices, at: Length = 0, written: Size = 0
   var levels = List.filled(min(piece_size, @length), F32(0))
   var bytes = List<u8>()
   bytes.reserve(wav.header_size + 6 * levels.size)
   bytes.extend(wav.header(@sound.rate, @length))
   while at < @length {
+    invariant at <= @length and written + bytes.size == wav.header_size + 3 * at
+
     count = min(piece_size, (if at < @start { @start } else { @length }) - at)
     if at < @start {
       for i in 0..count { levels[i] = @before_tones(at + i) }
@@ -73,12 +78,14 @@ pub fn Player.write<E>(self, add: fn([u8]) fails E) {
     at += count
     if bytes.size >= 3 * piece_size {
       add(bytes)
+      written += bytes.size
       bytes.clear()
     }
   }
 
   bytes.extend(wav.padding(@length))
   add(bytes)
+  written + bytes.size
 }
 
 fn Player.before_tones(self, n: Size) -> F32 {

@@ -13,12 +13,12 @@ pub type Near = i32 where -max_near <= it <= max_near
 type BeforePlusAfter = i32 where -max_sum <= it <= max_sum
 type PairGain = Int where -max_pair_gain <= it <= max_pair_gain
 
-// What's left of a recording after the kept tones. Each sample is its `near` part plus its `far`
-// one. `far` stays empty unless some sample grows to many times full scale.
+// What's left of a recording after the kept tones. The samples are in `near`, unless one grows to
+// many times full scale. From then on they're in `far`.
 pub type Residual {
   near: List<Near>,
   far: List<Int>,
-  peak: Int,  // no near part is larger than this
+  peak: Int,  // no near sample is larger than this
   pub readonly tones: List<Tone>,
 } where far.is_empty() or far.size == near.size
 
@@ -31,7 +31,7 @@ pub spec fn minus(samples: [Int], wave: [Level]) -> [Int] {
 
 // It reuses the memory of `spare`.
 pub simd fn Residual.new(recorded: [Sample], take spare: List<Near> = []) -> Residual {
-  tested claim result.tones.is_empty() and result.samples() == recorded.map(sample => Int(sample))
+  claim result.tones.is_empty() and result.samples() == recorded.map(sample => Int(sample))
 
   var near = spare
   near.clear()
@@ -40,9 +40,11 @@ pub simd fn Residual.new(recorded: [Sample], take spare: List<Near> = []) -> Res
   Residual { near, far: [], peak: wav.full_scale, tones: [] }
 }
 
-pub fn Residual.samples(self) -> List<Int> {
-  List.filled_by(@near.size, i => Int(@near[i]) + if @far.is_empty() { 0 } else { @far[i] })
+pub spec fn Residual.samples(self) -> [Int] {
+  if @far.is_empty() { widened(@near) } else { @far }
 }
+
+spec fn widened(samples: [Near]) -> [Int] { samples.map(sample => Int(sample)) }
 
 pub simd fn Residual.copy_to(self, edit floats: List<F32>) {
   floats.clear()
@@ -50,7 +52,7 @@ pub simd fn Residual.copy_to(self, edit floats: List<F32>) {
   if @far.is_empty() {
     for sample in @near { floats.push(F32(sample)) }
   } else {
-    for sample in @samples() { floats.push(F32(sample)) }
+    for sample in @far { floats.push(F32(sample)) }
   }
 }
 
@@ -62,9 +64,7 @@ pub simd fn Residual.into_misses(take self, recorded: [Sample]) -> List<Near> {
   if far.is_empty() {
     for i, edit miss in misses { miss = recorded[i] - clip(recorded[i] - miss) }
   } else {
-    for i, edit miss in misses {
-      miss = recorded[i] - clip(Int(recorded[i]) - Int(miss) - far[i])
-    }
+    for i, edit miss in misses { miss = recorded[i] - clip(Int(recorded[i]) - far[i]) }
   }
 
   misses
@@ -74,36 +74,110 @@ pub simd fn Residual.into_misses(take self, recorded: [Sample]) -> List<Near> {
 pub fn Residual.offer(edit self, tone: Tone) -> Bool {
   spec before = (old self).samples()
   spec without = minus(before, tone.wave(before.size))
-  tested claim result == (energy(without) < energy(before))
-  tested claim if result { @samples() == without and @tones == old @tones + [tone] }
-  tested claim if not result { @samples() == before and @tones == old @tones }
+  claim result == (energy(without) < energy(before))
+  claim if result { @samples() == without and @tones == old @tones + [tone] }
+  claim if not result { @samples() == before and @tones == old @tones }
 
-  if @peak > max_near - max_level { @make_room() }
-
-  // Nearly every tone is kept, so it's subtracted as it's measured, and put back if it didn't help.
-  size = @near.size
-  var gain = subtract(tone.mode(), edit @near[..min(size, tone.life())])
-  if not @far.is_empty() {
-    for i, level in tone.wave(size) { gain += 2 * i128(level) * i128(@far[i]) }
+  if @far.is_empty() and @peak > max_near - max_level { @check_room() }
+  is_kept = if @far.is_empty() { offer_near(tone, edit @near) } else { offer_far(tone, edit @far) }
+  if is_kept {
+    @peak += max_level
+    @tones.push(tone)
   }
 
-  if gain <= 0 {
-    put_back(tone, edit @near)
-    return false
+  is_kept
+}
+
+// Moves the samples to `far` if a wave could take one out of range.
+fn Residual.check_room(edit self) {
+  require @far.is_empty()
+
+  claim @samples() == (old self).samples() and @tones == old @tones
+
+  @peak = largest(@near)
+  if @peak > max_near - max_level { @far = @near.map(sample => Int(sample)) }
+}
+
+// Nearly every tone is kept, so it's subtracted as it's measured, and put back if it didn't help.
+fn offer_near(tone: Tone, edit samples: [Near]) -> Bool {
+  spec before = widened(old samples)
+  spec without = minus(before, tone.wave(before.size))
+  claim result == (energy(without) < energy(before))
+  claim widened(samples) == if result { without } else { before }
+
+  gain = subtract(tone, edit samples)
+  proof gain_is_energy(before, tone.wave(before.size))
+  if gain <= 0 { put_back(tone, edit samples) }
+  gain > 0
+}
+
+fn offer_far(tone: Tone, edit samples: [Int]) -> Bool {
+  spec without = minus(old samples, tone.wave((old samples).size))
+  claim result == (energy(without) < energy(old samples))
+  claim samples == if result { without } else { old samples }
+
+  wave = tone.wave(samples.size)
+  var gain = i128(0)
+  for i, level in wave {
+    invariant gain == gain_of(samples, wave, 0, i)
+
+    gain += i128(level) * i128(2 * samples[i] - Int(level))
   }
 
-  @peak += max_level
-  @tones.push(tone)
+  proof gain_is_energy(samples, wave)
+  if gain <= 0 { return false }
+  for i, level in wave { samples[i] -= Int(level) }
   true
 }
 
-// Makes sure that any wave can be subtracted from the near parts.
-fn Residual.make_room(edit self) {
-  @peak = largest(@near)
-  if @peak <= max_near - max_level { return }
-  @far = @samples()
-  @near.fill(0)
-  @peak = 0
+// What subtracting part of the wave takes from the sum of the squares.
+spec fn gain_of(samples: [Int], wave: [Level], from: Int, to: Int) -> Int {
+  require 0 <= from, to <= wave.size <= samples.size
+  decreases to
+
+  if to <= from { return 0 }
+  gain_of(samples, wave, from, to - 1)
+    + Int(wave[to - 1]) * (2 * samples[to - 1] - Int(wave[to - 1]))
+}
+
+proof fn gain_is_energy(samples: [Int], wave: [Level]) {
+  require wave.size <= samples.size
+
+  claim gain_of(samples, wave, 0, wave.size) == energy(samples) - energy(minus(samples, wave))
+
+  without = minus(samples, wave)
+  gain_is_energy_up_to(samples, wave, wave.size)
+  prove samples[wave.size..] == without[wave.size..]
+  prove samples == samples[..wave.size] + samples[wave.size..]
+  prove without == without[..wave.size] + without[wave.size..]
+}
+
+proof fn gain_is_energy_up_to(samples: [Int], wave: [Level], to: Int) {
+  require 0 <= to <= wave.size <= samples.size
+  decreases to
+
+  claim gain_of(samples, wave, 0, to) == energy(samples[..to]) - energy(minus(samples, wave)[..to])
+
+  if to > 0 { gain_is_energy_up_to(samples, wave, to - 1) }
+}
+
+// A block's gain carries on from that of the samples before it.
+proof fn gain_carries_on(
+  samples: [Int],
+  wave: [Level],
+  at: Int,
+  block: [Int],
+  levels: [Level],
+  count: Int,
+) {
+  require 0 <= at, 0 <= count <= levels.size <= block.size, at + count <= wave.size <= samples.size
+  require every k in 0..count { block[k] == samples[at + k] and levels[k] == wave[at + k] }
+  decreases count
+
+  claim gain_of(samples, wave, 0, at + count)
+    == gain_of(samples, wave, 0, at) + gain_of(block, levels, 0, count)
+
+  if count > 0 { gain_carries_on(samples, wave, at, block, levels, count - 1) }
 }
 
 simd fn largest(samples: [Near]) -> Int {
@@ -112,32 +186,72 @@ simd fn largest(samples: [Near]) -> Int {
   peak
 }
 
-// Subtracts the mode's wave, and returns how much less that makes the sum of the squares.
-simd fn subtract(mode: Mode, edit samples: [Near]) -> i128 {
-  var blocks = Blocks(mode), levels = [Level(0); block_size], gain = i128(0), at: Size = 0
-  while at + block_size <= samples.size {
-    edit block = samples[at..at + block_size]
+// Subtracts the tone's wave, and returns how much less that makes the sum of the squares.
+simd fn subtract(tone: Tone, edit samples: [Near]) -> i128 {
+  spec before = widened(old samples)
+  spec wave = tone.wave(before.size)
+  claim result == gain_of(before, wave, 0, wave.size)
+  claim widened(samples) == minus(before, wave)
+
+  var blocks = Blocks(tone.mode()), levels = [Level(0); block_size], gain = i128(0), at: Size = 0
+  end = min(samples.size, tone.life())
+  while at + block_size <= end {
+    invariant at <= end
+    invariant at % block_size == 0 and identical(blocks, Blocks(tone.mode()).after(at / block_size))
+
+    invariant every n in 0..samples.size {
+      samples[n] == before[n] - if n < at { Int(wave[n]) } else { 0 }
+    }
+
+    invariant gain == gain_of(before, wave, 0, at)
+
     blocks.next(edit levels)
-    gain += block_gain(block, levels)
-    for k in 0..block_size { block[k] = Near(block[k] - levels[k]) }
+    proof gain_carries_on(
+      before,
+      wave,
+      at,
+      widened(samples[at..at + block_size]),
+      levels,
+      block_size,
+    )
+    gain += block_gain(samples[at..at + block_size], levels)
+    subtract_block(edit samples[at..at + block_size], levels)
     at += block_size
   }
 
   blocks.next(edit levels)
-  for k, edit sample in samples[at..] {
-    gain += Int(levels[k]) * Int(2 * sample - levels[k])
-    sample = Near(sample - levels[k])
+  for i in at..end {
+    invariant every n in 0..samples.size {
+      samples[n] == before[n] - if n < i { Int(wave[n]) } else { 0 }
+    }
+
+    invariant gain == gain_of(before, wave, 0, i)
+
+    gain += Int(levels[i - at]) * Int(2 * samples[i] - levels[i - at])
+    samples[i] = Near(samples[i] - levels[i - at])
   }
 
   gain
+}
+
+inline fn subtract_block(edit samples: [Near], levels: [Level; block_size]) {
+  require samples.size == block_size
+
+  claim every k in 0..block_size { samples[k] == (old samples)[k] - levels[k] }
+
+  for k in 0..block_size { samples[k] = Near(samples[k] - levels[k]) }
 }
 
 // Even and odd samples are multiplied apart, as a vector's instructions do it.
 inline fn block_gain(samples: [Near], levels: [Level; block_size]) -> Int {
   require samples.size == block_size
 
+  claim result == gain_of(widened(samples), levels, 0, block_size)
+
   var gains = [PairGain(0); block_size / 2]
   for row in 0..block_size / 16 {
+    invariant every pair in 0..8 * row { gains[pair] == pair_gain(samples, levels, pair) }
+
     var lost = [Level(0); 16], both = [BeforePlusAfter(0); 16]
     for k in 0..16 { lost[k] = levels[16 * row + k] }
     for k in 0..16 {
@@ -145,6 +259,8 @@ inline fn block_gain(samples: [Near], levels: [Level; block_size]) -> Int {
     }
 
     for k in 0..8 {
+      invariant every pair in 0..8 * row + k { gains[pair] == pair_gain(samples, levels, pair) }
+
       gains[8 * row + k] =
         Int(lost[2 * k]) * Int(both[2 * k]) + Int(lost[2 * k + 1]) * Int(both[2 * k + 1])
     }
@@ -153,6 +269,7 @@ inline fn block_gain(samples: [Near], levels: [Level; block_size]) -> Int {
   var gain = 0
   for k in 0..block_size / 2 {
     invariant -k * max_pair_gain <= gain <= k * max_pair_gain
+    invariant gain == gain_of(widened(samples), levels, 0, 2 * k)
 
     gain += gains[k]
   }
@@ -160,14 +277,39 @@ inline fn block_gain(samples: [Near], levels: [Level; block_size]) -> Int {
   gain
 }
 
+spec fn pair_gain(samples: [Near], levels: [Level], pair: Int) -> Int {
+  require 0 <= pair, 2 * pair + 2 <= levels.size <= samples.size
+
+  (even, odd) = (Int(levels[2 * pair]), Int(levels[2 * pair + 1]))
+  even * (2 * Int(samples[2 * pair]) - even) + odd * (2 * Int(samples[2 * pair + 1]) - odd)
+}
+
 // Adds the tone's wave to the samples.
 pub simd fn put_back(tone: Tone, edit samples: [Near]) {
-  var blocks = Blocks(tone.mode()), levels = [Level(0); block_size]
+  spec before = widened(old samples)
+  spec wave = tone.wave(before.size)
+  claim every n in 0..samples.size {
+    samples[n] == before[n] + if n < wave.size { Int(wave[n]) } else { 0 }
+  }
+
+  var blocks = Blocks(tone.mode()), levels = [Level(0); block_size], at: Size = 0
   end = min(samples.size, tone.life())
-  for at in 0..end by block_size {
-    blocks.next(edit levels)
-    for k, edit sample in samples[at..min(at + block_size, end)] {
-      sample = Near(sample + levels[k])
+  while at < end {
+    invariant at % block_size == 0 and identical(blocks, Blocks(tone.mode()).after(at / block_size))
+
+    invariant every n in 0..samples.size {
+      samples[n] == before[n] + if n < min(at, end) { Int(wave[n]) } else { 0 }
     }
+
+    blocks.next(edit levels)
+    for i in at..min(at + block_size, end) {
+      invariant every n in 0..samples.size {
+        samples[n] == before[n] + if n < i { Int(wave[n]) } else { 0 }
+      }
+
+      samples[i] = Near(samples[i] + levels[i - at])
+    }
+
+    at += block_size
   }
 }

@@ -4,11 +4,15 @@ import ./plain_playback
 // This is 1024, 0, -588, 0, 338 and so on.
 const blip = Tone { pitch: 1 << 23, phase: 0, level: 11 * 640, decay: 16383 }
 
+fn Residual.left(self) -> List<Int> {
+  if @far.is_empty() { @near.map(sample => Int(sample)) } else { @far }
+}
+
 test "a tone is kept only if it reduces the error, and a tie doesn't" {
   (recorded, is_kept) = each((1024, true), (513, true), (512, false), (0, false), (-1024, false))
   var residual = Residual([Sample(recorded)])
   expect residual.offer(blip) == is_kept
-  expect residual.samples() == [if is_kept { recorded - 1024 } else { recorded }]
+  expect residual.left() == [if is_kept { recorded - 1024 } else { recorded }]
   expect residual.tones.size == Int(is_kept)
 }
 
@@ -20,19 +24,19 @@ test "a tone that rounds to silence isn't kept" {
 fn squares(levels: [Int]) -> i128 { levels.sum(level => i128(level) * i128(level)) }
 
 fn expect_plain_offers(take start: Residual, offers: [Tone]) {
-  var residual = start, left = residual.samples()
+  var residual = start, left = residual.left()
   for tone in offers {
     wave = plain_playback.wave(tone, left.size)
     after = List.filled_by(left.size, i => left[i] - Int(wave.get(i) else 0))
     is_better = squares(after) < squares(left)
     expect residual.offer(tone) == is_better
     if is_better { left = after }
-    expect residual.samples() == left
+    expect residual.left() == left
   }
 }
 
 test "offers agree with a plain version" (recorded: List<Sample>, offers: List<Tone>) {
-  expect Residual(recorded).samples() == recorded.map(sample => Int(sample))
+  expect Residual(recorded).left() == recorded.map(sample => Int(sample))
   expect_plain_offers(Residual(recorded), offers)
 }
 

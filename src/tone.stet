@@ -1,7 +1,7 @@
 // A tone as it's stored, in 64 bits. Every pattern of bits is a tone that fades.
 import math { pi, tau }
 import ./complex { Complex }
-import ./oscillator { Level, Mode, Voice }
+import ./oscillator { Blocks, Level, Mode, Voice }
 
 const pitches = 1 << 24
 const phases = 1 << 12
@@ -55,6 +55,7 @@ pub fn Tone.life(self) -> Size {
 // Returns the tone's first samples, without the silence after its life.
 pub fn Tone.wave(self, length: Size) -> List<Level> {
   claim result.size == min(length, @life())
+  claim every n in 0..result.size { result[n] == Blocks(@mode()).level_at(n) }
 
   oscillator.wave(@mode(), min(length, @life()))
 }
