@@ -94,13 +94,7 @@ pub inline fn Blocks.next(edit self, edit levels: [Level; block_size]) {
 
   (re, im) = @advance()
   for row in 0..block_size by row_size {
-    invariant every n in 0..row { levels[n] == (old self).level_in_block(n) }
-
-    for k in 0..row_size {
-      invariant every n in 0..row + k { levels[n] == (old self).level_in_block(n) }
-
-      levels[row + k] = rounded(@turns.level(re, im, row + k))
-    }
+    for k in 0..row_size { levels[row + k] = rounded(@turns.level(re, im, row + k)) }
   }
 }
 
@@ -148,8 +142,6 @@ pub simd fn wave(mode: Mode, length: Size) -> List<Level> {
   var samples = List<Level>(), blocks = Blocks(mode), levels = [Level(0); block_size]
   samples.reserve(length)
   while samples.size < length {
-    invariant samples.size <= length
-    invariant every n in 0..samples.size { samples[n] == Blocks(mode).level_at(n) }
     invariant samples.size == length
       or (samples.size % block_size == 0
         and identical(blocks, Blocks(mode).after(samples.size / block_size)))

@@ -118,11 +118,7 @@ fn offer_far(tone: Tone, edit samples: [Int]) -> Bool {
 
   wave = tone.wave(samples.size)
   var gain = i128(0)
-  for i, level in wave {
-    invariant gain == gain_of(samples, wave, 0, i)
-
-    gain += i128(level) * i128(2 * samples[i] - Int(level))
-  }
+  for i, level in wave { gain += i128(level) * i128(2 * samples[i] - Int(level)) }
 
   proof gain_is_energy(samples, wave)
   if gain <= 0 { return false }
@@ -145,11 +141,7 @@ proof fn gain_is_energy(samples: [Int], wave: [Level]) {
 
   claim gain_of(samples, wave, 0, wave.size) == energy(samples) - energy(minus(samples, wave))
 
-  without = minus(samples, wave)
   gain_is_energy_up_to(samples, wave, wave.size)
-  prove samples[wave.size..] == without[wave.size..]
-  prove samples == samples[..wave.size] + samples[wave.size..]
-  prove without == without[..wave.size] + without[wave.size..]
 }
 
 proof fn gain_is_energy_up_to(samples: [Int], wave: [Level], to: Int) {
@@ -297,18 +289,8 @@ pub simd fn put_back(tone: Tone, edit samples: [Near]) {
   while at < end {
     invariant at % block_size == 0 and identical(blocks, Blocks(tone.mode()).after(at / block_size))
 
-    invariant every n in 0..samples.size {
-      samples[n] == before[n] + if n < min(at, end) { Int(wave[n]) } else { 0 }
-    }
-
     blocks.next(edit levels)
-    for i in at..min(at + block_size, end) {
-      invariant every n in 0..samples.size {
-        samples[n] == before[n] + if n < i { Int(wave[n]) } else { 0 }
-      }
-
-      samples[i] = Near(samples[i] + levels[i - at])
-    }
+    for i in at..min(at + block_size, end) { samples[i] = Near(samples[i] + levels[i - at]) }
 
     at += block_size
   }

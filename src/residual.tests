@@ -53,3 +53,14 @@ test "so do loud offers on several blocks, even where samples are far past full 
 
   expect_plain_offers(Residual { near, far: [], peak, tones: [] }, offers)
 }
+
+test "a sample that has moved to the far list is still right, and playback clips" {
+  var residual = Residual { near: [Near(-max_near), 0], far: [], peak: max_near, tones: [] }
+  expect residual.offer(Tone { ..blip, phase: 2048 })
+  expect residual.far == [1024 - max_near, 0]
+
+  var floats = List<F32>()
+  residual.copy_to(edit floats)
+  expect floats == [F32(1024 - max_near), 0.0]
+  expect residual.into_misses([5, 7]) == [5 - 8388607, 0]
+}
