@@ -7,7 +7,6 @@
 // With m modes there are 4m unknowns. The first 2m are the real and imaginary parts of each
 // amplitude. The rest are those of each slope, which multiplies n * e^(exponent * n), and so stands
 // for a small move of that exponent.
-import arrays
 import math { pi }
 import ./complex { Complex }
 import ./oscillator { Mode, power_sums }
@@ -110,11 +109,8 @@ fn pairings_of(exponents: [Complex], length: Size) -> [[Pairing; max_modes]; max
   for i, exponent in exponents {
     for j in 0..=i {
       pairing = Pairing(exponent, exponents[j], length)
-      pairings[j][i] = Pairing {
-        ..pairing,
-        opposed: arrays.map(pairing.opposed, sum => sum.conjugate()),
-      }
-
+      pairings[j][i] = pairing
+      for edit sum in pairings[j][i].opposed { sum = sum.conjugate() }
       pairings[i][j] = pairing
     }
   }

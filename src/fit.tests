@@ -123,7 +123,7 @@ fn plain_solve(
   answer
 }
 
-test "a trial and its step have the plain version's very bits" (seed: u16) {
+fn expect_plain_fit(seed: u16) {
   var rng = random.new(seed)
   residual = List.filled_by(1 + rng.below(300), _ => F32(1e3 * rng.normal()))
   modes = List.filled_by(1 + rng.below(max_modes), _ => {
@@ -140,6 +140,14 @@ test "a trial and its step have the plain version's very bits" (seed: u16) {
   trial = try_exponents(residual, modes, exponents)
   expect trial == plain_trial(residual, modes, exponents)
   (size, damped) = (4 * modes.size, 2 * modes.size)
-  expect solve(trial.products, trial.sums, size, 1e-3, damped)
-    == plain_solve(trial.products, trial.sums, size, 1e-3, damped)
+  step = solve(trial.products, trial.sums, size, 1e-3, damped)
+  plain_step = plain_solve(trial.products, trial.sums, size, 1e-3, damped)
+  expect step.map(x => x.bits()) == plain_step.map(x => x.bits())
 }
+
+test "a trial and its step have the plain version's very bits" (seed: u16) {
+  expect_plain_fit(seed)
+}
+
+// The search drops such a step, as it promises no gain.
+test "so does a step that's too ill-conditioned to be a number" { expect_plain_fit(22_208) }
