@@ -59,6 +59,8 @@ pub fn pack_all(files: [cli.File], folder: Path, budget: Budget, attack: Duratio
 
 // Packs recordings until none are left, and returns their positions and entries.
 fn Packer.pack_share(edit self, files: [cli.File], core: Int) -> List<(Size, Entry)> {
+  claim before io.save(_, contents) { contents.size <= old @budget }
+
   var entries = List<(Size, Entry)>()
   folder = copy @folder
   loop {
@@ -72,6 +74,8 @@ fn Packer.pack_share(edit self, files: [cli.File], core: Int) -> List<(Size, Ent
 }
 
 fn Packer.prepare(edit self, source: cli.File) -> Draft {
+  claim result.budget == old @budget and @budget == old @budget
+
   name = source.text()
   (file, outcome) = @pack_file(source.path(), target_of(name, @folder)) catch failure {
     (

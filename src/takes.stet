@@ -1,5 +1,7 @@
 // Reads recordings from the disk. Most are plain files whose first bytes give their layout, and
 // those are read in pieces, so that their bytes needn't be held beside their samples.
+must not panic
+
 import io
 import ./wav { Layout, Recording, Sample }
 

@@ -36,7 +36,9 @@ table Encoding | width: Width {
 
 type Width = Int where 1 <= it <= 8
 type Channels = Int where 1 <= it < 1 << 16
+
 data Format { encoding: Encoding, channels: Channels, rate: Rate }
+  where channels * encoding.width < 1 << 16
 
 const integer_tag = 1
 const float_tag = 3
@@ -71,7 +73,12 @@ pub fn layout_of(file: [u8], file_size: Size) -> Layout fails Problem {
 
 fn Format.frame_size(self) -> Size { @channels * @encoding.width }
 
-pub fn Layout.frame_size(self) -> Size { @format.frame_size() }
+pub fn Layout.frame_size(self) -> Size {
+  claim 1 <= result < 1 << 16
+
+  @format.frame_size()
+}
+
 pub fn Layout.rate(self) -> Rate { @format.rate }
 
 // Floats can't be read in pieces, since their level depends on the loudest of them.
