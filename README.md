@@ -24,19 +24,27 @@ The match is how far the playback's error is below the recording. Under 13 dB, a
 
 The exit code is 1 if a file couldn't be read or written, and 2 for a wrong option.
 
-On four cores, 2,000 half-second taps at 48 kHz pack in about 10 seconds. A recording is held in memory: one that rings for a minute takes 5 seconds and 170 MB.
+## Speed
+On four cores, a library of 1,000 takes of 0.4 to 3 seconds packs in about 2.5 seconds and 37 MB. Playing one takes about 2.4 ms and 3.4 MB, most of it to start the program and sync the file. A recording is held in memory while it's packed: one that rings for a minute takes 1 second and 117 MB.
+
+To time a build on that library:
+
+    stet build bench/library.stet -o tmp/library && tmp/library tmp/takes
+    bench/time.py tmp/clink tmp/takes tmp/scratch
 
 ## How it works
 Each round of the search looks at the spectrum of what's left through windows of several lengths, and fits a fading sine wave to each high peak. Neighbors are then fitted together, which tells apart the close pairs that make a glass beat. Last, the tones are rounded and subtracted one at a time, strongest first, by an exact check (src/residual.stet) that drops any that don't help. The file's format is at the top of src/sound.stet.
 
+The search is greedy, so the last bit of one sum can change which tones it finds. The vector code therefore keeps the plain code's order of arithmetic, and gives the same files on any processor.
+
 ## What's proved
-- A tone is kept exactly when its rounded form, as the oscillator plays it, reduces the sum of the squared errors that remain after the attack. That playback adds those same samples in the same place is only tested.
+- A tone is kept exactly when its rounded form, as the oscillator plays it, reduces the sum of the squared errors that remain after the attack. That playback adds those same samples in the same place is only tested, and that they stay within the range of their lists is checked on every call.
 - Every tone that a file can hold has an envelope that falls at each sample, and at its original tuning it's silent for good once that has run out. That the oscillator follows the envelope, and that retuned tones die away, is only tested.
 - No file that `pack` saves is larger than the budget.
-- Packing records the recording's length, a .clink file reads back as the sound that was saved, and at its original tuning that plays for exactly that many samples.
+- Packing records the recording's length, a .clink file reads back as the sound that was saved, and at its original tuning that plays for exactly that many samples, by the count of the bytes that `play` writes.
 - The attack is a stretch of the recording, and each of its samples is stored to within a 32nd of its own size, plus about a 4,000th of the loudest one and one 24-bit step. Finding the hit's start is only tested.
 - A sound is flagged exactly when its measured error is over 5% of its energy. The measuring, and the choice between the two flags, are only tested.
 - No input can make the WAV reader or the .clink reader panic.
 
 ## What's only tested
-The search, the FFT, the oscillators and retuning are in floating point. They're compared with plain versions and with made-up hits whose tones are known, and their indexes and sums are checked at run time. test/studio.py runs the built program on 2,000 taps, and checks a few files against a separate decoder. No real recordings have been tried.
+The search, the FFT, the oscillators and retuning are in floating point. They're compared bit for bit with plain versions (src/plain_*.tests), and with made-up hits whose tones are known, and their indexes and sums are checked at run time. Reading a file in pieces and sharing a batch among the cores are only tested too. test/answers.py checks that unusual recordings give the same bytes as before the program was tuned. test/studio.py runs the built program on 2,000 taps, and checks a few files against a separate decoder. No real recordings have been tried.
