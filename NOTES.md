@@ -22,6 +22,7 @@
 - NEEDS MORE BYTES means that the budget is full, and that the last tone removed at least 5% of the error or there was no room for one. A flag doesn't change the exit code.
 - glass.wav is saved as glass.clink, which replaces any from an earlier run. If two recordings of a batch would get the same name, ignoring case, nothing is packed.
 - A batch isn't packed in the order given, though it's reported in that order. Sounds are saved up to eight at a time on each core, so a run that's stopped may have any of them saved, each whole.
+- A recording that can't be read or saved for lack of open files is tried again alone, after the rest of the batch. It only fails if there are still too few.
 - Tuning is rounded to a hundredth of a semitone, and goes up to 120 semitones either way. What it pushes past half the sample rate is left out.
 - Playback clips at full scale. A tone's worth is judged before clipping.
 - `play` won't write over its own input, or print a WAV file to a terminal.

@@ -10,7 +10,7 @@ import ./peaks { Windows }
 import ./quality { Verdict }
 import ./sound
 import ./takes
-import ./wav { Sample }
+import ./wav { Recording, Sample }
 
 pub data Packed { bytes: Size, tones: Size, decibels: F64?, verdict: Verdict }
 pub type Outcome = packed(Packed) | failed(Text)
@@ -19,21 +19,28 @@ pub data Entry { name: Text, outcome: Outcome }
 // Two recordings whose sounds would be saved under one name.
 pub data Clash { first: Text, second: Text }
 
-// A recording's entry in the report, and its file if it has one to save.
-type Draft { entry: Entry, file: List<u8>?, budget: Budget }
-  claim if @file is some(bytes) { bytes.size <= @budget }
+// A sound's file, and what the report will say once it's saved.
+type Draft { file: List<u8>, packed: Packed }
+
+// How far a recording has got. A draft is kept until it's saved, since a pipe can't be read twice.
+type Stage = unread | unsaved(Draft) | done(Outcome)
+
+spec fn Stage.fits(self, budget: Int) -> Bool {
+  if self is :unsaved(draft) { draft.file.size <= budget }
+}
 
 // What one core needs. It keeps its lists from one recording to the next.
 type Packer {
-  folder: Path,
   budget: Budget,
   attack: Duration,
   tables: read Windows,
-  samples: List<Sample>,
-  workspace: Workspace,
+  samples: List<Sample> = [],
+  workspace: Workspace = Workspace(),
 }
 
 pub fn pack_all(files: [cli.File], folder: Path, budget: Budget, attack: Duration) -> List<Entry> {
+  claim before io.save(_, contents) { contents.size <= budget }
+
   // Names are compared as a disk that ignores case would compare them.
   var owners = Map<Text, Text>()
   for file in files {
@@ -48,78 +55,96 @@ pub fn pack_all(files: [cli.File], folder: Path, budget: Budget, attack: Duratio
   count = cores.count().clamp(1, max(files.size, 1))
   shares = with Jobs = Agenda(lengths, count) {
     cores.map(List.filled_by(count, core => core), core => {
-      var packer = Packer { folder, budget, attack, tables, samples: [], workspace: Workspace() }
-
-      packer.pack_share(files, core)
+      var packer = Packer { budget, attack, tables }
+      packer.pack_share(files, folder, core)
     })
   }
 
-  shares.flatten().sorted_by(((at, _)) => at).map(((_, entry)) => entry)
+  // What was put off for lack of open files is done one at a time, now that nothing else holds any.
+  var packer = Packer { budget, attack, tables }
+  prove every share in shares {
+    every (_, stage) in share { stage.fits(budget) }
+  }
+
+  stages = shares.flatten().sorted_by(((at, _)) => at)
+  prove every (_, stage) in stages { stage.fits(budget) }
+  stages.map(((at, stage)) => {
+    invariant packer.budget == budget
+
+    outcome = packer.finish(stage, files[at], folder) catch e { failed(e) }
+    Entry { name: files[at].text(), outcome }
+  })
 }
 
-// Packs recordings until none are left, and returns their positions and entries.
-fn Packer.pack_share(edit self, files: [cli.File], core: Int) -> List<(Size, Entry)> {
+// Packs recordings until none are left, and returns their positions and how far each got.
+fn Packer.pack_share(edit self, files: [cli.File], folder: Path, core: Int) -> List<(Size, Stage)> {
   claim before io.save(_, contents) { contents.size <= old @budget }
+  claim every (_, stage) in result { stage.fits(old @budget) }
 
-  var entries = List<(Size, Entry)>()
-  folder = copy @folder
+  var stages = List<(Size, Stage)>()
   loop {
     group = Jobs.next(core)
-    if group.is_empty() { return entries }
-    drafts = group.map(at => @prepare(files[at]))
-    for i, entry in tasks.map(drafts, draft => finish(draft, folder)) {
-      entries.push((group[i], entry))
-    }
+    if group.is_empty() { return stages }
+    prepared = group.map(at => (at, @prepare(files[at]) catch e { after_failure(:unread, e) }))
+    stages.append(tasks.map(prepared, ((at, stage)) => (at, try_to_save(stage, files[at], folder))))
   }
 }
 
-fn Packer.prepare(edit self, source: cli.File) -> Draft {
-  claim result.budget == old @budget and @budget == old @budget
-
-  name = source.text()
-  (file, outcome) = @pack_file(source.path(), target_of(name, @folder)) catch failure {
-    (
-      none,
-      match failure {
-        wav.Problem(problem) => Outcome.failed("{name}: {problem.message}")
-        io.Error(e) => Outcome.failed("{e.unquoted()}")
-      },
-    )
-  }
-
-  Draft { entry: Entry { name, outcome }, file, budget: @budget }
+fn try_to_save(stage: Stage, source: cli.File, folder: Path) -> Stage {
+  :unsaved(draft) = stage else return stage
+  Stage.done(save(draft, source, folder)) catch e { after_failure(stage, e) }
 }
 
-fn finish(draft: Draft, folder: Path) -> Entry {
-  claim before io.save(_, contents) { contents.size <= draft.budget }
-
-  if draft.file is some(file) {
-    io.save(target_of(draft.entry.name, folder), file) catch e {
-      return Entry { name: draft.entry.name, outcome: :failed("{e.unquoted()}") }
-    }
-  }
-
-  draft.entry
+// Running short of open files isn't the recording's fault, so it stays at the stage that it
+// reached.
+fn after_failure(reached: Stage, error: io.Error) -> Stage {
+  if error.reason is :too_many { reached } else { :done(failed(error)) }
 }
 
-fn Packer.pack_file(edit self, source: Path, target: Path) -> (List<u8>?, Outcome) {
+fn failed(error: io.Error) -> Outcome { :failed("{error.unquoted()}") }
+
+fn Packer.finish(edit self, stage: Stage, source: cli.File, folder: Path) -> Outcome {
+  match if stage is :unread { @prepare(source) } else { stage } {
+    :unread => panic("a recording that was prepared has been read")
+    :unsaved(draft) => save(draft, source, folder)
+    :done(outcome) => outcome
+  }
+}
+
+fn Packer.prepare(edit self, source: cli.File) -> Stage {
   claim @budget == old @budget
-  claim if succeeds and result.0 is some(file) { file.size <= @budget }
+  claim if succeeds { result is not :unread and result.fits(@budget) }
 
-  recording = takes.load(source, replace(edit @samples, []))
-  if io.is_same_file(source, target) { fail io.error(target, :exists) }
-  packed = @workspace.pack(recording, @budget, @attack, @tables)
-  file = sound.encode(packed)
-  measured = quality.measure(recording, packed, edit @workspace.misses)
+  recording = takes.load(source.path(), replace(edit @samples, [])) catch wav.Problem(problem) {
+    return :done(:failed("{source.text()}: {problem.message}"))
+  }
+
+  draft = @draft_of(recording)
   @samples = take recording.samples
-  outcome = Outcome.packed(Packed {
+  :unsaved(draft)
+}
+
+fn Packer.draft_of(edit self, recording: Recording) -> Draft {
+  claim @budget == old @budget and result.file.size <= @budget
+
+  stored = @workspace.pack(recording, @budget, @attack, @tables)
+  file = sound.encode(stored)
+  measured = quality.measure(recording, stored, edit @workspace.misses)
+  packed = Packed {
     bytes: file.size,
-    tones: packed.tones.size,
+    tones: stored.tones.size,
     decibels: measured.decibels(),
     verdict: measured.verdict(is_full: file.size + sound.tone_size > @budget),
-  })
+  }
 
-  (file, outcome)
+  Draft { file, packed }
+}
+
+fn save(draft: Draft, source: cli.File, folder: Path) -> Outcome {
+  target = target_of(source.text(), folder)
+  if io.is_same_file(source.path(), target) { fail io.error(target, :exists) }
+  io.save(target, draft.file)
+  :packed(draft.packed)
 }
 
 fn target_of(source: Str, folder: Path) -> Path { "{folder}/{stored_name(source)}" }

@@ -1,0 +1,55 @@
+import system { FakeDisk, FakeEnv }
+import ./hits { glass, recorded, ringing }
+import ./plain_playback { wav_file }
+
+data Names { files: List<cli.File> }
+
+Names is cli.Cli { files as "WAV" }
+
+const take_count = 5
+
+fn disk_with_takes() -> FakeDisk {
+  var disk = FakeDisk.new()
+  for i in 0..take_count {
+    disk.files["{i}.wav"] = wav_file(recorded(ringing(glass(), 40 + i)))
+  }
+
+  disk
+}
+
+with Fs, Disk, FileInfo, FileControl = disk_with_takes()
+with Env = FakeEnv { arguments: List.filled_by(take_count, i => "{i}.wav"), trusts_arguments: true }
+
+fn pack_into(folder: Path) -> List<Entry> { pack_all(cli.given<Names>().files, folder, 40, 1ms) }
+
+fn expect_same_as_usual(entries: [Entry]) {
+  expect entries == pack_into("usual") and entries.all(entry => entry.outcome is :packed(_))
+  for i in 0..take_count {
+    expect io.read("bank/{i}.clink") == io.read("usual/{i}.clink")
+  }
+}
+
+test "sounds that couldn't be saved for lack of open files are saved afterward" {
+  for _ in 0..each(1, take_count) { Disk.draft.answer_next(:failed(:too_many)) }
+  expect_same_as_usual(pack_into("bank"))
+}
+
+test "so are recordings that couldn't be read" {
+  // Each is looked at for its length, and then read in pieces or else whole.
+  for _ in 0..2 * take_count { FileInfo.stat.answer_next(:failed(:too_many)) }
+  for _ in 0..take_count { Fs.read.answer_next(:failed(:too_many)) }
+  expect_same_as_usual(pack_into("bank"))
+}
+
+test "a sound that can't be saved even alone is reported, and the others are saved" {
+  for _ in 0..=take_count { Disk.draft.answer_next(:failed(:too_many)) }
+  entries = pack_into("bank")
+  expect entries[0].outcome == :failed("bank/0.clink: too many files are open")
+  expect entries[1..] == pack_into("usual")[1..]
+}
+
+test "any other failure to save costs only that sound" {
+  io.make_folders("bank/2.clink")
+  entries = pack_into("bank")
+  expect entries.map(entry => entry.outcome is :packed(_)) == [true, true, false, true, true]
+}
