@@ -34,6 +34,18 @@ pub fn Workspace.pack(
   claim overhead + result.attack.codes.size + tone_size * result.tones.size <= budget
   claim result.attack == attack.compress(recording.samples[result.silence..result.tones_start()])
 
+  // All that's left out before the attack is quieter than the hit's start. That start is in the
+  // attack, an eighth of the way in, unless the recording begins sooner or there's no attack.
+  spec attack_size = min(samples_in(attack_time, recording.rate), (budget - overhead) / 2)
+  claim every n in 0..result.silence { not is_loud(recording.samples, n) }
+  claim every n in 0..result.length {
+    if is_onset(recording.samples, n) {
+      result.silence == max(n - attack_size / 8, 0)
+        and result.tones_start() == min(result.silence + attack_size, result.length)
+        and (n < result.tones_start() or attack_size == 0)
+    }
+  }
+
   samples = recording.samples[..]
 
   // The attack leaves at least half of the room for tones.
@@ -75,10 +87,32 @@ fn samples_in(time: Duration, rate: Rate) -> Length {
   (time.float_seconds() * F64(rate)).round().to_int_clamped(0, wav.max_length)
 }
 
+// Sample n isn't silent, and is at least a tenth as large as every other.
+pub spec fn is_loud(samples: [Sample], n: Int) -> Bool {
+  0 <= n < samples.size
+    and samples[n] != 0
+    and every other in samples { 10 * Int(samples[n]).abs() >= Int(other).abs() }
+}
+
+pub spec fn is_onset(samples: [Sample], n: Int) -> Bool {
+  is_loud(samples, n) and every earlier in 0..n { not is_loud(samples, earlier) }
+}
+
 // Returns where the hit begins, or none if there's only silence.
 simd fn onset(samples: [Sample]) -> Size? {
+  claim if result is some(at) { is_onset(samples, at) }
+  claim if result is none {
+    every sample in samples { sample == 0 }
+  }
+
   var peak = u32(1)
-  for sample in samples { peak = max(peak, sample.abs()) }
+  for i, sample in samples {
+    invariant every n in 0..i { Int(samples[n]).abs() <= peak }
+    invariant peak == 1 or any n in 0..i { Int(samples[n]).abs() == peak }
+
+    peak = max(peak, sample.abs())
+  }
+
   samples.find_where(sample => sample.abs() * onset_ratio >= peak)
 }
 

@@ -27,6 +27,22 @@ test "a glass after a pause plays back to within 40 dB, from 98 bytes" {
   expect error_of(packed, recording) * 10_000 < energy_of(recording)
 }
 
+test onset {
+  []                     => none
+  [0, 0]                 => none
+  [0, -1]                => 1
+  [9, 10, 100]           => 1
+  [10, -11, 101]         => 1
+  [838_860, -8_388_608]  => 1
+  [-838_861, -8_388_608] => 0
+}
+
+test "the attack's time is rounded to the nearest sample" {
+  expect samples_in(5ms, 48_000) == 240 and samples_in(1ms, 44_100) == 44
+  expect samples_in(7ms, 44_100) == 309 and samples_in(0s, 8000) == 0
+  expect samples_in(1000h, 48_000) == wav.max_length
+}
+
 test "each stored tone brings what's played closer to the recording" {
   recording = recorded(each(ringing(glass(), 900), hiss(1e6, 0.005, 900), hiss(3.0, 0.0, 200)))
   stored = sound.decode(sound.encode(sound_for(recording, 200, 2ms)))
