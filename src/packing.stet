@@ -1,7 +1,7 @@
 // Reduces a recording to a sound that fits a budget.
 import ./attack
 import ./peaks { Finder, Survey, Windows }
-import ./residual { Near, Residual }
+import ./residual { Near, Residual, each_helps }
 import ./search
 import ./sound { Sound, overhead, tone_size }
 import ./tone
@@ -33,6 +33,9 @@ pub fn Workspace.pack(
   claim result.length == recording.samples.size and result.rate == recording.rate
   claim overhead + result.attack.codes.size + tone_size * result.tones.size <= budget
   claim result.attack == attack.compress(recording.samples[result.silence..result.tones_start()])
+
+  // Each tone, as it's stored, brings what follows the attack closer to the recording.
+  claim each_helps(result.tones, recording.samples[result.tones_start()..])
 
   // All that's left out before the attack is quieter than the hit's start. That start is in the
   // attack, an eighth of the way in, unless the recording begins sooner or there's no attack.
@@ -120,7 +123,7 @@ simd fn onset(samples: [Sample]) -> Size? {
 fn Workspace.subtract_tones(edit self, edit residual: Residual, room: Size, finder: Finder) {
   require residual.tones.is_empty()
 
-  claim residual.tones.size <= room
+  claim residual.tones.size <= room and residual.recorded == old residual.recorded
 
   while residual.tones.size < room {
     count = min(room - residual.tones.size, max_modes_at_once)
@@ -137,6 +140,7 @@ fn Workspace.subtract_tones(edit self, edit residual: Residual, room: Size, find
 fn Workspace.offer_modes(edit self, edit residual: Residual, count: Size, finder: Finder) -> Bool {
   claim residual.tones.size <= old residual.tones.size + count
   claim if not result { residual.tones.size == old residual.tones.size }
+  claim residual.recorded == old residual.recorded
 
   had = residual.tones.size
   residual.copy_to(edit @signal)

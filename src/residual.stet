@@ -1,7 +1,7 @@
 // Decides which tones are kept. It subtracts the very samples that playback will add, and measures
 // the error in whole numbers, so no rounding can make a useless tone look useful.
 import ./oscillator { Blocks, Level, Mode, block_size, max_level }
-import ./tone { Tone }
+import ./tone { Tone, sum_at }
 import ./wav { Sample, clip }
 
 // With samples of up to this size, a block's gain fits in an Int.
@@ -20,7 +20,21 @@ pub type Residual {
   far: List<Int>,
   peak: Int,  // no near sample is larger than this
   pub readonly tones: List<Tone>,
+  pub readonly recorded: ProofOnly<List<Sample>>,
 } where far.is_empty() or far.size == near.size
+  claim samples_of(@near, @far) == left_by(@tones, @recorded)
+  claim each_helps(@tones, @recorded)
+
+pub spec fn left_by(tones: [Tone], recorded: [Sample]) -> [Int] {
+  range_list(0, recorded.size).map(n => Int(recorded[n]) - sum_at(tones, n))
+}
+
+// Each tone leaves less error than those before it did.
+pub spec fn each_helps(tones: [Tone], recorded: [Sample]) -> Bool {
+  every count in 0..tones.size {
+    energy(left_by(tones[..count + 1], recorded)) < energy(left_by(tones[..count], recorded))
+  }
+}
 
 pub spec fn energy(samples: [Int]) -> Int { samples.sum(sample => sample * sample) }
 
@@ -32,16 +46,19 @@ pub spec fn minus(samples: [Int], wave: [Level]) -> [Int] {
 // It reuses the memory of `spare`.
 pub simd fn Residual.new(recorded: [Sample], take spare: List<Near> = []) -> Residual {
   claim result.tones.is_empty() and result.samples() == recorded.map(sample => Int(sample))
+  claim result.recorded == recorded
 
   var near = spare
   near.clear()
   near.reserve(recorded.size)
   for sample in recorded { near.push(Near(sample)) }
-  Residual { near, far: [], peak: wav.full_scale, tones: [] }
+  Residual { near, far: [], peak: wav.full_scale, tones: [], recorded: proof_only(recorded) }
 }
 
-pub spec fn Residual.samples(self) -> [Int] {
-  if @far.is_empty() { widened(@near) } else { @far }
+pub spec fn Residual.samples(self) -> [Int] { samples_of(@near, @far) }
+
+spec fn samples_of(near: [Near], far: [Int]) -> [Int] {
+  if far.is_empty() { widened(near) } else { far }
 }
 
 spec fn widened(samples: [Near]) -> [Int] { samples.map(sample => Int(sample)) }
@@ -77,10 +94,12 @@ pub fn Residual.offer(edit self, tone: Tone) -> Bool {
   claim result == (energy(without) < energy(before))
   claim if result { @samples() == without and @tones == old @tones + [tone] }
   claim if not result { @samples() == before and @tones == old @tones }
+  claim @recorded == old @recorded
 
   if @far.is_empty() and @peak > max_near - max_level { @check_room() }
   is_kept = if @far.is_empty() { offer_near(tone, edit @near) } else { offer_far(tone, edit @far) }
   if is_kept {
+    proof one_more_helps(@tones, tone, @recorded)
     @peak += max_level
     @tones.push(tone)
   }
@@ -88,11 +107,21 @@ pub fn Residual.offer(edit self, tone: Tone) -> Bool {
   is_kept
 }
 
+proof fn one_more_helps(tones: [Tone], tone: Tone, recorded: [Sample]) {
+  spec before = left_by(tones, recorded)
+  spec after = minus(before, tone.wave(before.size))
+
+  require each_helps(tones, recorded), energy(after) < energy(before)
+
+  claim left_by(tones + [tone], recorded) == after
+  claim each_helps(tones + [tone], recorded)
+}
+
 // Moves the samples to `far` if a wave could take one out of range.
 fn Residual.check_room(edit self) {
   require @far.is_empty()
 
-  claim @samples() == (old self).samples() and @tones == old @tones
+  claim @samples() == (old self).samples() and @tones == old @tones and @recorded == old @recorded
 
   @peak = largest(@near)
   if @peak > max_near - max_level { @far = @near.map(sample => Int(sample)) }

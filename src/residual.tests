@@ -8,6 +8,11 @@ fn Residual.left(self) -> List<Int> {
   if @far.is_empty() { @near.map(sample => Int(sample)) } else { @far }
 }
 
+// No recording is this loud, and only proofs read `recorded`.
+fn starting_from(near: [Near], peak: Int) -> Residual {
+  Residual { near, far: [], peak, tones: [], recorded: proof_only([]) }
+}
+
 test "a tone is kept only if it reduces the error, and a tie doesn't" {
   (recorded, is_kept) = each((1024, true), (513, true), (512, false), (0, false), (-1024, false))
   var residual = Residual([Sample(recorded)])
@@ -51,11 +56,11 @@ test "so do loud offers on several blocks, even where samples are far past full 
     decay: 8000 + 200 * i,
   })
 
-  expect_plain_offers(Residual { near, far: [], peak, tones: [] }, offers)
+  expect_plain_offers(starting_from(near, peak), offers)
 }
 
 test "a sample that has moved to the far list is still right, and playback clips" {
-  var residual = Residual { near: [Near(-max_near), 0], far: [], peak: max_near, tones: [] }
+  var residual = starting_from([Near(-max_near), 0], max_near)
   expect residual.offer(Tone { ..blip, phase: 2048 })
   expect residual.far == [1024 - max_near, 0]
 

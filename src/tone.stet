@@ -52,6 +52,13 @@ pub fn Tone.life(self) -> Size {
   (@level * height_per_level).ceil_div(fall_of(@decay))
 }
 
+// What the tone adds to a sound, n samples after the attack.
+pub spec fn Tone.level_at(self, n: Int) -> Int {
+  if 0 <= n < @life() { Blocks(@mode()).level_at(n) } else { 0 }
+}
+
+pub spec fn sum_at(tones: [Tone], n: Int) -> Int { tones.sum(tone => tone.level_at(n)) }
+
 // Returns the tone's first samples, without the silence after its life.
 pub fn Tone.wave(self, length: Size) -> List<Level> {
   claim result.size == min(length, @life())
