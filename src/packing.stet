@@ -37,6 +37,9 @@ pub fn Workspace.pack(
   // Each tone, as it's stored, brings what follows the attack closer to the recording.
   claim each_helps(result.tones, recording.samples[result.tones_start()..])
 
+  claim @misses.size == result.length
+  claim every n in 0..result.length { @misses[n] == recording.samples[n] - result.sample_at(n) }
+
   // All that's left out before the attack is quieter than the hit's start. That start is in the
   // attack, an eighth of the way in, unless the recording begins sooner or there's no attack.
   spec attack_size = min(samples_in(attack_time, recording.rate), (budget - overhead) / 2)

@@ -2,7 +2,7 @@
 // the error in whole numbers, so no rounding can make a useless tone look useful.
 import ./oscillator { Blocks, Level, Mode, block_size, max_level }
 import ./tone { Tone, sum_at }
-import ./wav { Sample, clip }
+import ./wav { Sample, clip, clipped }
 
 // With samples of up to this size, a block's gain fits in an Int.
 const max_near = 8 * max_level
@@ -76,6 +76,12 @@ pub simd fn Residual.copy_to(self, edit floats: List<F32>) {
 // Returns how far playback is from each sample that the residual began with. That's what's left,
 // except where playback clips, so the tones needn't be played again.
 pub simd fn Residual.into_misses(take self, recorded: [Sample]) -> List<Near> {
+  proved require recorded == @recorded
+
+  spec tones = (old self).tones
+  claim result.size == recorded.size
+  claim every n in 0..recorded.size { result[n] == recorded[n] - clipped(sum_at(tones, n)) }
+
   Residual { near, far, .. } = take self
   var misses = near
   if far.is_empty() {

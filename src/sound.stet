@@ -15,8 +15,8 @@ must not panic
 
 import crc
 import ./attack { Attack, Step }
-import ./tone { Tone, from_bits }
-import ./wav { Length, Rate }
+import ./tone { Tone, from_bits, sum_at }
+import ./wav { Length, Rate, clipped }
 
 const signature = "CLK1"
 const header_size = 22
@@ -33,6 +33,13 @@ pub table Problem | message: Str {
 }
 
 pub fn Sound.tones_start(self) -> Length { @silence + @attack.codes.size }
+
+// Sample n of the sound, at its original tuning. Packing and playback are both proved against this.
+pub spec fn Sound.sample_at(self, n: Int) -> Int {
+  if n < @silence { return 0 }
+  if n < @tones_start() { return clipped(@attack.sample(n - @silence)) }
+  clipped(sum_at(@tones, n - @tones_start()))
+}
 
 pub fn encode(sound: Sound) -> List<u8> {
   require sound.tones.size <= 1 << 32

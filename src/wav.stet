@@ -14,6 +14,8 @@ pub type Length = Int where 0 <= it <= max_length
 pub type Rate = Int where 1 <= it <= max_rate
 pub data Recording { rate: Rate, samples: List<Sample> } where samples.size <= max_length
 
+pub spec fn clipped(level: Int) -> Int { max(-full_scale, min(level, full_scale - 1)) }
+
 pub inline fn clip(level: Int) -> Sample { Sample(level.clamp(-full_scale, full_scale - 1)) }
 
 pub table Problem | message: Str {
