@@ -7,7 +7,8 @@ import unicode
 import ./agenda { Agenda, Jobs }
 import ./packing { Budget, Workspace }
 import ./peaks { Windows }
-import ./quality { Verdict }
+import ./quality { Verdict, energy_of, error_of }
+import ./residual { each_helps }
 import ./sound
 import ./takes
 import ./wav { Recording, Sample }
@@ -126,6 +127,18 @@ fn Packer.prepare(edit self, source: cli.File) -> Stage {
 
 fn Packer.draft_of(edit self, recording: Recording) -> Draft {
   claim @budget == old @budget and result.file.size <= @budget
+
+  // The file holds a sound of the recording's length, whose every tone helps. It's flagged exactly
+  // when what it plays misses more than 5% of the recording's energy.
+  claim sound.decode(result.file) returns saved
+    and saved.length == recording.samples.size
+    and saved.rate == recording.rate
+    and each_helps(saved.tones, recording.samples[saved.tones_start()..])
+    and (result.packed.verdict != :fine)
+      == (100 * error_of(saved, recording) > 5 * energy_of(recording.samples))
+
+  // More bytes are only asked for if no other tone would fit.
+  claim if result.packed.verdict == :short_of_bytes { result.file.size + 8 > @budget }
 
   stored = @workspace.pack(recording, @budget, @attack, @tables)
   file = sound.encode(stored)

@@ -1,12 +1,12 @@
 // Judges a stored sound by comparing what it plays with the recording.
-import math
-import ./residual { Near }
+import ./residual { Near, energy }
 import ./sound { Sound }
+import ./tone { Tone }
 import ./wav { Recording }
 
 // Sums of squares: of the recording, of what playback misses, and of what it would miss without
 // its last tone, if it has one.
-pub data Quality { energy: F64, error: F64, error_before_last: F64? }
+pub data Quality { energy: i128, error: i128, error_before_last: i128? }
 
 pub table Verdict | words: Str {
   fine            | "ok"
@@ -14,16 +14,46 @@ pub table Verdict | words: Str {
   too_noisy       | "TOO NOISY"
 }
 
-// A sound is flagged if its error is more than this share of its energy, which is 13 dB down.
-const tolerable_error = 0.05
+// A sound is flagged if its error is more than a 20th of its energy, which is 13 dB down.
+const tolerable_ratio = 20
 
-// In noise, each tone removes only a sliver of the error. One that removes this share was real.
-const real_tone_share = 0.05
+// In noise, each tone removes only a sliver of the error. One that removes a 20th was real.
+const real_tone_ratio = 20
+
+pub spec fn energy_of(samples: [i32]) -> Int { energy(samples.map(sample => Int(sample))) }
+
+// The sum of the squares of what playback misses.
+pub spec fn error_of(sound: Sound, recording: Recording) -> Int {
+  energy(misses_of(sound, recording))
+}
+
+spec fn misses_of(sound: Sound, recording: Recording) -> [Int] {
+  range_list(0, recording.samples.size).map(n => Int(recording.samples[n]) - sound.sample_at(n))
+}
+
+// The same with one tone taken from what's played, after any clipping.
+spec fn misses_without(tone: Tone, sound: Sound, recording: Recording) -> [Int] {
+  range_list(0, recording.samples.size).map(n => {
+    Int(recording.samples[n]) - sound.sample_at(n) + tone.level_at(n - sound.tones_start())
+  })
+}
 
 // `misses` is how far playback is from each recorded sample. It's used up.
 pub fn measure(recording: Recording, sound: Sound, edit misses: [Near]) -> Quality {
   require sound.length == recording.samples.size, misses.size == sound.length
+  proved require every n in 0..misses.size {
+    misses[n] == recording.samples[n] - sound.sample_at(n)
+  }
 
+  claim result.energy == energy_of(recording.samples)
+  claim result.error == error_of(sound, recording)
+  claim match sound.tones.last() {
+    some(last) => result.error_before_last is some(before)
+      and before == energy(misses_without(last, sound, recording))
+    none => result.error_before_last is none
+  }
+
+  prove misses.map(miss => Int(miss)) == misses_of(sound, recording)
   var quality = Quality {
     energy: sum_of_squares(recording.samples),
     error: sum_of_squares(misses),
@@ -32,36 +62,46 @@ pub fn measure(recording: Recording, sound: Sound, edit misses: [Near]) -> Quali
 
   if sound.tones.last() is some(last) {
     residual.put_back(last, edit misses[sound.tones_start()..])
+    prove misses.map(miss => Int(miss)) == misses_without(last, sound, recording)
     quality.error_before_last = sum_of_squares(misses)
   }
 
   quality
 }
 
-// Adds in the same order as math.dot, which would need a list of floats.
-simd fn sum_of_squares(samples: [i32]) -> F64 {
-  var lanes = [0.0; 32], at: Size = 0
-  while at + 32 <= samples.size {
-    var row = [0.0; 32]
-    for k in 0..32 { row[k] = F64(samples[at + k]) }
-    for k in 0..32 { lanes[k] += row[k] * row[k] }
-    at += 32
+// The squares' high and low halves are added apart, so that neither sum can overflow.
+simd fn sum_of_squares(samples: [i32]) -> i128 {
+  require samples.size <= wav.max_length
+
+  claim result == energy_of(samples)
+
+  var high = u64(0), low = u64(0)
+  for i, sample in samples {
+    invariant high <= i << 30 and low <= i << 32
+    invariant Int(high) * (1 << 32) + Int(low) == energy_of(samples[..i])
+
+    square = u64(Int(sample) * Int(sample))
+    high += square >> 32
+    low += square & 0xFFFF_FFFF
   }
 
-  var terms = List<F64>()
-  if at > 0 { terms.extend(lanes) }
-  for sample in samples[at..] { terms.push(F64(sample) * F64(sample)) }
-  math.sum(terms)
+  i128(high) * (1 << 32) + i128(low)
 }
 
 // `is_full` says whether the budget had no room for another tone.
 pub fn Quality.verdict(self, is_full: Bool) -> Verdict {
   // A poor match is never passed as fine, and a good one is never flagged.
-  claim (result == :fine) == (@error <= 0.05 * @energy)
+  claim (result == :fine) == (100 * @error <= 5 * @energy)
 
-  if @error <= tolerable_error * @energy { return :fine }
+  // More bytes are asked for only if they're all spent, and the last tone took 5% off the error.
+  claim (result == :short_of_bytes)
+    == (result != :fine
+      and is_full
+      and if @error_before_last is some(before) { 100 * @error <= 95 * before })
+
+  if tolerable_ratio * @error <= @energy { return :fine }
   was_finding_tones = match @error_before_last {
-    some(before) => before - @error >= real_tone_share * before
+    some(before) => real_tone_ratio * (before - @error) >= before
     none => true
   }
 
@@ -70,5 +110,5 @@ pub fn Quality.verdict(self, is_full: Bool) -> Verdict {
 
 // Returns how far the error is below the recording, or none if there's no error.
 pub fn Quality.decibels(self) -> F64? {
-  if @error == 0.0 { none } else { 10.0 * (@energy / @error).log10() }
+  if @error == 0 { none } else { 10.0 * (F64(@energy) / F64(@error)).log10() }
 }

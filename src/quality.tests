@@ -2,23 +2,22 @@ import ./attack { Attack }
 import ./hits { glass, hiss, recorded, ringing }
 import ./packing
 import ./plain_playback
-import ./tone { Tone }
 
 fn plain_measure(recording: Recording, sound: Sound) -> Quality {
   require sound.length == recording.samples.size
 
   played = plain_playback.play(sound).samples
-  var misses = List.filled_by(played.size, i => F64(recording.samples[i]) - F64(played[i]))
+  var misses = List.filled_by(played.size, i => i128(recording.samples[i]) - i128(played[i]))
   var quality = Quality {
-    energy: math.sum_of(recording.samples, sample => F64(sample) * F64(sample)),
-    error: math.dot(misses, misses),
+    energy: recording.samples.sum(sample => i128(sample) * i128(sample)),
+    error: misses.sum(miss => miss * miss),
     error_before_last: none,
   }
 
   if sound.tones.last() is some(last) {
     start = sound.tones_start()
-    for i, level in last.wave(sound.length - start) { misses[start + i] += F64(level) }
-    quality.error_before_last = math.dot(misses, misses)
+    for i, level in last.wave(sound.length - start) { misses[start + i] += i128(level) }
+    quality.error_before_last = misses.sum(miss => miss * miss)
   }
 
   quality
@@ -51,7 +50,7 @@ test "the sums, worked by hand" {
 
   var misses: List<Near> = [2, -3, -24]
   expect measure(Recording { rate: 8000, samples: [2, 7, 1000] }, stored, edit misses)
-    == Quality { energy: 1_000_053.0, error: 589.0, error_before_last: 1_000_013.0 }
+    == Quality { energy: 1_000_053, error: 589, error_before_last: 1_000_013 }
 }
 
 test "a glass is fine, even with a little hiss, and so is silence" {
@@ -69,10 +68,22 @@ test "a glass isn't called noisy for lack of bytes" {
 }
 
 test "more bytes aren't asked for while some are unspent" {
-  poor = Quality { energy: 100.0, error: 50.0, error_before_last: 100.0 }
+  poor = Quality { energy: 100, error: 50, error_before_last: 100 }
   expect poor.verdict(is_full: false) == :too_noisy
 }
 
-test "sums that are large enough to be rounded match the plain version's" {
+test "an error of exactly 5% is fine, and a tone that took exactly 5% off was real" {
+  expect Quality { energy: 2000, error: 100, error_before_last: 101 }.verdict(true) == :fine
+  expect Quality { energy: 1899, error: 95, error_before_last: 100 }.verdict(true)
+    == :short_of_bytes
+  expect Quality { energy: 1899, error: 95, error_before_last: 99 }.verdict(true) == :too_noisy
+}
+
+test "the match is in decibels, unless it's exact" {
+  expect Quality { energy: 1000, error: 10, error_before_last: none }.decibels() == 20.0
+  expect Quality { energy: 1000, error: 0, error_before_last: none }.decibels() is none
+}
+
+test "sums that are too large for a float to hold match the plain version's" {
   expect verdict_on(hiss(8e6, 0.0, 3001), 60) == :too_noisy
 }
