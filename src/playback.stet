@@ -28,6 +28,7 @@ pub type Player {
 // they meet.
 pub fn Player.new(sound: Sound, cents: Cents) -> Player {
   claim if cents == 0 { succeeds and result.length == sound.length }
+  claim if succeeds { result.sound == sound }
 
   if cents == 0 {
     voices = sound.tones.map(tone => tone.voice())
@@ -51,18 +52,20 @@ fn scaled(length: Length, speed: F64) -> Length {
   (F64(length) / speed).ceil().to_int(0, wav.max_length) else fail TooLong {}
 }
 
-// Passes the WAV file to `add`, in pieces, and returns its size.
-pub fn Player.write<E>(self, add: fn([u8]) fails E) -> ignorable Size {
-  // The file holds three bytes for each sample.
-  claim if succeeds { result == wav.header_size + (3 * @length).round_up(2) }
+// Passes the WAV file to `add`, in pieces. For proofs, it returns all that it passed.
+pub fn Player.write<E>(self, add: fn([u8]) fails E) -> ignorable ProofOnly<List<u8>> {
+  // The file holds three bytes for each sample, and its header says so.
+  claim if succeeds { result.size == wav.size_of_file(@length) }
+  claim if succeeds { wav.has_header(result, @sound.rate, @length) }
 
-  var voices = copy @voices, at: Length = 0, written: Size = 0
+  var voices = copy @voices, at: Length = 0, passed: ProofOnly<List<u8>> = proof_only([])
   var levels = List.filled(min(piece_size, @length), F32(0))
   var bytes = List<u8>()
   bytes.reserve(wav.header_size + 6 * levels.size)
   bytes.extend(wav.header(@sound.rate, @length))
   while at < @length {
-    invariant at <= @length and written + bytes.size == wav.header_size + 3 * at
+    invariant at <= @length and passed.size + bytes.size == wav.header_size + 3 * at
+    invariant (passed + bytes)[..wav.header_size] == wav.header(@sound.rate, @length)
 
     count = min(piece_size, (if at < @start { @start } else { @length }) - at)
     if at < @start {
@@ -76,16 +79,23 @@ pub fn Player.write<E>(self, add: fn([u8]) fails E) -> ignorable Size {
     bytes.grow_by(3 * count, 0)
     wav.store_samples(levels[..count], edit bytes[used..])
     at += count
-    if bytes.size >= 3 * piece_size {
-      add(bytes)
-      written += bytes.size
-      bytes.clear()
-    }
+    if bytes.size >= 3 * piece_size { pass_on(edit bytes, edit passed, add) }
   }
 
   bytes.extend(wav.padding(@length))
+  pass_on(edit bytes, edit passed, add)
+  passed
+}
+
+// A proof can't see what a closure is given, so `add` is only called here, where that's recorded.
+inline fn pass_on<E>(
+  edit bytes: List<u8>,
+  edit passed: ProofOnly<List<u8>>,
+  add: fn([u8]) fails E,
+) {
   add(bytes)
-  written + bytes.size
+  passed = proof_only(passed + bytes)
+  bytes.clear()
 }
 
 fn Player.before_tones(self, n: Size) -> F32 {

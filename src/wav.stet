@@ -220,10 +220,40 @@ inline fn read_level(bytes: [u8], encoding: Encoding) -> F64 {
   }
 }
 
+// The file begins with the header of this many 24-bit mono samples.
+pub spec fn has_header(file: [u8], rate: Int, length: Int) -> Bool {
+  file.size >= header_size
+    and file[..4] == "RIFF".bytes
+    and Int(file.load_le32(4)) == size_of_file(length) - 8
+    and file[8..16] == "WAVEfmt ".bytes
+    and file.load_le32(16) == 16
+    and file.load_le16(20) == 1
+    and file.load_le16(22) == 1
+    and Int(file.load_le32(24)) == rate
+    and Int(file.load_le32(28)) == 3 * rate
+    and file.load_le16(32) == 3
+    and file.load_le16(34) == 24
+    and file[36..40] == "data".bytes
+    and Int(file.load_le32(40)) == 3 * length
+}
+
+pub spec fn size_of_file(length: Int) -> Int { 44 + 3 * length + length % 2 }
+
+// The reader agrees with that header about the length and the rate.
+pub proof fn header_reads_back(file: [u8], rate: Rate, length: Length) {
+  require has_header(file, rate, length), file.size == size_of_file(length)
+
+  claim layout_of(file, file.size) returns layout
+    and layout.length == length
+    and layout.rate() == rate
+    and layout.start == header_size
+}
+
 // Returns the start of a 24-bit mono file. The samples follow it, and then `padding`.
 pub fn header(rate: Rate, length: Length) -> [u8; header_size] {
   // The header says that the file holds three bytes for each sample.
   claim Int(result.load_le32(40)) == 3 * length
+  claim has_header(result, rate, length)
 
   var file = [u8(0); header_size]
   file[..4].copy_from("RIFF")
