@@ -2,18 +2,18 @@
 // as long as the sum stays small. Louder sounds are added in groups.
 import ./oscillator { Voice, add_pair }
 
-const largest_exact = F64(1 << 24)
+const largest_exact = 1 << 24
 
 // Sets `levels` to the sum of the voices' next samples. A sum that's too large to be exact is far
 // past full scale, so it's clipped either way.
 pub fn mix(edit voices: List<Voice>, edit levels: [F32]) {
   levels.fill(0.0)
-  var carried = List<Int>(), loudest = 0.0, at: Size = 0
+  var carried = List<Int>(), loudest = 0, at: Size = 0
   while at < voices.size {
     is_pair = at + 1 < voices.size
       and voices[at].can_pair(levels.size)
       and voices[at + 1].can_pair(levels.size)
-    added = voices[at].loudest() + if is_pair { voices[at + 1].loudest() } else { 0.0 }
+    added = voices[at].loudest() + if is_pair { voices[at + 1].loudest() } else { 0 }
     loudest += added
     if loudest > largest_exact {
       carry(edit levels, edit carried)

@@ -2,6 +2,8 @@
 //
 // A table holds how a wave turns and shrinks over one block. Each block is that table times the
 // wave's value at the block's start, which costs two multiplications for each sample.
+part proofs/oscillator
+
 import ./complex { Complex }
 
 // A fading sine wave, whose sample n is the real part of amplitude * e^(exponent * n). So the
@@ -15,20 +17,55 @@ const row_size = 16
 type Table { re: [F32; block_size], im: [F32; block_size], whole_block: Complex }
 
 inline fn Table.new(turn: Complex) -> Table {
+  claim if turn.length_squared() <= max_turn_power { result.fades() }
+
+  spec fades = turn.length_squared() <= max_turn_power
+
   // Only the first row and the first column wait on each other, and the rest are their products.
   var row_re = [0.0; row_size], row_im = [0.0; row_size], whole_row = complex.one
   for k in 0..row_size {
+    invariant if fades {
+      whole_row.length_squared() <= if k == 0 { 1.0 } else { 1.0 - 8e-11 }
+    }
+
+    invariant if fades {
+      every j in 0..k {
+        Complex { re: row_re[j], im: row_im[j] }.length_squared() <= 1.0
+      }
+    }
+
+    prove if fades { (whole_row * turn).length_squared() <= 1.0 - 8e-11 } by {
+      stays_inside(whole_row, turn)
+    }
+
     (row_re[k], row_im[k]) = (whole_row.re, whole_row.im)
     whole_row = whole_row * turn
   }
 
   var re = [F32(0); block_size], im = [F32(0); block_size], value = complex.one
   for at in 0..block_size by row_size {
+    invariant if fades {
+      value.length_squared() <= if at == 0 { 1.0 } else { 1.0 - 5e-11 }
+    }
+
+    invariant if fades {
+      every j in 0..at { is_inside(re[j], im[j]) }
+    }
+
     for k in 0..row_size {
+      invariant if fades {
+        every j in 0..at + k { is_inside(re[j], im[j]) }
+      }
+
+      proof if fades {
+        stays_inside(value, Complex { re: row_re[k], im: row_im[k] })
+      }
+
       re[at + k] = F32(value.re * row_re[k] - value.im * row_im[k])
       im[at + k] = F32(value.re * row_im[k] + value.im * row_re[k])
     }
 
+    proof if fades { stays_inside(value, whole_row) }
     value = value * whole_row
   }
 
@@ -156,13 +193,39 @@ pub simd fn wave(mode: Mode, length: Size) -> List<Level> {
 // A mode that's being played: its turn for one sample, its value now, and the samples that are
 // left.
 pub type Voice { turn: Complex, value: Complex, pub readonly left: Size }
+  claim @turn.length_squared() <= max_turn_power and @value.length_squared() <= max_power
+
+// The limits on those squared lengths. The slowest tone, ten octaves down, loses twice this much at
+// each sample, and the loudest has two thirds of this power.
+const max_turn_power = 1.0 - 1e-10
+const max_power = 1e15
 
 pub fn Voice.new(mode: Mode, life: Size) -> Voice {
+  // A proof can't follow exp or cos, so these two are checked as each voice is made.
+  require mode.exponent.exp().length_squared() <= max_turn_power
+  require mode.amplitude.length_squared() <= max_power
+
+  claim result.left == life
+  claim every n in 0..life { result.level_at(n) == Blocks(mode).level_at(n) }
+
   Voice { turn: mode.exponent.exp(), value: mode.amplitude, left: life }
 }
 
-// No sample from here on is larger than this. The margin is for the rounding of each.
-pub fn Voice.loudest(self) -> F64 { 1.001 * @value.length_squared().sqrt() + 1.0 }
+// The voice's sample n from here.
+pub spec fn Voice.level_at(self, n: Int) -> Int {
+  if 0 <= n < @left { @blocks().level_at(n) } else { 0 }
+}
+
+// No sample from here on is larger than this.
+pub fn Voice.loudest(self) -> Int {
+  claim every n: Int { @level_at(n).abs() <= result } by { stays_within(self, n) }
+  claim 0 <= result < max_level
+
+  ceiling_of(@value.length_squared())
+}
+
+// The margin is for the rounding of each sample.
+fn ceiling_of(power: F64) -> Int { (1.001 * power.sqrt() + 2.0).to_int_clamped(0, max_level) }
 
 // Adds the next samples, as whole numbers. Only the last call may end in the middle of a block.
 pub simd fn Voice.add_to(edit self, edit sums: [F32]) {
@@ -179,7 +242,7 @@ const rounder = F32(3 << 22)
 
 // Whether `add_pair` can play this many of the voice's samples.
 pub fn Voice.can_pair(self, count: Size) -> Bool {
-  count % block_size == 0 and @left >= count and @loudest() < F64(1 << 22)
+  count % block_size == 0 and @left >= count and @loudest() < 1 << 22
 }
 
 // Does what `add_to` does for each, but rounds by additions that cancel each other.

@@ -1,8 +1,10 @@
 // Turns a stored sound back into a WAV file, a piece at a time.
+import math { pi }
 import ./mixer
-import ./oscillator { Voice, block_size }
+import ./oscillator { Mode, Voice, block_size }
 import ./resampler { Resampler }
 import ./sound { Sound }
+import ./tone { Tone }
 import ./wav { Length }
 
 // Ten octaves is the whole range of hearing.
@@ -31,7 +33,7 @@ pub fn Player.new(sound: Sound, cents: Cents) -> Player {
   claim if succeeds { result.sound == sound }
 
   if cents == 0 {
-    voices = sound.tones.map(tone => tone.voice())
+    voices = sound.tones.map(tone => voice_of(tone))
     return Player {
       sound,
       length: sound.length,
@@ -44,8 +46,37 @@ pub fn Player.new(sound: Sound, cents: Cents) -> Player {
   speed = (F64(cents) / 1200.0).exp2()
   (length, start) = (scaled(sound.length, speed), scaled(sound.tones_start(), speed))
   delay = F64(start) * speed - F64(sound.tones_start())
-  voices = sound.tones.filter_map(tone => tone.voice_at(speed, delay, length - start))
+  voices = sound.tones.filter_map(tone => retuned_voice(tone, speed, delay, length - start))
   Player { sound, length, start, resampler: Resampler(sound, speed), voices }
+}
+
+fn voice_of(tone: Tone) -> Voice {
+  claim every n: Int { result.level_at(n) == tone.level_at(n) }
+
+  Voice(tone.mode(), tone.life())
+}
+
+// Plays the tone at `speed` times the pitch and the rate of fading, starting `delay` of the
+// original's samples in. One that's pushed past half the sample rate is left out, as it would
+// alias.
+fn retuned_voice(tone: Tone, speed: F64, delay: F64, length: Size) -> Voice? {
+  claim if result is some(voice) {
+    voice.left == retuned_life(tone.life(), speed, delay, length)
+  }
+
+  Mode { amplitude, exponent } = tone.mode()
+  if exponent.im * speed >= pi { return none }
+  retuned = Mode { amplitude: amplitude * (exponent * delay).exp(), exponent: exponent * speed }
+  Voice(retuned, retuned_life(tone.life(), speed, delay, length))
+}
+
+fn retuned_life(life: Size, speed: F64, delay: F64, length: Size) -> Size {
+  // A tone stops once the tape has passed the end of its life. Every tuning is within these ranges.
+  claim if life < 180_000_000 and 0.0009 <= speed <= 1100.0 and -1.0 <= delay <= 1100.0 {
+    result == 0 or (F64(result) - 1.0) * speed + delay <= F64(life) + 0.001
+  }
+
+  ((F64(life) - delay) / speed).ceil().to_int_clamped(0, length)
 }
 
 fn scaled(length: Length, speed: F64) -> Length {

@@ -3,7 +3,7 @@ import ./attack { Attack }
 import ./hits { Ring, recorded, ringing }
 import ./packing
 import ./plain_playback
-import ./tone { Tone }
+import ./plain_tone { follows }
 import ./wav { Recording }
 
 // This has an amplitude of 1,024, a quarter of the sample rate, and a half-life of 2.5 samples.
@@ -70,6 +70,46 @@ test "what's pushed past half the sample rate is dropped, from the attack and th
 test "a retuned tone still dies away" {
   levels = levels_of(retune(sound_of(1000, [blip]), -1200))
   expect levels[8] == 1024 and levels[80..].all(level => level == 0)
+}
+
+// The attack ends at sample 4. It checks the silence after the tone's life too.
+fn expect_envelope(tone: Tone, length: wav.Length, cents: Cents) {
+  speed = F64(2).pow(F64(cents) / 1200.0)
+  is_left_out = F64(tone.pitch) * speed >= F64(1 << 24)
+  for n, level in levels_of(retune(sound_of(length, [tone]), cents)) {
+    time = F64(n) * speed - 4.0
+    if time >= 0.0 {
+      expect if is_left_out { level == 0 } else { follows(level, tone, time) }
+    }
+  }
+}
+
+test "what's played follows the tone's envelope, at any tuning" (tone: Tone, cents: Cents) {
+  unclipped = Tone { ..tone, level: min(tone.level, 24 * 640 - 1) }
+  length = (600.0 * F64(2).pow(F64(cents) / 1200.0)).to_int_clamped(5, wav.max_length)
+  expect_envelope(unclipped, length, cents)
+}
+
+test "it follows it across pieces, down to silence, and doesn't come back" {
+  (cents, length, decay) = each(
+    (0, 20_000, 10_300),
+    (-1, 20_000, 10_300),
+    (-1900, 7000, 11_500),
+    (2000, 60_000, 9100),
+    (-12_000, 70, 16_383),
+    (12_000, 20_000_000, 2600),
+  )
+
+  tone = Tone { pitch: 12_345, phase: 700, level: 24 * 640 - 1, decay }
+  expect tone.life() < length - 4
+  expect_envelope(tone, length, Cents(cents))
+}
+
+test "the slowest and the loudest tones pass a voice's checks, at the farthest tunings" {
+  tones = List.filled_by(500, i => Tone { pitch: 33_554 * i, phase: i, level: 16383, decay: 0 })
+  (cents, count) = each((-12_000, 500), (0, 500), (12_000, 1))
+  sound = sound_of(9000, tones)
+  expect Player(sound, Cents(cents)).voices.size == count
 }
 
 test "any short sound can be played at any tuning" (length: u8, tones: List<Tone>, cents: Cents) {

@@ -1,7 +1,7 @@
 // A tone as it's stored, in 64 bits. Every pattern of bits is a tone that fades.
 import math { pi, tau }
 import ./complex { Complex }
-import ./oscillator { Blocks, Level, Mode, Voice }
+import ./oscillator { Blocks, Level, Mode }
 
 const pitches = 1 << 24
 const phases = 1 << 12
@@ -65,18 +65,6 @@ pub fn Tone.wave(self, length: Size) -> List<Level> {
   claim every n in 0..result.size { result[n] == Blocks(@mode()).level_at(n) }
 
   oscillator.wave(@mode(), min(length, @life()))
-}
-
-// Plays the same samples as `wave`, a piece at a time.
-pub fn Tone.voice(self) -> Voice { Voice(@mode(), @life()) }
-
-// The same at `speed` times the pitch and the rate of fading, starting `delay` of the original's
-// samples in. A tone that's pushed past half the sample rate is left out, as it would alias.
-pub fn Tone.voice_at(self, speed: F64, delay: F64, length: Size) -> Voice? {
-  Mode { amplitude, exponent } = @mode()
-  if exponent.im * speed >= pi { return none }
-  retuned = Mode { amplitude: amplitude * (exponent * delay).exp(), exponent: exponent * speed }
-  Voice(retuned, ((F64(@life()) - delay) / speed).ceil().to_int_clamped(0, length))
 }
 
 pub fn Tone.mode(self) -> Mode {

@@ -1,20 +1,8 @@
-// The plain version of a tone, from the format's words, with a cos and a power for each sample.
-fn plain_amplitude(tone: Tone, n: Int) -> F64 {
-  fall = F64(768 + tone.decay % 768) * F64(2).powi(tone.decay / 768 - 23)
-  0.5 * F64(2).pow((F64(tone.level) - fall * F64(n)) / 640.0)
-}
-
-fn plain_sample(tone: Tone, n: Int) -> F64 {
-  turns = F64((tone.pitch * n + (tone.phase << 13)) % (1 << 25)) / F64(1 << 25)
-  plain_amplitude(tone, n) * (tau * turns).cos()
-}
+import ./plain_tone { follows, plain_amplitude }
 
 fn expect_plain_wave(tone: Tone, length: Size, stride: Int) {
   wave = tone.wave(length)
-  for n in 0..length by stride {
-    played = wave.get(n) else 0
-    expect (F64(played) - plain_sample(tone, n)).abs() <= 0.5 + 4e-7 * plain_amplitude(tone, n)
-  }
+  for n in 0..length by stride { expect follows(wave.get(n) else 0, tone, F64(n)) }
 }
 
 test "the oscillator follows the plain version, down to silence" (tone: Tone) {
@@ -28,6 +16,25 @@ test "the loudest and slowest tone doesn't drift in a million samples" {
 test "every decay shrinks the oscillator's amplitude at each sample" {
   for decay in 0..decays {
     expect Tone { pitch: 5, phase: 0, level: 9, decay }.mode().exponent.exp().length() < 1.0
+  }
+}
+
+test "every decay and every level has the envelope that the format gives it" {
+  for step in 0..decays {
+    tone = Tone {
+      pitch: 1021 * step,
+      phase: step % phases,
+      level: step * 5003 % levels,
+      decay: step,
+    }
+
+    mode = tone.mode()
+    for n in [0, 1, tone.life()] {
+      amplitude = (mode.amplitude * (mode.exponent * F64(n)).exp()).length()
+      expect (amplitude / plain_amplitude(tone, F64(n))).is_near(1.0, 1e-12)
+    }
+
+    expect plain_amplitude(tone, F64(tone.life())) <= 0.5
   }
 }
 
