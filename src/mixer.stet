@@ -1,15 +1,41 @@
 // Adds up voices exactly. Their samples are whole numbers, which F32s can add without rounding for
 // as long as the sum stays small. Louder sounds are added in groups.
-import ./oscillator { Voice, add_pair }
+import ./oscillator { Voice, add_pair, block_size }
+import ./wav { clipped }
+import ./whole { is_whole, largest_exact, laws_hold, value_of }
 
-const largest_exact = 1 << 24
+// The sum of the voices' samples, n from here.
+pub spec fn total_at(voices: [Voice], n: Int) -> Int { voices.sum(voice => voice.level_at(n)) }
 
 // Sets `levels` to the sum of the voices' next samples. A sum that's too large to be exact is far
 // past full scale, so it's clipped either way.
 pub fn mix(edit voices: List<Voice>, edit levels: [F32]) {
+  claim if laws_hold() {
+    every n in 0..levels.size {
+      clipped(value_of(levels[n])) == clipped(total_at(old voices, n))
+    }
+  }
+
+  claim if levels.size % block_size == 0 {
+    every n: Size { total_at(voices, n) == total_at(old voices, levels.size + n) }
+  }
+
   levels.fill(0.0)
   var carried = List<Int>(), loudest = 0, at: Size = 0
   while at < voices.size {
+    invariant at <= voices.size and voices.size == (old voices).size
+    invariant carried.is_empty() or carried.size == levels.size
+    invariant every i in at..voices.size { identical(voices[i], (old voices)[i]) }
+    invariant if levels.size % block_size == 0 {
+      every i in 0..at { voices[i].carries_on((old voices)[i], levels.size) }
+    }
+
+    invariant if laws_hold() {
+      every n in 0..levels.size {
+        holds_total(levels[n], carried_at(carried, n), loudest, (old voices)[..at], n)
+      }
+    }
+
     is_pair = at + 1 < voices.size
       and voices[at].can_pair(levels.size)
       and voices[at + 1].can_pair(levels.size)
@@ -18,6 +44,19 @@ pub fn mix(edit voices: List<Voice>, edit levels: [F32]) {
     if loudest > largest_exact {
       carry(edit levels, edit carried)
       loudest = added
+    }
+
+    spec before = levels
+    prove if laws_hold() {
+      every n in 0..levels.size {
+        holds_total(levels[n], carried_at(carried, n), loudest - added, (old voices)[..at], n)
+      }
+    }
+
+    prove loudest <= largest_exact or loudest == added
+    prove every n: Int {
+      voices[at].level_at(n).abs() + (if is_pair { voices[at + 1].level_at(n).abs() } else { 0 })
+        <= added
     }
 
     if is_pair {
@@ -34,19 +73,64 @@ pub fn mix(edit voices: List<Voice>, edit levels: [F32]) {
     narrow(carried, edit levels)
   }
 
+  prove every n: Size {
+    if levels.size % block_size == 0 {
+      total_at(voices, n) == total_at(old voices, levels.size + n)
+    }
+  } by {
+    totals_carry_on(voices, old voices, levels.size, n)
+  }
+
   voices.retain(voice => voice.left > 0)
+}
+
+spec fn carried_at(carried: [Int], n: Int) -> Int {
+  if 0 <= n < carried.size { carried[n] } else { 0 }
+}
+
+// A group's sum and what was carried from earlier groups make up the voices' sample n.
+spec fn holds_total(level: F32, carried: Int, loudest: Int, voices: [Voice], n: Int) -> Bool {
+  is_whole(level)
+    and value_of(level).abs() <= loudest
+    and value_of(level) + carried == total_at(voices, n)
+}
+
+proof fn totals_carry_on(voices: [Voice], earlier: [Voice], count: Int, n: Size) {
+  require voices.size == earlier.size,
+    every i in 0..voices.size { voices[i].carries_on(earlier[i], count) }
+  decreases voices.size
+
+  claim total_at(voices, n) == total_at(earlier, count + n)
+
+  if voices.size > 0 {
+    totals_carry_on(voices[..voices.size - 1], earlier[..voices.size - 1], count, n)
+  }
 }
 
 // Moves a group's sums into whole numbers. Even a lone voice is far inside the clamp's limits.
 simd fn carry(edit levels: [F32], edit carried: List<Int>) {
+  proved require carried.size <= levels.size
+
+  claim carried.size == levels.size and every level in levels { identical(level, 0.0) }
+  claim every n in 0..levels.size {
+    carried[n] == carried_at(old carried, n) + value_of((old levels)[n])
+  }
+
   carried.grow_to(levels.size, 0)
   edit totals = carried[..levels.size]
-  for i, level in levels { totals[i] += level.to_int_clamped(-(1 << 30), 1 << 30) }
+  for i, level in levels { totals[i] += value_of(level) }
   levels.fill(0.0)
 }
 
 simd fn narrow(carried: [Int], edit levels: [F32]) {
   require carried.size == levels.size
 
+  claim if laws_hold() {
+    every n in 0..levels.size { clipped(value_of(levels[n])) == clipped(carried[n]) }
+  }
+
   for i, total in carried { levels[i] = F32(total) }
+  prove every n in 0..levels.size {
+    if laws_hold() { whole.conversion_law(carried[n]) }
+  }
 }

@@ -5,6 +5,7 @@
 part proofs/oscillator
 
 import ./complex { Complex }
+import ./whole { is_sum, laws_hold, roundable, rounder }
 
 // A fading sine wave, whose sample n is the real part of amplitude * e^(exponent * n). So the
 // exponent's real part is negative, and its imaginary part is the pitch, in radians per sample.
@@ -117,7 +118,20 @@ pub spec fn Blocks.advanced(self) -> Blocks {
 pub spec fn Blocks.level_in_block(self, k: Int) -> Level {
   require 0 <= k < block_size
 
-  rounded(@turns.level(F32(@value.re), F32(@value.im), k))
+  rounded(@float_in_block(k))
+}
+
+// The same samples, before they're rounded.
+spec fn Blocks.float_at(self, n: Int) -> F32 {
+  require n >= 0
+
+  @after(n / block_size).float_in_block(n % block_size)
+}
+
+spec fn Blocks.float_in_block(self, k: Int) -> F32 {
+  require 0 <= k < block_size
+
+  @turns.level(F32(@value.re), F32(@value.im), k)
 }
 
 inline fn rounded(level: F32) -> Level {
@@ -135,19 +149,46 @@ pub inline fn Blocks.next(edit self, edit levels: [Level; block_size]) {
   }
 }
 
+inline fn Blocks.add_block(edit self, edit block: [F32], shape: fn(F32) -> F32) {
+  require block.size == block_size
+
+  claim identical(self, (old self).advanced())
+  claim every k in 0..block_size {
+    identical(block[k], (old block)[k] + shape((old self).float_in_block(k)))
+  }
+
+  (re, im) = @advance()
+  for row in 0..block_size by row_size {
+    for k in 0..row_size { block[row + k] += shape(@turns.level(re, im, row + k)) }
+  }
+}
+
 // Adds the next samples to the signal, each as `shape` leaves it.
 inline fn Blocks.add_rest(edit self, edit signal: [F32], shape: fn(F32) -> F32) {
-  whole = signal.size / block_size
-  for index in 0..whole {
-    (re, im) = @advance()
-    edit block = signal.chunk(index, block_size)
-    for row in 0..block_size by row_size {
-      for k in 0..row_size { block[row + k] += shape(@turns.level(re, im, row + k)) }
+  claim identical(self, (old self).after(signal.size / block_size))
+  claim every n in 0..signal.size {
+    identical(signal[n], (old signal)[n] + shape((old self).float_at(n)))
+  }
+
+  count = signal.size / block_size
+  for index in 0..count {
+    invariant identical(self, (old self).after(index))
+    invariant every n in 0..signal.size {
+      identical(
+        signal[n],
+        if n < index * block_size {
+          (old signal)[n] + shape((old self).float_at(n))
+        } else {
+          (old signal)[n]
+        },
+      )
     }
+
+    @add_block(edit signal.chunk(index, block_size), shape)
   }
 
   (re, im) = (F32(@value.re), F32(@value.im))
-  for k, edit sample in signal[whole * block_size..] { sample += shape(@turns.level(re, im, k)) }
+  for k, edit sample in signal[count * block_size..] { sample += shape(@turns.level(re, im, k)) }
 }
 
 // Sets each sample of the signal's whole blocks to `sum` of it and the two modes' levels there.
@@ -157,7 +198,25 @@ inline fn add_together(
   edit signal: [F32],
   sum: fn(F32, F32, F32) -> F32,
 ) {
+  claim identical(a, (old a).after(signal.size / block_size))
+  claim identical(b, (old b).after(signal.size / block_size))
+  claim every n in 0..signal.size / block_size * block_size {
+    identical(signal[n], sum((old signal)[n], (old a).float_at(n), (old b).float_at(n)))
+  }
+
   for index in 0..signal.size / block_size {
+    invariant identical(a, (old a).after(index)) and identical(b, (old b).after(index))
+    invariant every n in 0..signal.size {
+      identical(
+        signal[n],
+        if n < index * block_size {
+          sum((old signal)[n], (old a).float_at(n), (old b).float_at(n))
+        } else {
+          (old signal)[n]
+        },
+      )
+    }
+
     (a_re, a_im) = a.advance()
     (b_re, b_im) = b.advance()
     edit block = signal.chunk(index, block_size)
@@ -216,6 +275,11 @@ pub spec fn Voice.level_at(self, n: Int) -> Int {
   if 0 <= n < @left { @blocks().level_at(n) } else { 0 }
 }
 
+// The voice plays what `earlier` would have, from `count` samples on.
+pub spec fn Voice.carries_on(self, earlier: Voice, count: Int) -> Bool {
+  every n: Size { @level_at(n) == earlier.level_at(count + n) }
+}
+
 // No sample from here on is larger than this.
 pub fn Voice.loudest(self) -> Int {
   claim every n: Int { @level_at(n).abs() <= result } by { stays_within(self, n) }
@@ -229,30 +293,74 @@ fn ceiling_of(power: F64) -> Int { (1.001 * power.sqrt() + 2.0).to_int_clamped(0
 
 // Adds the next samples, as whole numbers. Only the last call may end in the middle of a block.
 pub simd fn Voice.add_to(edit self, edit sums: [F32]) {
+  claim if laws_hold() {
+    every n in 0..sums.size { is_sum(sums[n], (old sums)[n], (old self).level_at(n)) }
+  }
+
+  claim if sums.size % block_size == 0 { @carries_on(old self, sums.size) }
+
   var blocks = @blocks()
   count = min(@left, sums.size)
   blocks.add_rest(edit sums[..count], level => level.round_half_even())
+  proof never_grows(@blocks(), count / block_size)
+  prove every n: Size {
+    if count % block_size == 0 { blocks.level_at(n) == @blocks().level_at(count + n) }
+  } by {
+    skips(@blocks(), count / block_size, n / block_size)
+  }
+
+  prove every n in 0..count {
+    if laws_hold() { is_sum(sums[n], (old sums)[n], @level_at(n)) }
+  } by {
+    prove @level_at(n).abs() <= @loudest()
+    whole.adds_one((old sums)[n], @blocks().float_at(n))
+  }
+
   (@value, @left) = (blocks.value, @left - count)
 }
 
 inline fn Voice.blocks(self) -> Blocks { Blocks { turns: Table.new(@turn), value: @value } }
 
-// F32s of this size are one apart, so adding it rounds a smaller number to a whole one.
-const rounder = F32(3 << 22)
-
 // Whether `add_pair` can play this many of the voice's samples.
 pub fn Voice.can_pair(self, count: Size) -> Bool {
-  count % block_size == 0 and @left >= count and @loudest() < 1 << 22
+  count % block_size == 0 and @left >= count and @loudest() < roundable
 }
 
 // Does what `add_to` does for each, but rounds by additions that cancel each other.
 pub simd fn add_pair(edit a: Voice, edit b: Voice, edit sums: [F32]) {
   require a.can_pair(sums.size), b.can_pair(sums.size)
 
+  claim if laws_hold() {
+    every n in 0..sums.size {
+      is_sum(sums[n], (old sums)[n], (old a).level_at(n) + (old b).level_at(n))
+    }
+  }
+
+  claim a.carries_on(old a, sums.size) and b.carries_on(old b, sums.size)
+
   var a_blocks = a.blocks(), b_blocks = b.blocks()
   add_together(edit a_blocks, edit b_blocks, edit sums, (sum, a_level, b_level) => {
-    sum + ((a_level + rounder) + (b_level - rounder))
+    sum + ((a_level + F32(rounder)) + (b_level - F32(rounder)))
   })
+
+  proof never_grows(a.blocks(), sums.size / block_size)
+  proof never_grows(b.blocks(), sums.size / block_size)
+  prove every n: Size { a_blocks.level_at(n) == a.blocks().level_at(sums.size + n) } by {
+    skips(a.blocks(), sums.size / block_size, n / block_size)
+  }
+
+  prove every n: Size { b_blocks.level_at(n) == b.blocks().level_at(sums.size + n) } by {
+    skips(b.blocks(), sums.size / block_size, n / block_size)
+  }
+
+  prove every n in 0..sums.size {
+    if laws_hold() {
+      is_sum(sums[n], (old sums)[n], a.level_at(n) + b.level_at(n))
+    }
+  } by {
+    prove a.level_at(n).abs() <= a.loudest() and b.level_at(n).abs() <= b.loudest()
+    whole.adds_two((old sums)[n], a.blocks().float_at(n), b.blocks().float_at(n))
+  }
 
   (a.value, a.left) = (a_blocks.value, a.left - sums.size)
   (b.value, b.left) = (b_blocks.value, b.left - sums.size)

@@ -78,3 +78,12 @@ proof fn stays_within(voice: Voice, n: Int) {
     level_is_within(later.value, later.turns.re[k], later.turns.im[k], voice.value.length_squared())
   }
 }
+
+proof fn skips(blocks: Blocks, count: Int, more: Int) {
+  require count >= 0, more >= 0
+  decreases more
+
+  claim identical(blocks.after(count).after(more), blocks.after(count + more))
+
+  if more > 0 { skips(blocks, count, more - 1) }
+}
