@@ -60,6 +60,14 @@ fn load(file: cli.File) -> Sound {
 }
 
 fn play(file: cli.File, options: Play) {
+  // Unless it's asked to retune, it plays the sound that it read at its original tuning.
+  claim before Player.new(played, cents) {
+    last load(read) returned loaded
+      and read == file
+      and played == loaded
+      and if options.semitones == 0.0 { cents == 0 }
+  }
+
   if options.out is some(out) {
     if io.is_same_file(file.path(), out.path()) {
       fail Refusal { message: "{out.text()}: it's the file that's being played" }

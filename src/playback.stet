@@ -1,11 +1,12 @@
 // Turns a stored sound back into a WAV file, a piece at a time.
 import math { pi }
-import ./mixer
+import ./mixer { total_at }
 import ./oscillator { Mode, Voice, block_size }
 import ./resampler { Resampler }
 import ./sound { Sound }
-import ./tone { Tone }
-import ./wav { Length }
+import ./tone { Tone, sum_at }
+import ./wav { Length, clipped }
+import ./whole { laws_hold, value_of }
 
 // Ten octaves is the whole range of hearing.
 pub const max_cents = 12_000
@@ -26,14 +27,23 @@ pub type Player {
   voices: List<Voice>,
 } where start <= length
 
+pub spec fn Player.is_as_recorded(self) -> Bool {
+  @resampler is none
+    and @length == @sound.length
+    and @start == @sound.tones_start()
+    and every n: Size { total_at(@voices, n) == sum_at(@sound.tones, n) }
+}
+
 // Plays the sound faster or slower, like tape, which keeps the attack and the tones in phase where
 // they meet.
 pub fn Player.new(sound: Sound, cents: Cents) -> Player {
   claim if cents == 0 { succeeds and result.length == sound.length }
+  claim if cents == 0 { succeeds and result.is_as_recorded() }
   claim if succeeds { result.sound == sound }
 
   if cents == 0 {
     voices = sound.tones.map(tone => voice_of(tone))
+    prove every n: Size { total_at(voices, n) == sum_at(sound.tones, n) }
     return Player {
       sound,
       length: sound.length,
@@ -89,6 +99,18 @@ pub fn Player.write<E>(self, add: fn([u8]) fails E) -> ignorable ProofOnly<List<
   claim if succeeds { result.size == wav.size_of_file(@length) }
   claim if succeeds { wav.has_header(result, @sound.rate, @length) }
 
+  // At the original tuning, every sample is the one that packing judged, in the same place.
+  claim if succeeds and @is_as_recorded() and laws_hold() {
+    every n in 0..@length { written_at(result, n) == @sound.sample_at(n) }
+  }
+
+  // At any tuning, all that follows the attack is the voices, so it's silent once they've stopped.
+  claim if succeeds and laws_hold() {
+    every n in @start..@length {
+      written_at(result, n) == clipped(total_at(@voices, n - @start))
+    }
+  }
+
   var voices = copy @voices, at: Length = 0, passed: ProofOnly<List<u8>> = proof_only([])
   var levels = List.filled(min(piece_size, @length), F32(0))
   var bytes = List<u8>()
@@ -97,6 +119,16 @@ pub fn Player.write<E>(self, add: fn([u8]) fails E) -> ignorable ProofOnly<List<
   while at < @length {
     invariant at <= @length and passed.size + bytes.size == wav.header_size + 3 * at
     invariant (passed + bytes)[..wav.header_size] == wav.header(@sound.rate, @length)
+    invariant if laws_hold() {
+      every n in 0..at { @should_play(n, written_at(passed + bytes, n)) }
+    }
+
+    invariant at <= @start or at == @length or (at - @start) % block_size == 0
+    invariant if at < @length {
+      every n: Size {
+        total_at(voices, n) == total_at(@voices, max(at - @start, 0) + n)
+      }
+    }
 
     count = min(piece_size, (if at < @start { @start } else { @length }) - at)
     if at < @start {
@@ -106,9 +138,24 @@ pub fn Player.write<E>(self, add: fn([u8]) fails E) -> ignorable ProofOnly<List<
     }
 
     // The recording was within full scale, so clipping can only bring a sample closer to it.
+    prove if laws_hold() {
+      every i in 0..count { @should_play(at + i, clipped(value_of(levels[i]))) }
+    }
+
+    spec earlier = passed + bytes
     used = bytes.size
     bytes.grow_by(3 * count, 0)
     wav.store_samples(levels[..count], edit bytes[used..])
+    prove (passed + bytes)[..earlier.size] == earlier
+    prove every n in 0..at { written_at(passed + bytes, n) == written_at(earlier, n) }
+    prove every i in 0..count {
+      written_at(passed + bytes, at + i) == wav.sample_at(bytes[used..], 3 * i)
+    }
+
+    prove every n in at..at + count {
+      written_at(passed + bytes, n) == clipped(value_of(levels[n - at]))
+    }
+
     at += count
     if bytes.size >= 3 * piece_size { pass_on(edit bytes, edit passed, add) }
   }
@@ -116,6 +163,17 @@ pub fn Player.write<E>(self, add: fn([u8]) fails E) -> ignorable ProofOnly<List<
   bytes.extend(wav.padding(@length))
   pass_on(edit bytes, edit passed, add)
   passed
+}
+
+spec fn written_at(file: [u8], n: Int) -> Int {
+  at = wav.header_size + 3 * n
+  if n >= 0 and at + 3 <= file.size { wav.sample_at(file, at) } else { 0 }
+}
+
+// A retuned attack is left to tests.
+spec fn Player.should_play(self, n: Int, sample: Int) -> Bool {
+  if n >= @start { return sample == clipped(total_at(@voices, n - @start)) }
+  if @is_as_recorded() { sample == @sound.sample_at(n) }
 }
 
 // A proof can't see what a closure is given, so `add` is only called here, where that's recorded.
@@ -130,6 +188,12 @@ inline fn pass_on<E>(
 }
 
 fn Player.before_tones(self, n: Size) -> F32 {
+  claim if n < @start and @is_as_recorded() and laws_hold() {
+    clipped(value_of(result)) == @sound.sample_at(n)
+  }
+
   if @resampler is some(resampler) { return F32(resampler.sample(n)) }
-  if n < @sound.silence { 0.0 } else { F32(@sound.attack.sample(n - @sound.silence)) }
+  level = if n < @sound.silence { 0 } else { @sound.attack.sample(n - @sound.silence) }
+  prove if laws_hold() { whole.conversion_law(level) }
+  F32(level)
 }

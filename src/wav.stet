@@ -1,6 +1,8 @@
 // Reads and writes WAV files. Whatever a file holds, it's read as one channel of 24-bit samples.
 must not panic
 
+import ./whole { value_of }
+
 pub const full_scale = 1 << 23
 pub const header_size = 44
 
@@ -274,30 +276,62 @@ pub fn header(rate: Rate, length: Length) -> [u8; header_size] {
 // A chunk of odd size is followed by a zero.
 pub fn padding(length: Length) -> List<u8> { List.filled(length % 2, u8(0)) }
 
+// The signed 24-bit number in three bytes, with the lowest first.
+pub spec fn sample_at(bytes: [u8], at: Int) -> Int {
+  require 0 <= at, at + 3 <= bytes.size
+
+  bits = Int(bytes[at]) + 256 * Int(bytes[at + 1]) + 65536 * Int(bytes[at + 2])
+  if bits >= full_scale { bits - 2 * full_scale } else { bits }
+}
+
+spec fn has_bits(bytes: [u8], at: Int, bits: u32) -> Bool {
+  0 <= at
+    and at + 3 <= bytes.size
+    and Int(bytes[at]) + 256 * Int(bytes[at + 1]) + 65536 * Int(bytes[at + 2]) == Int(bits)
+}
+
 // Stores three bytes for each level. One that's past full scale is clipped.
 pub simd fn store_samples(levels: [F32], edit bytes: [u8]) {
   require bytes.size == 3 * levels.size
 
+  claim every n in 0..levels.size { sample_at(bytes, 3 * n) == clipped(value_of(levels[n])) }
+
   // Sixteen samples fill twelve words. The four after those are written over by the next row.
   var at: Size = 0
   while at + 22 <= levels.size {
-    var bits = [u32(0); 16], words = [u32(0); 16]
-    for k in 0..16 { bits[k] = bits_of(levels[at + k]) }
-    for k in 0..12 {
-      (first, used) = (k + k / 3, 8 * (k % 3))
-      words[k] = (bits[first] >> used) | (bits[first + 1] <<% (24 - used))
-    }
+    invariant every n in 0..at { has_bits(bytes, 3 * n, bits_of(levels[n])) }
 
-    for k in 0..16 { bytes.store_le32(3 * at + 4 * k, words[k]) }
+    var bits = [u32(0); 16]
+    for k in 0..16 { bits[k] = bits_of(levels[at + k]) }
+    store_row(bits, edit bytes[3 * at..3 * at + 64])
     at += 16
   }
 
   for i in at..levels.size {
+    invariant every n in 0..i { has_bits(bytes, 3 * n, bits_of(levels[n])) }
+
     bytes.store_le16(3 * i, u16.wrap(bits_of(levels[i])))
     bytes[3 * i + 2] = u8(bits_of(levels[i]) >> 16)
   }
 }
 
+inline fn store_row(bits: [u32; 16], edit bytes: [u8]) {
+  require bytes.size == 64
+  proved require every k in 0..16 { bits[k] < 1 << 24 }
+
+  claim every k in 0..16 { has_bits(bytes, 3 * k, bits[k]) }
+
+  var words = [u32(0); 16]
+  for k in 0..12 {
+    (first, used) = (k + k / 3, 8 * (k % 3))
+    words[k] = (bits[first] >> used) | (bits[first + 1] <<% (24 - used))
+  }
+
+  for k in 0..16 { bytes.store_le32(4 * k, words[k]) }
+}
+
 inline fn bits_of(level: F32) -> u32 {
+  claim Int(result) == clipped(value_of(level)).floor_mod(1 << 24)
+
   u32.wrap(level.to_int_clamped(-full_scale, full_scale - 1)) & 0xFF_FFFF
 }
