@@ -41,6 +41,7 @@ type Packer {
 
 pub fn pack_all(files: [cli.File], folder: Path, budget: Budget, attack: Duration) -> List<Entry> {
   claim before io.save(_, contents) { contents.size <= budget }
+  claim never uses files except [files.read, io.make_folders, io.save]
 
   // Names are compared as a disk that ignores case would compare them.
   var owners = Map<Text, Text>()

@@ -43,6 +43,32 @@ pub spec fn minus(samples: [Int], wave: [Level]) -> [Int] {
   range_list(0, samples.size).map(i => samples[i] - if i < wave.size { Int(wave[i]) } else { 0 })
 }
 
+// However they clip, tones that each help are closer to the recording than silence is.
+pub proof fn better_than_silence(tones: [Tone], recorded: [Sample]) {
+  require each_helps(tones, recorded), not tones.is_empty()
+
+  spec misses = range_list(0, recorded.size).map(n => Int(recorded[n]) - clipped(sum_at(tones, n)))
+  claim energy(misses) < energy(recorded.map(sample => Int(sample)))
+
+  prove left_by(tones[..0], recorded) == recorded.map(sample => Int(sample))
+  prove every count in 1..tones.size + 1 {
+    energy(left_by(tones[..count], recorded)) < energy(left_by(tones[..0], recorded))
+  }
+
+  smaller_has_less_energy(misses, left_by(tones, recorded))
+}
+
+proof fn smaller_has_less_energy(small: [Int], large: [Int]) {
+  require small.size == large.size, every n in 0..small.size { small[n].abs() <= large[n].abs() }
+  decreases small.size
+
+  claim energy(small) <= energy(large)
+
+  if small.size > 0 {
+    smaller_has_less_energy(small[..small.size - 1], large[..large.size - 1])
+  }
+}
+
 // It reuses the memory of `spare`.
 pub simd fn Residual.new(recorded: [Sample], take spare: List<Near> = []) -> Residual {
   claim result.tones.is_empty() and result.samples() == recorded.map(sample => Int(sample))
