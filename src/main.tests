@@ -82,6 +82,13 @@ test "play refuses a bad input, and won't write over its input" with scenarios {
   })
 }
 
+test "play won't print a WAV file to a terminal" with scenarios {
+  with_tool(() => {
+    result = run_command("play bell.clink", has_terminal: true)
+    expect result.exit_code == 1 and not result.stdout.contains("RIFF")
+  })
+}
+
 test "whatever fails, play saves the whole file or none of it" with scenarios {
   with_tool(() => check_all_or_nothing("play bell.clink -o bell.wav"))
 }

@@ -1,4 +1,7 @@
-import ./hits { glass, hiss, recorded, ringing }
+import math
+import random
+import sim
+import ./hits { Ring, glass, hiss, recorded, ringing }
 import ./plain_playback
 
 // Each test also checks that packing knows what its sound plays.
@@ -79,6 +82,22 @@ test "waves that don't fade are still matched by tones that do" {
 
   recording = recorded(levels)
   expect error_of(sound_for(recording, 200, 1ms), recording) * 20 < energy_of(recording)
+}
+
+// The search isn't proved free of panics, and one would end the whole batch.
+test "recordings that are nothing like a hit are still packed" (seed: u16) {
+  var rng = random.new(seed)
+  length = 1 + rng.below(400)
+  level = sim.one_of([1.0, 3.0, 8e6, 1e9])
+  (pitch, growth) = (sim.one_of([0.0, 1e-4, 1.0, 3.1415, math.pi]), sim.one_of([0.0, 0.01, 0.3]))
+  levels = match rng.below(4) {
+    0 => ringing([Ring { level, pitch, fade: growth }], length).reversed()
+    1 => List.filled_by(length, n => level * (pitch * F64(n * n) / F64(length)).cos())
+    2 => List.filled_by(length, n => if n == 0 or n == length - 1 { level } else { 0.0 })
+    else => List.filled_by(length, _ => if rng.chance(0.05) { level } else { 0.0 })
+  }
+
+  expect sound_for(recorded(levels), 90, sim.one_of([0ms, 1ms])).length == length
 }
 
 type SmallBudget = Int where 26 <= it <= 90

@@ -34,3 +34,18 @@ test "a take that's cut short is refused" {
   expect guess_length("cut.wav") == 0
   expect load("cut.wav", []) fails wav.Problem.truncated
 }
+
+test "floats are turned down by the loudest of the whole take, and not of a piece" {
+  var file = wav_file(Recording { rate: 8000, samples: [] })
+  file.store_le16(20, 3)   // floats
+  file.store_le16(32, 4)   // bytes in a frame
+  file.store_le16(34, 32)  // bits in a sample
+  file.store_le32(40, 4 * 20_000)
+  for n in 0..20_000 {
+    file.put_le32(F32(if n < 19_999 { 0.5 } else { -2.0 }).bits())
+  }
+
+  Fs.files["floats.wav"] = file
+  expect load("floats.wav", []).samples[19_998..] == [2_097_152, -8_388_608]
+  expect load("floats.wav", []).samples[0] == 2_097_152
+}

@@ -65,6 +65,26 @@ test "a bad file is refused with its reason" {
   for size in 12..whole.size { expect decode(whole[..size]) fails :truncated }
 }
 
+test "a format that's too short, or at odds with itself, is refused" {
+  format = format_of(1, 1, 16)
+  expect samples_of(format[..15], []) fails :bad_format
+  expect samples_of(format_of(0xFFFE, 1, 16), []) fails :bad_format
+
+  // These are a rate of 0, a rate that's too high to write, and a frame of the wrong size.
+  (at, value) = each((4, 0), (6, 0x5556), (12, 3))
+  var damaged = copy format
+  damaged.store_le16(at, u16(value))
+  expect samples_of(damaged, []) fails :bad_format
+}
+
+test "a recording is refused if it couldn't be played back at its length" {
+  var start = file_of(format_of(1, 1, 8), [])
+  start.store_le32(start.size - 4, u32(max_length))
+  expect layout_of(start, 1 << 32).length == max_length
+  start.store_le32(start.size - 4, u32(max_length + 1))
+  expect layout_of(start, 1 << 32) fails :too_long
+}
+
 fn encode(recording: Recording) -> List<u8> {
   length = recording.samples.size
   var frames = List.filled(3 * length, u8(0))
