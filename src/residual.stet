@@ -101,7 +101,7 @@ pub simd fn Residual.copy_to(self, edit floats: List<F32>) {
 
 // Returns how far playback is from each sample that the residual began with. That's what's left,
 // except where playback clips, so the tones needn't be played again.
-pub simd fn Residual.into_misses(take self, recorded: [Sample]) -> List<Near> {
+pub fn Residual.into_misses(take self, recorded: [Sample]) -> List<Near> {
   proved require recorded == @recorded
 
   spec tones = (old self).tones
@@ -109,6 +109,10 @@ pub simd fn Residual.into_misses(take self, recorded: [Sample]) -> List<Near> {
   claim every n in 0..recorded.size { result[n] == recorded[n] - clipped(sum_at(tones, n)) }
 
   Residual { near, far, .. } = take self
+  misses_of(near, far, recorded)
+}
+
+simd fn misses_of(take near: List<Near>, far: [Int], recorded: [Sample]) -> List<Near> {
   var misses = near
   if far.is_empty() {
     for i, edit miss in misses { miss = recorded[i] - clip(recorded[i] - miss) }

@@ -67,5 +67,5 @@ test "a sample that has moved to the far list is still right, and playback clips
   var floats = List<F32>()
   residual.copy_to(edit floats)
   expect floats == [F32(1024 - max_near), 0.0]
-  expect residual.into_misses([5, 7]) == [5 - 8388607, 0]
+  expect misses_of(residual.near, residual.far, [5, 7]) == [5 - 8388607, 0]
 }
