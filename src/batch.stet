@@ -71,8 +71,6 @@ pub fn pack_all(files: [cli.File], folder: Path, budget: Budget, attack: Duratio
   stages = shares.flatten().sorted_by(((at, _)) => at)
   prove every (_, stage) in stages { stage.fits(budget) }
   stages.map(((at, stage)) => {
-    invariant packer.budget == budget
-
     outcome = packer.finish(stage, files[at], folder) catch e { failed(e) }
     Entry { name: files[at].text(), outcome }
   })

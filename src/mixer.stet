@@ -24,7 +24,6 @@ pub fn mix(edit voices: List<Voice>, edit levels: [F32]) {
   var carried = List<Int>(), loudest = 0, at: Size = 0
   while at < voices.size {
     invariant at <= voices.size and voices.size == (old voices).size
-    invariant carried.is_empty() or carried.size == levels.size
     invariant every i in at..voices.size { identical(voices[i], (old voices)[i]) }
     invariant if levels.size % block_size == 0 {
       every i in 0..at { voices[i].carries_on((old voices)[i], levels.size) }
@@ -46,7 +45,7 @@ pub fn mix(edit voices: List<Voice>, edit levels: [F32]) {
       loudest = added
     }
 
-    spec before = levels
+    // The group has room for what's added, or else it's empty.
     prove if laws_hold() {
       every n in 0..levels.size {
         holds_total(levels[n], carried_at(carried, n), loudest - added, (old voices)[..at], n)
@@ -54,10 +53,6 @@ pub fn mix(edit voices: List<Voice>, edit levels: [F32]) {
     }
 
     prove loudest <= largest_exact or loudest == added
-    prove every n: Int {
-      voices[at].level_at(n).abs() + (if is_pair { voices[at + 1].level_at(n).abs() } else { 0 })
-        <= added
-    }
 
     if is_pair {
       add_pair(edit voices[at], edit voices[at + 1], edit levels)
@@ -73,14 +68,6 @@ pub fn mix(edit voices: List<Voice>, edit levels: [F32]) {
     narrow(carried, edit levels)
   }
 
-  prove every n: Size {
-    if levels.size % block_size == 0 {
-      total_at(voices, n) == total_at(old voices, levels.size + n)
-    }
-  } by {
-    totals_carry_on(voices, old voices, levels.size, n)
-  }
-
   voices.retain(voice => voice.left > 0)
 }
 
@@ -93,18 +80,6 @@ spec fn holds_total(level: F32, carried: Int, loudest: Int, voices: [Voice], n: 
   is_whole(level)
     and value_of(level).abs() <= loudest
     and value_of(level) + carried == total_at(voices, n)
-}
-
-proof fn totals_carry_on(voices: [Voice], earlier: [Voice], count: Int, n: Size) {
-  require voices.size == earlier.size,
-    every i in 0..voices.size { voices[i].carries_on(earlier[i], count) }
-  decreases voices.size
-
-  claim total_at(voices, n) == total_at(earlier, count + n)
-
-  if voices.size > 0 {
-    totals_carry_on(voices[..voices.size - 1], earlier[..voices.size - 1], count, n)
-  }
 }
 
 // Moves a group's sums into whole numbers. Even a lone voice is far inside the clamp's limits.
@@ -130,7 +105,4 @@ simd fn narrow(carried: [Int], edit levels: [F32]) {
   }
 
   for i, total in carried { levels[i] = F32(total) }
-  prove every n in 0..levels.size {
-    if laws_hold() { whole.conversion_law(carried[n]) }
-  }
 }

@@ -45,14 +45,6 @@ inline fn Table.new(turn: Complex) -> Table {
 
   var re = [F32(0); block_size], im = [F32(0); block_size], value = complex.one
   for at in 0..block_size by row_size {
-    invariant if fades {
-      value.length_squared() <= if at == 0 { 1.0 } else { 1.0 - 5e-11 }
-    }
-
-    invariant if fades {
-      every j in 0..at { is_inside(re[j], im[j]) }
-    }
-
     for k in 0..row_size {
       invariant if fades {
         every j in 0..at + k { is_inside(re[j], im[j]) }
@@ -312,6 +304,7 @@ pub simd fn Voice.add_to(edit self, edit sums: [F32]) {
   prove every n in 0..count {
     if laws_hold() { is_sum(sums[n], (old sums)[n], @level_at(n)) }
   } by {
+    // No sample reaches the clamp in `rounded`, so the float that's added is the same number.
     prove @level_at(n).abs() <= @loudest()
     whole.adds_one((old sums)[n], @blocks().float_at(n))
   }

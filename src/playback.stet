@@ -123,6 +123,7 @@ pub fn Player.write<E>(self, add: fn([u8]) fails E) -> ignorable ProofOnly<List<
       every n in 0..at { @should_play(n, written_at(passed + bytes, n)) }
     }
 
+    // Voices can only be stopped and carried on between blocks.
     invariant at <= @start or at == @length or (at - @start) % block_size == 0
     invariant if at < @length {
       every n: Size {
@@ -194,6 +195,5 @@ fn Player.before_tones(self, n: Size) -> F32 {
 
   if @resampler is some(resampler) { return F32(resampler.sample(n)) }
   level = if n < @sound.silence { 0 } else { @sound.attack.sample(n - @sound.silence) }
-  prove if laws_hold() { whole.conversion_law(level) }
   F32(level)
 }

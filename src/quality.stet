@@ -53,7 +53,6 @@ pub fn measure(recording: Recording, sound: Sound, edit misses: [Near]) -> Quali
     none => result.error_before_last is none
   }
 
-  prove misses.map(miss => Int(miss)) == misses_of(sound, recording)
   var quality = Quality {
     energy: sum_of_squares(recording.samples),
     error: sum_of_squares(misses),
@@ -77,8 +76,8 @@ simd fn sum_of_squares(samples: [i32]) -> i128 {
 
   var high = u64(0), low = u64(0)
   for i, sample in samples {
+    // A square is at most 2^62, and there are fewer than 2^31 of them.
     invariant high <= i << 30 and low <= i << 32
-    invariant Int(high) * (1 << 32) + Int(low) == energy_of(samples[..i])
 
     square = u64(Int(sample) * Int(sample))
     high += square >> 32

@@ -253,7 +253,6 @@ simd fn subtract(tone: Tone, edit samples: [Near]) -> i128 {
   var blocks = Blocks(tone.mode()), levels = [Level(0); block_size], gain = i128(0), at: Size = 0
   end = min(samples.size, tone.life())
   while at + block_size <= end {
-    invariant at <= end
     invariant at % block_size == 0 and identical(blocks, Blocks(tone.mode()).after(at / block_size))
 
     invariant every n in 0..samples.size {

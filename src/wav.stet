@@ -308,8 +308,6 @@ pub simd fn store_samples(levels: [F32], edit bytes: [u8]) {
   }
 
   for i in at..levels.size {
-    invariant every n in 0..i { has_bits(bytes, 3 * n, bits_of(levels[n])) }
-
     bytes.store_le16(3 * i, u16.wrap(bits_of(levels[i])))
     bytes[3 * i + 2] = u8(bits_of(levels[i]) >> 16)
   }

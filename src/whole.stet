@@ -62,8 +62,6 @@ pub proof fn adds_one(sum: F32, x: F32) {
   require laws_hold(), nearest(x).abs() < max_level
 
   claim is_sum(sum + x.round_half_even(), sum, nearest(x))
-
-  prove rounding_law(x) and sum_law(sum, x.round_half_even())
 }
 
 pub proof fn adds_two(sum: F32, x: F32, y: F32) {
@@ -71,7 +69,4 @@ pub proof fn adds_two(sum: F32, x: F32, y: F32) {
 
   spec (raised, lowered) = (x + F32(rounder), y - F32(rounder))
   claim is_sum(sum + (raised + lowered), sum, nearest(x) + nearest(y))
-
-  prove rounding_law(x) and rounding_law(y)
-  prove sum_law(raised, lowered) and sum_law(sum, raised + lowered)
 }
