@@ -58,7 +58,7 @@ Packing and playback are both proved against one description of a sound's sample
 - No input can make the WAV reader or the .clink reader panic.
 
 ## Where the proofs stop
-- **Three laws of IEEE floats are assumed** by the claims about the samples that `play` writes. They say when rounding, adding and converting whole numbers is exact (src/whole.stet), which the prover can't see. test/float_laws.stet tries the first on every 32-bit float, and the others on over a hundred million numbers.
+- **Three laws of IEEE floats are assumed** by the claims about the samples that `play` writes. They say when rounding, adding and converting whole numbers is exact (src/whole.stet), which the prover can't see. The tests try them at their limits, and slow/float_laws.stet, which is run by hand, tries the first on every 32-bit float and the others on over a hundred million numbers.
 - **A tone's samples are defined by the oscillator,** since the prover can't follow `exp` or `cos`. That they have the pitch and the envelope that the format gives them is tested against a separate formula: the envelope for every decay and level, and the played samples for generated tones at any tuning.
 - **Playback's proofs end at `pass_on`** in src/playback.stet, which hands each piece to the writer. Writing those pieces, and saving each packed sound under its own name, are only tested.
 - **Indexes and sums** in the search, the residual and playback are checked at run time where they aren't proved. A failure there would end the whole batch, and only tests say that no recording causes one.

@@ -2,7 +2,7 @@
 //
 // The prover allows for a rounding in every float operation, and can't see when there's none. So
 // the laws of IEEE floats that the mixer relies on are written here, and claims about what's played
-// are proved on the condition that they hold. test/float_laws.stet tries them on the processor.
+// are proved on the condition that they hold. slow/float_laws.stet tries them at length.
 
 // F32s can hold every whole number up to this size.
 pub const largest_exact = 1 << 24

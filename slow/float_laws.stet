@@ -1,4 +1,5 @@
-// Tries the laws that playback's proofs rest on, in optimized code on this processor.
+// Tries the laws that playback's proofs rest on, at length. Build it first, since it takes a minute
+// unoptimized: `stet build slow/float_laws.stet -o tmp/laws && tmp/laws`.
 import random
 import /src/whole { conversion_law, largest_exact, rounding_law, sum_law }
 
