@@ -1,6 +1,6 @@
 // These tests run the real main on a simulated machine.
 import server/scenarios {
-  CommandResult, check_all_or_nothing, check_concurrent, read_file_bytes, run_command,
+  CommandResult, check_all_or_nothing, check_concurrent, read_file_bytes, run_command, write_file,
 }
 import ./attack { Attack }
 import ./hits { glass, hiss, recorded, ringing }
@@ -126,6 +126,17 @@ test "one sound never replaces another of the same batch" with scenarios {
     expect run_command("pack glass.wav more/Glass.WAV -o bank")
       == refused("glass.wav and more/Glass.WAV would be saved under the same name")
     expect read_file_bytes("bank/glass.clink") is none
+  })
+}
+
+test "a recording that has another's .clink name isn't saved over" with scenarios {
+  with_tool(() => {
+    recording = saved("more/scrape.wav")
+    write_file("glass.clink", recording)
+    result = run_command("pack glass.wav glass.clink -o . -b 66 -a 1ms")
+    expect saved("glass.clink") == recording and saved("glass.clink.clink").size == 66
+    expect result.exit_code == 1
+    expect result.stderr == "clink: ./glass.clink: a file that isn't a packed sound has that name\n"
   })
 }
 
