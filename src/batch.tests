@@ -53,3 +53,28 @@ test "any other failure to save costs only that sound" {
   entries = pack_into("bank")
   expect entries.map(entry => entry.outcome is :packed(_)) == [true, true, false, true, true]
 }
+
+// What has a sound's name before it's saved.
+type Occupant = earlier_sound | empty_file | recording | other_format(List<u8>)
+
+test "a sound replaces an earlier one or an empty file, and nothing else" (
+  occupant: Occupant,
+  is_in_batch: Bool,
+) {
+  _ = pack_all(cli.given<Names>().files, "usual", 30, 0s)
+  had: List<u8> = match occupant {
+    :earlier_sound => io.read("usual/0.clink")
+    :empty_file => []
+    :recording => io.read("0.wav")
+    :other_format(rest) => concat(["FORM", rest])
+  }
+
+  Fs.files["bank/2.clink"] = had
+  if is_in_batch { Env.arguments.push("bank/2.clink") }
+  entries = pack_all(cli.given<Names>().files, "bank", 30, 0s)
+  is_replaced = occupant is :earlier_sound | :empty_file
+  expect io.read("bank/2.clink") == if is_replaced { io.read("usual/2.clink") } else { had }
+  for i in 0..take_count {
+    expect (entries[i].outcome is :packed(_)) == (i != 2 or is_replaced)
+  }
+}
