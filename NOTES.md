@@ -13,6 +13,7 @@
 5. The attack is my real recording, with finer steps for quiet values.
 6. A sound that's too noisy for the method is flagged.
 7. A bad file is refused with a reason, and neither crashes the batch nor costs me another sound.
+8. Packing never destroys a recording.
 
 ## Other rules
 - A recording may be 8, 16, 24 or 32-bit integers, or 32 or 64-bit floats. Its channels are averaged, so two that are out of phase cancel. One whose floats go past full scale is turned down to fit.
@@ -20,7 +21,7 @@
 - The budget counts the whole file, of which 26 bytes are the header and checksum. The attack is cut short if it would take more than half of the rest.
 - Some of the budget is left over when no further tone can be found that helps.
 - NEEDS MORE BYTES means that the budget is full, and that the last tone removed at least 5% of the error or there was no room for one. A flag doesn't change the exit code.
-- glass.wav is saved as glass.clink, which replaces any from an earlier run. If two recordings of a batch would get the same name, ignoring case, nothing is packed.
+- glass.wav is saved as glass.clink, which replaces any from an earlier run. Any other file of that name, unless it's empty, is left alone, and the recording fails. If two recordings of a batch would get the same name, ignoring case, nothing is packed.
 - A batch isn't packed in the order given, though it's reported in that order. Sounds are saved up to eight at a time on each core, so a run that's stopped may have any of them saved, each whole.
 - A recording that can't be read or saved for lack of open files is tried again alone, after the rest of the batch. It only fails if there are still too few.
 - Tuning is rounded to a hundredth of a semitone, and goes up to 120 semitones either way. What it pushes past half the sample rate is left out.

@@ -18,7 +18,7 @@ import ./attack { Attack, Step }
 import ./tone { Tone, from_bits, sum_at }
 import ./wav { Length, Rate, clipped }
 
-const signature = "CLK1"
+pub const signature = "CLK1"
 const header_size = 22
 const checksum_size = 4
 pub const overhead = header_size + checksum_size

@@ -28,7 +28,7 @@ pub fn load(source: Path, take spare: List<Sample>) -> Recording {
 }
 
 // A pipe isn't even opened, since it can only be read once.
-fn open_if_plain(source: Path) -> io.File? {
+pub fn open_if_plain(source: Path) -> io.File? {
   stat = try io.stat(source)
   if stat.kind == :file { io.open(source) } else { none }
 }
