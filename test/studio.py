@@ -114,6 +114,18 @@ def test_a_recording_is_not_saved_over():
     assert os.path.getsize("tap.wav") == 44 + 2 * 4800
 
 
+def test_a_stray_file_that_is_larger_than_memory():
+    save("knock.wav", hit([], 0.1))
+    with open("film.mov", "wb") as file:
+        file.truncate(1 << 40)  # It's all one hole, so it takes no room on the disk.
+    try:
+        report = clink("pack", "film.mov", "knock.wav", "--out", "stray", code=1)
+        assert report.endswith(b" 1 failed\n") and os.listdir("stray") == ["knock.clink"]
+        clink("show", "film.mov", code=1)
+    finally:
+        os.remove("film.mov")
+
+
 def test_thousands_of_taps():
     for kind in range(4):
         save(f"kind{kind}.wav", hit([(500 * k + 90 * kind, 0.1, 0.2 / k) for k in range(1, 7)], 0.5))
@@ -137,5 +149,6 @@ def test_a_bowl_that_rings_for_half_a_minute():
 
 test_a_few_props()
 test_a_recording_is_not_saved_over()
+test_a_stray_file_that_is_larger_than_memory()
 test_thousands_of_taps()
 test_a_bowl_that_rings_for_half_a_minute()
