@@ -8,6 +8,9 @@ import ./playback { Player, max_cents }
 import ./report
 import ./sound { Sound }
 
+// Whatever a file holds, no more of it is read than a WAV or .clink file can have.
+claim before io.read(_, max_bytes) { max_bytes <= (1 << 32) + 8 }
+
 // Stores knocks and clinks as a short real attack and a list of fading tones.
 type Command =
   | pack(recordings: Recordings, Pack)  // store each WAV file as a .clink file, and report on them

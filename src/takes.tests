@@ -49,3 +49,19 @@ test "floats are turned down by the loudest of the whole take, and not of a piec
   expect load("floats.wav", []).samples[19_998..] == [2_097_152, -8_388_608]
   expect load("floats.wav", []).samples[0] == 2_097_152
 }
+
+type HeaderByte = Int where 0 <= it < wav.header_size
+
+// A take that seems cut short may only have its format late, so that one has to be read.
+test "a take whose header rules it out is refused without being read" (at: HeaderByte, byte: u8) {
+  var file = wav_file(Recording { rate: 8000, samples: List.filled(2000, Sample(0)) })
+  file[at] = byte
+  Fs.files["damaged.wav"] = file
+  _ = wav.layout_of(file, file.size) catch problem {
+    expect load("damaged.wav", []) fails wav.Problem(reason) and reason == problem
+    expect problem == :truncated or Fs.read.calls.is_empty()
+    return
+  }
+
+  expect load("damaged.wav", []) == wav.decode(file)
+}
