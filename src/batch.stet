@@ -5,6 +5,7 @@ import io
 import tasks
 import unicode
 import ./agenda { Agenda, Jobs }
+import ./bank
 import ./packing { Budget, Workspace }
 import ./peaks { Windows }
 import ./quality { Verdict, energy_of, error_of }
@@ -41,7 +42,7 @@ type Packer {
 
 pub fn pack_all(files: [cli.File], folder: Path, budget: Budget, attack: Duration) -> List<Entry> {
   claim before io.save(_, contents) { contents.size <= budget }
-  claim before io.save(target, _) { is_replaceable(target) returned true }
+  claim before io.save(target, _) { bank.is_other_format(target) returned false }
   claim never uses files except [files.read, io.make_folders, io.save]
 
   // Names are compared as a disk that ignores case would compare them.
@@ -80,7 +81,7 @@ pub fn pack_all(files: [cli.File], folder: Path, budget: Budget, attack: Duratio
 // Packs recordings until none are left, and returns their positions and how far each got.
 fn Packer.pack_share(edit self, files: [cli.File], folder: Path, core: Int) -> List<(Size, Stage)> {
   claim before io.save(_, contents) { contents.size <= old @budget }
-  claim before io.save(target, _) { is_replaceable(target) returned true }
+  claim before io.save(target, _) { bank.is_other_format(target) returned false }
   claim every (_, stage) in result { stage.fits(old @budget) }
 
   var stages = List<(Size, Stage)>()
@@ -156,19 +157,14 @@ fn Packer.draft_of(edit self, recording: Recording) -> Draft {
 
 fn save(draft: Draft, source: cli.File, folder: Path) -> Outcome {
   target = target_of(source.text(), folder)
-  if not is_replaceable(target) {
+
+  // Anything but an earlier sound could be a recording. `io.save` refuses what isn't a plain file.
+  if bank.is_other_format(target) {
     return :failed("{target}: a file that isn't a packed sound has that name")
   }
 
   io.save(target, draft.file)
   :packed(draft.packed)
-}
-
-// Only an earlier sound or an empty file may be replaced, since anything else could be a recording.
-// `io.save` itself refuses what isn't a plain file.
-fn is_replaceable(target: Path) -> Bool {
-  file = takes.open_if_plain(target) else return true
-  file.size() == 0 or file.read_exact(0, sound.signature.size) == sound.signature.bytes
 }
 
 fn target_of(source: Str, folder: Path) -> Path { "{folder}/{stored_name(source)}" }

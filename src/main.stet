@@ -2,6 +2,7 @@ import cli
 import file_changes
 import io
 import system
+import ./bank
 import ./batch
 import ./packing { Budget }
 import ./playback { Player, max_cents }
@@ -57,7 +58,7 @@ fn pack(files: [cli.File], options: Pack) -> u8 {
 }
 
 fn load(file: cli.File) -> Sound {
-  sound.decode(io.read(file.path())) catch sound.Problem(problem) {
+  bank.load(file.path()) catch sound.Problem(problem) {
     fail Refusal { message: "{file.text()}: {problem.message}" }
   }
 }

@@ -21,10 +21,14 @@ pub fn guess_length(source: Path) -> Size {
 
 // The samples reuse the memory of `spare`.
 pub fn load(source: Path, take spare: List<Sample>) -> Recording {
-  // Whatever stops the quick way, the whole file is read, which gives the right reason for a
-  // failure.
-  quick = read_in_pieces(source, spare) catch _ { none }
-  quick else wav.decode(io.read(source))
+  // A file that seems cut short may only have its format late, and one that changed as it was read
+  // can be read again. Any other problem is final, however large the file is.
+  quick = read_in_pieces(source, spare) catch failure {
+    if failure is wav.Problem(problem) and problem != :truncated { fail problem }
+    none
+  }
+
+  quick else wav.decode(io.read(source, max_bytes: wav.max_file_size))
 }
 
 // A pipe isn't even opened, since it can only be read once.

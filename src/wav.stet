@@ -6,8 +6,11 @@ import ./whole { value_of }
 pub const full_scale = 1 << 23
 pub const header_size = 44
 
-// A WAV file counts its bytes, and its bytes per second, in 32 bits. These are the limits that
-// follow for the three-byte samples that are written.
+// A WAV file counts the bytes after its first eight in 32 bits. No .clink file is larger.
+pub const max_file_size = (1 << 32) + 8
+
+// It counts its bytes per second in 32 bits too. These are the limits that follow for the
+// three-byte samples that are written.
 pub const max_length = ((1 << 32) - 1 - header_size) / 3
 pub const max_rate = ((1 << 32) - 1) / 3
 

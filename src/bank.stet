@@ -1,0 +1,17 @@
+// Reads .clink files from the disk, and tells them from other files.
+import io
+import ./sound { Sound, signature }
+import ./takes
+import ./wav
+
+pub fn load(source: Path) -> Sound {
+  if is_other_format(source) { fail sound.Problem.not_clink }
+  sound.decode(io.read(source, max_bytes: wav.max_file_size))
+}
+
+// Whether it's a plain file that holds something other than a packed sound. Only its first bytes
+// are read.
+pub fn is_other_format(path: Path) -> Bool {
+  file = takes.open_if_plain(path) else return false
+  file.size() > 0 and file.read_exact(0, signature.size) != signature.bytes
+}
