@@ -121,6 +121,20 @@ test "a bad recording is reported, and the others are still packed" with scenari
   })
 }
 
+test "a take whose header was never filled in isn't packed as an empty sound" with scenarios {
+  with_tool(() => {
+    expect run_command("pack glass.wav -o bank -b 66 -a 1ms").exit_code == 0
+    var unfinished = saved("glass.wav")
+    unfinished.store_le32(4, 36)
+    unfinished.store_le32(40, 0)
+    write_file("glass.wav", unfinished)
+    result = run_command("pack glass.wav -o bank -b 66 -a 1ms")
+    expect result.exit_code == 1 and saved("bank/glass.clink").size == 66
+    expect result.stderr
+      == "clink: glass.wav: its header counts no samples, as if the file was never finished\n"
+  })
+}
+
 test "one sound never replaces another of the same batch" with scenarios {
   with_tool(() => {
     expect run_command("pack glass.wav more/Glass.WAV -o bank")
