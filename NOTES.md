@@ -17,6 +17,7 @@
 
 ## Other rules
 - A recording may be 8, 16, 24 or 32-bit integers, or 32 or 64-bit floats. Its channels are averaged, so two that are out of phase cancel. One whose floats go past full scale is turned down to fit.
+- A WAV file whose header counts no samples is refused if anything follows that header. Otherwise the header's count is believed, and what follows those samples is ignored.
 - A hit starts where it first reaches a tenth of its peak. The attack starts an eighth of its own length before that, and anything earlier plays as silence.
 - The budget counts the whole file, of which 26 bytes are the header and checksum. The attack is cut short if it would take more than half of the rest.
 - Some of the budget is left over when no further tone can be found that helps.

@@ -26,6 +26,7 @@ pub inline fn clip(level: Int) -> Sample { Sample(level.clamp(-full_scale, full_
 pub table Problem | message: Str {
   not_wav         | "it isn't a WAV file"
   truncated       | "the WAV file is cut short"
+  unfinished      | "its header counts no samples, as if the file was never finished"
   bad_format      | "the WAV file's format is damaged"
   unsupported     | "only uncompressed WAV files can be read"
   not_finite      | "a sample is infinite or isn't a number"
@@ -78,6 +79,9 @@ pub fn layout_of(file: [u8], file_size: Size) -> Layout fails Problem {
   format = read_format(file.slice(format_at, format_at + format_size) else fail :truncated)
   (start, size) = find_chunk(file, "data")
   if start + size > file_size or size % format.frame_size() != 0 { fail :truncated }
+
+  // A recorder fills in the size last, so one that's cut off leaves a 0 there.
+  if size == 0 and start < file_size { fail :unfinished }
   Layout { format, start, length: Length.of(size / format.frame_size()) else fail :too_long }
 }
 
