@@ -1,5 +1,5 @@
 import ./attack { Attack }
-import ./hits { glass, hiss, recorded, ringing }
+import ./hits { Ring, glass, hiss, recorded, ringing }
 import ./packing
 import ./plain_playback
 
@@ -65,6 +65,19 @@ test "a scrape is too noisy, and so is a glass that's half drowned" {
 
 test "a glass isn't called noisy for lack of bytes" {
   expect verdict_on(glass_with_hiss(0.0), each(26, 42)) == :short_of_bytes
+}
+
+// Four rings that add up to nearly five times full scale.
+fn overloaded(lowest: F64) -> List<F64> {
+  rings = List.filled_by(4, k => {
+    Ring { level: 1e7, pitch: lowest + 0.37 * F64(k * k) / 3.0, fade: 0.002 }
+  })
+
+  ringing(rings, 400)
+}
+
+test "a clipped take doesn't ask for more bytes when its last tone took only 3% off the error" {
+  expect verdict_on(overloaded(0.2), 74) == :too_noisy
 }
 
 test "more bytes aren't asked for while some are unspent" {
