@@ -31,11 +31,10 @@ spec fn misses_of(sound: Sound, recording: Recording) -> [Int] {
   range_list(0, recording.samples.size).map(n => Int(recording.samples[n]) - sound.sample_at(n))
 }
 
-// The same with one tone taken from what's played, after any clipping.
-spec fn misses_without(tone: Tone, sound: Sound, recording: Recording) -> [Int] {
-  range_list(0, recording.samples.size).map(n => {
-    Int(recording.samples[n]) - sound.sample_at(n) + tone.level_at(n - sound.tones_start())
-  })
+spec fn without_last_tone(sound: Sound) -> Sound {
+  require not sound.tones.is_empty()
+
+  Sound { ..sound, tones: sound.tones[..sound.tones.size - 1] }
 }
 
 // `misses` is how far playback is from each recorded sample. It's used up.
@@ -47,10 +46,10 @@ pub fn measure(recording: Recording, sound: Sound, edit misses: [Near]) -> Quali
 
   claim result.energy == energy_of(recording.samples)
   claim result.error == error_of(sound, recording)
-  claim match sound.tones.last() {
-    some(last) => result.error_before_last is some(before)
-      and before == energy(misses_without(last, sound, recording))
-    none => result.error_before_last is none
+  claim match result.error_before_last {
+    some(before) =>
+      not sound.tones.is_empty() and before == error_of(without_last_tone(sound), recording)
+    none => sound.tones.is_empty()
   }
 
   var quality = Quality {
@@ -61,7 +60,7 @@ pub fn measure(recording: Recording, sound: Sound, edit misses: [Near]) -> Quali
 
   if sound.tones.last() is some(last) {
     residual.put_back(last, edit misses[sound.tones_start()..])
-    prove misses.map(miss => Int(miss)) == misses_without(last, sound, recording)
+    prove misses.map(miss => Int(miss)) == misses_of(without_last_tone(sound), recording)
     quality.error_before_last = sum_of_squares(misses)
   }
 

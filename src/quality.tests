@@ -2,25 +2,23 @@ import ./attack { Attack }
 import ./hits { Ring, glass, hiss, recorded, ringing }
 import ./packing
 import ./plain_playback
+import ./wav { Sample }
 
-fn plain_measure(recording: Recording, sound: Sound) -> Quality {
+fn plain_error(recording: Recording, sound: Sound) -> i128 {
   require sound.length == recording.samples.size
 
   played = plain_playback.play(sound).samples
-  var misses = List.filled_by(played.size, i => i128(recording.samples[i]) - i128(played[i]))
-  var quality = Quality {
+  misses = List.filled_by(played.size, i => i128(recording.samples[i]) - i128(played[i]))
+  misses.sum(miss => miss * miss)
+}
+
+fn plain_measure(recording: Recording, sound: Sound) -> Quality {
+  var fewer = copy sound
+  Quality {
     energy: recording.samples.sum(sample => i128(sample) * i128(sample)),
-    error: misses.sum(miss => miss * miss),
-    error_before_last: none,
+    error: plain_error(recording, sound),
+    error_before_last: if fewer.tones.pop() is none { none } else { plain_error(recording, fewer) },
   }
-
-  if sound.tones.last() is some(last) {
-    start = sound.tones_start()
-    for i, level in last.wave(sound.length - start) { misses[start + i] += i128(level) }
-    quality.error_before_last = misses.sum(miss => miss * miss)
-  }
-
-  quality
 }
 
 fn verdict_on(levels: [F64], budget: packing.Budget) -> Verdict {
@@ -99,4 +97,16 @@ test "the match is in decibels, unless it's exact" {
 
 test "sums that are too large for a float to hold match the plain version's" {
   expect verdict_on(hiss(8e6, 0.0, 3001), 60) == :too_noisy
+}
+
+test "the sums are the plain version's, however the tones clip" (
+  samples: [Sample; 6],
+  tones: List<Tone>,
+) {
+  recording = Recording { rate: 8000, samples }
+  attack = Attack { step: 2123, codes: [127] }
+  stored = Sound { rate: 8000, length: 6, silence: 1, attack, tones }
+  played = plain_playback.play(stored).samples
+  var misses = List.filled_by(6, n => Near(samples[n] - played[n]))
+  expect measure(recording, stored, edit misses) == plain_measure(recording, stored)
 }
