@@ -1,6 +1,7 @@
 // Adds up voices exactly. Their samples are whole numbers, which F32s can add without rounding for
 // as long as the sum stays small. Louder sounds are added in groups.
 import ./oscillator { Voice, add_pair, block_size }
+import ./tone { Tone, sum_at }
 import ./wav { clipped }
 import ./whole { is_whole, largest_exact, laws_hold, value_of }
 
@@ -105,4 +106,18 @@ simd fn narrow(carried: [Int], edit levels: [F32]) {
   }
 
   for i, total in carried { levels[i] = F32(total) }
+}
+
+// Returns the first samples of the tones together, without clipping. It's slower than `mix`.
+pub fn sum_of(tones: [Tone], length: Size) -> List<Int> {
+  claim result.size == length and every n in 0..length { result[n] == sum_at(tones, n) }
+
+  var sums = List.filled(length, 0)
+  for count, tone in tones {
+    invariant sums.size == length and every n in 0..length { sums[n] == sum_at(tones[..count], n) }
+
+    for n, level in tone.wave(length) { sums[n] += level }
+  }
+
+  sums
 }

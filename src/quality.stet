@@ -1,8 +1,9 @@
 // Judges a stored sound by comparing what it plays with the recording.
+import ./mixer
 import ./residual { Near, energy }
 import ./sound { Sound }
-import ./tone { Tone }
-import ./wav { Recording }
+import ./tone { Tone, sum_at }
+import ./wav { Recording, Sample, clip, clipped, full_scale }
 
 // Sums of squares: of the recording, of what playback misses, and of what it would miss without
 // its last tone, if it has one.
@@ -58,13 +59,44 @@ pub fn measure(recording: Recording, sound: Sound, edit misses: [Near]) -> Quali
     error_before_last: none,
   }
 
-  if sound.tones.last() is some(last) {
-    residual.put_back(last, edit misses[sound.tones_start()..])
+  if not sound.tones.is_empty() {
+    start = sound.tones_start()
+    take_out_last(sound.tones, recording.samples[start..], edit misses[start..])
     prove misses.map(miss => Int(miss)) == misses_of(without_last_tone(sound), recording)
     quality.error_before_last = sum_of_squares(misses)
   }
 
   quality
+}
+
+// Changes what the tones miss to what all but the last of them would.
+fn take_out_last(tones: [Tone], recorded: [Sample], edit misses: [Near]) {
+  require not tones.is_empty(), misses.size == recorded.size
+  proved require every n in 0..misses.size { misses[n] == recorded[n] - clipped(sum_at(tones, n)) }
+
+  claim every n in 0..misses.size {
+    misses[n] == recorded[n] - clipped(sum_at(tones[..tones.size - 1], n))
+  }
+
+  // Unless playback clips, with the tone or without it, the others needn't be played again.
+  (others, last) = (tones[..tones.size - 1], tones[tones.size - 1])
+  if not may_clip(recorded, misses) {
+    residual.put_back(last, edit misses)
+    if not may_clip(recorded, misses) { return }
+  }
+
+  for n, sum in mixer.sum_of(others, misses.size) { misses[n] = recorded[n] - clip(sum) }
+}
+
+// Whether what's played reaches full scale.
+simd fn may_clip(recorded: [Sample], misses: [Near]) -> Bool {
+  require misses.size == recorded.size
+
+  claim result or every n in 0..misses.size { Int(recorded[n] - misses[n]).abs() < full_scale - 1 }
+
+  var peak = u32(0)
+  for n, miss in misses { peak = max(peak, (recorded[n] - miss).abs()) }
+  peak >= full_scale - 1
 }
 
 // The squares' high and low halves are added apart, so that neither sum can overflow.

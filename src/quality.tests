@@ -2,7 +2,6 @@ import ./attack { Attack }
 import ./hits { Ring, glass, hiss, recorded, ringing }
 import ./packing
 import ./plain_playback
-import ./wav { Sample }
 
 fn plain_error(recording: Recording, sound: Sound) -> i128 {
   require sound.length == recording.samples.size

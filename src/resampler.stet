@@ -1,6 +1,7 @@
 // Retunes a sound's attack, which is stored as samples.
 import math { pi }
 import ./complex { Complex, polar }
+import ./mixer
 import ./sound { Sound }
 
 // The attack is resampled by a sinc with this many zero crossings on each side.
@@ -30,13 +31,8 @@ pub fn Resampler.new(sound: Sound, speed: F64) -> Resampler {
 
   // The sinc reads past the end of the attack, into the tones.
   overrun = (sinc_crossings * stretch).ceil().to_int_clamped(0, sound.length - sound.tones_start())
-  var ringing = List.filled(overrun, 0)
-  for tone in sound.tones {
-    for i, level in tone.wave(overrun) { ringing[i] += level }
-  }
-
   source = List.filled_by(sound.attack.codes.size, i => F64(sound.attack.sample(i)))
-    + ringing.map(level => F64(level))
+    + mixer.sum_of(sound.tones, overrun).map(level => F64(level))
   side = 1 + ((sinc_crossings * stretch).ceil().to_int() else panic("a speed is finite"))
   taps = List.filled_by(2 * side + 1, i => Angles(F64(i - side) / stretch))
   Resampler { source, offset: sound.silence, speed, stretch, taps }
