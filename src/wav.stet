@@ -142,6 +142,8 @@ pub fn Layout.read_frames(self, frames: [u8], edit samples: [Sample], peak: F64 
 simd fn read_mono24(frames: [u8], edit samples: [Sample]) -> Size {
   require frames.size == 3 * samples.size
 
+  claim result <= samples.size and every n in 0..result { samples[n] == sample_at(frames, 3 * n) }
+
   var at: Size = 0
   while 3 * at + 64 <= frames.size {
     row = row_at(frames, 3 * at)
@@ -154,6 +156,11 @@ simd fn read_mono24(frames: [u8], edit samples: [Sample]) -> Size {
 
 simd fn read_stereo24(frames: [u8], edit samples: [Sample]) -> Size {
   require frames.size == 6 * samples.size
+
+  // Each sample is the mean of its two channels, to the nearest step.
+  claim result <= samples.size and every n in 0..result {
+    (2 * samples[n] - sample_at(frames, 6 * n) - sample_at(frames, 6 * n + 3)).abs() <= 1
+  }
 
   var at: Size = 0
   while 6 * at + 48 + 64 <= frames.size {
@@ -177,6 +184,8 @@ inline fn mean_of(left: Sample, right: Sample) -> Sample {
 // Returns the sixteen samples that fill the twelve words at `at`.
 inline fn row_at(frames: [u8], at: Size) -> [Sample; 16] {
   require at + 64 <= frames.size
+
+  claim every k in 0..16 { result[k] == sample_at(frames, at + 3 * k) }
 
   var words = [u32(0); 16], low = [u32(0); 16], high = [u32(0); 16], row = [Sample(0); 16]
   for k in 0..16 { words[k] = frames.load_le32(at + 4 * k) }
