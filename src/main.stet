@@ -47,6 +47,8 @@ Play is cli.Cli { out as "-o --out WAV", semitones as "-s --semitones N" }
 type Refusal { message: Text }
 
 fn pack(files: [cli.File], options: Pack) -> u8 {
+  claim before io.save(_, contents) { contents.size <= options.budget }
+
   entries = batch.pack_all(files, options.out.path(), options.budget, options.attack)
   var exit_code: u8 = 0
   for entry in entries {
