@@ -18,7 +18,7 @@ Stores a recorded knock or clink as a few milliseconds of real attack and a list
      1018     94       1.0  TOO NOISY  takes/scrape.wav
     3 ok, 1 too noisy, 0 short of bytes, 0 failed
 
-The match is how far the playback's error is below the recording. Under 13 dB, a sound is flagged as TOO NOISY, or as NEEDS MORE BYTES if the budget ran out while it was still giving strong tones. It's saved all the same.
+The match is how far the playback's error is below the recording. Under 13 dB, a sound is flagged as TOO NOISY, or as NEEDS MORE BYTES if the budget ran out while it was still giving strong tones. It's saved all the same. A pan with more tones than the budget holds, each of them weak, is also called TOO NOISY, so try a larger budget before you give up on one.
 
 **`play`** writes a 24-bit mono WAV file, to `--out` or to a pipe. Retuning acts like tape, so a lower sound is also longer. **`show`** lists a sound's tones.
 
@@ -41,28 +41,33 @@ The search is greedy, so the last bit of one sum can change which tones it finds
 Packing and playback are both proved against one description of a sound's samples, `Sound.sample_at` in src/sound.stet. A claim covers the calls that return, so it doesn't rule out a panic unless it says so.
 
 **Packing**
+
+"The recording" here is what the reader gives, which is one channel of 24-bit samples.
 - A tone that's offered is kept exactly when its rounded form reduces the sum of the squared errors after the attack, before clipping. So each tone in a packed file helps, and even clipped they're together closer to the recording than silence is. That the search finds good tones, or any, is only tested.
 - No file that `pack` saves is larger than the budget, and it has no other way to write one.
+- `pack` looks at what has a sound's name before each save, and only saves if that check finds no file of another format. That the check tells a packed sound from other files is only tested, and a file that's put there between the two is still replaced.
 - A packed file reads back as the sound that was packed, with the recording's length and rate.
 - The attack is a stretch of the recording, and each of its samples is stored to within a 32nd of its own size, plus about a 4,000th of the loudest one and one 24-bit step.
 - The attack starts an eighth of its full length before the first sample that reaches a tenth of the peak, or else at the recording's start, and all before it is quieter than that. Turning `--attack` into a number of samples is only tested.
-- A sound is flagged exactly when what its file plays misses more than 5% of the recording's energy, added up in whole numbers. It NEEDS MORE BYTES only if no other tone would fit. That it's then told from TOO NOISY by the last tone's share of the error is proved of `Quality.verdict`, and only tested of the whole command. The decibels and the printed report are only tested.
+- A sound is flagged exactly when what its file plays misses more than 5% of the recording's energy, added up in whole numbers. It NEEDS MORE BYTES only if no other tone would fit. That it's then told from TOO NOISY by how much less it misses than it would without its last tone is proved of `quality.measure` and `Quality.verdict`, and only tested of the whole command. The decibels and the printed report are only tested.
 
 **Playback**
 - Unless it's retuned, `play` writes exactly as many samples as the sound has. At any tuning, the WAV header gives the rate and the number of samples that follow it.
 - Unless it's retuned, every sample that it writes is the one that packing judged, in the same place, given the laws of floats below.
-- Every tone that a file can hold has an envelope that falls at each sample, and it's silent for good once that has run out. A retuned tone stops when the tape has passed that point, given a speed within ten octaves. Working out that speed is only tested.
+- Every tone that a file can hold has an envelope that falls at each sample, and it's silent for good once that has run out. A retuned tone has stopped by the time that the tape passes that point, given a speed within ten octaves and a start within 1,100 samples of the attack's end. That it doesn't stop sooner, and that each tone is given the right speed and start, are only tested.
 - At any tuning, rounding can't make an oscillator grow: no later sample is above the amplitude that it has now, by more than 0.1% and two 24-bit steps. That a tone's turn shrinks it, and that it starts within range, are checked as it begins to play.
 
 **Reading**
 - No input can make the WAV reader or the .clink reader panic.
+- A file that's read whole is read no further than 4 GiB and 8 bytes, which is the most that a WAV file can hold. That a file of the wrong format is refused from its first bytes is only tested.
+- A recording is only read as empty if its file ends where the samples would begin.
 - The vector code for 24-bit frames gives each mono sample exactly, and each stereo pair's mean to the nearest step.
 
 ## Where the proofs stop
 - **Three laws of IEEE floats are assumed** by the claims about the samples that `play` writes. They say when rounding, adding and converting whole numbers is exact (src/whole.stet), which the prover can't see. The tests try them at their limits, and slow/float_laws.stet, which is run by hand, tries the first on every 32-bit float and the others on over a hundred million numbers.
 - **A tone's samples are defined by the oscillator,** since the prover can't follow `exp` or `cos`. That they have the pitch and the envelope that the format gives them is tested against a separate formula: the envelope for every decay and level, and the played samples for generated tones at any tuning.
 - **Playback's proofs end at `pass_on`** in src/playback.stet, which hands each piece to the writer. Writing those pieces, and saving each packed sound under its own name, are only tested.
-- **Indexes and sums** in the search, the residual and playback are checked at run time where they aren't proved. A failure there would end the whole batch, and only tests say that no recording causes one.
+- **Indexes and sums** in the search, the residual and playback are checked at run time where they aren't proved. A failure there would end the whole batch, and only tests say that no recording causes one. Running out of memory would end it too, and nothing limits a recording's length but the WAV format.
 
 ## What's only tested
 The search, the FFT and the retuned attack are in floating point. They're compared bit for bit with plain versions (src/plain_*.tests), and with made-up hits whose tones are known. The other values that the WAV reader gives, reading a file in pieces, sharing a batch among the cores and trying again after running short of open files are only tested too. test/open_files.py does that last under a real limit. test/answers.py checks that unusual recordings give the same bytes as before the program was tuned. test/studio.py runs the built program on 2,000 taps, and checks a few files against a separate decoder. No real recordings have been tried.
