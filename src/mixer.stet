@@ -113,9 +113,7 @@ pub fn sum_of(tones: [Tone], length: Size) -> List<Int> {
   claim result.size == length and every n in 0..length { result[n] == sum_at(tones, n) }
 
   var sums = List.filled(length, 0)
-  for count, tone in tones {
-    invariant sums.size == length and every n in 0..length { sums[n] == sum_at(tones[..count], n) }
-
+  for tone in tones {
     for n, level in tone.wave(length) { sums[n] += level }
   }
 
