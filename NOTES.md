@@ -1,12 +1,8 @@
 # Notes
 
 ## Open questions
-- **Is each recording one hit?** The spec doesn't say. It's taken to be, so a take with several taps or a bounce has to be cut up first.
-- **Does retuning change the length?** The spec promises the original length only at the original tuning, so a retuned sound acts like tape: an octave up is half as long.
 - **What's "too noisy"?** The spec gives no measure. Here it's a sound whose stored form misses more than 5% of its energy, when one more tone wouldn't help much. That also catches clean sounds with many weak tones: 21 of the bench library's 180 plain pans are TOO NOISY at 1,024 bytes, and all of them match to 33 dB or better at 2,048. The alternative is to search on past the budget before judging, which would slow each flagged sound.
-- **Should a tone be judged by what's played, after clipping?** The spec says "the remaining error", which is taken to be what's left after subtracting. On takes that were recorded too loud, about 2% of the kept tones don't improve the clipped playback, though dropping a file's last tones gained under 0.05 dB. Judging after clipping would make each offer slower.
 - **Should a take that reads as silence be flagged?** It's reported as "exact" and "ok", like real silence. So is a stereo take whose channels are opposite, and a float take that's below about -144 dB, though both hold a hit. The alternatives are to flag every silent sound, or to take one channel and turn floats up.
-- **Should a take be refused if it has more bytes than its header counts?** The count is believed unless it's 0, since tags are often added at the end. So a recorder that was cut off after it last updated the header loses the rest, with no warning.
 - **Is there a longest recording?** None is set. Packing takes about 115 MB for each minute at 48 kHz, so a session of hours among the takes could use up the memory and end the batch. A limit would refuse that one file.
 
 ## Rules that must always hold
@@ -20,15 +16,18 @@
 8. Packing never destroys a recording.
 
 ## Other rules
+- A recording is packed as one hit, so a take with several taps or a bounce has to be cut up first.
 - A recording may be 8, 16, 24 or 32-bit integers, or 32 or 64-bit floats. Its channels are averaged, so two that are out of phase cancel. One whose floats go past full scale is turned down to fit.
-- A WAV file whose header counts no samples is refused if anything follows that header. Otherwise the header's count is believed, and what follows those samples is ignored.
+- A WAV file whose header counts no samples is refused if anything follows that header. Otherwise the header's count is believed, and what follows those samples is ignored with no warning.
 - A hit starts where it first reaches a tenth of its peak. The attack starts an eighth of its own length before that, and anything earlier plays as silence.
 - The budget counts the whole file, of which 26 bytes are the header and checksum. The attack is cut short if it would take more than half of the rest.
 - Some of the budget is left over when no further tone can be found that helps.
+- A sound is flagged when what it plays misses more than 5% of the recording's energy.
 - NEEDS MORE BYTES means that the budget is full, and that the last tone removed at least 5% of the error in what's played, or there was no room for one. A flag doesn't change the exit code.
 - glass.wav is saved as glass.clink, which replaces any from an earlier run. Any other file of that name, unless it's empty, is left alone, and the recording fails. If two files of a batch would get the same name, ignoring case, nothing is packed.
 - A batch isn't packed in the order given, though it's reported in that order. Sounds are saved up to eight at a time on each core, so a run that's stopped may have any of them saved, each whole.
 - A recording that can't be read or saved for lack of open files is tried again alone, after the rest of the batch. It only fails if there are still too few.
+- Retuning acts like tape: an octave up is half as long.
 - Tuning is rounded to a hundredth of a semitone, and goes up to 120 semitones either way. What it pushes past half the sample rate is left out.
-- Playback clips at full scale. Whether a tone is kept is judged before clipping.
+- Playback clips at full scale. Whether a tone is kept is judged before clipping, so on an overloaded take a few kept tones may not improve what's played.
 - `play` won't write over its own input, or print a WAV file to a terminal that `--out` doesn't name.
