@@ -110,6 +110,50 @@ test "pack saves each sound, and flags the noisy one" with scenarios {
   })
 }
 
+const pan_wav: [u8] = embed "../test/takes/pan.wav"
+const hiss_wav: [u8] = embed "../test/takes/hiss.wav"
+
+test "a pan of many weak tones needs more bytes, and is ok with them" with scenarios {
+  short = """
+    bytes  tones  match dB  verdict           recording
+      125      6       1.9  NEEDS MORE BYTES  pan.wav
+    0 ok, 0 too noisy, 1 short of bytes, 0 failed
+
+    """
+  enough = """
+    bytes  tones  match dB  verdict  recording
+     2044    242      44.3  ok       pan.wav
+    1 ok, 0 too noisy, 0 short of bytes, 0 failed
+
+    """
+  with_tool(() => {
+    write_file("pan.wav", pan_wav)
+    expect run_command("pack pan.wav --out bank --budget 128") == CommandResult { stdout: short }
+    expect saved("bank/pan.clink").size == 125
+    expect run_command("pack pan.wav --out bank --budget 2048") == CommandResult { stdout: enough }
+  })
+}
+
+test "hiss is too noisy, unless the trial budget can hold it" with scenarios {
+  noisy = """
+    bytes  tones  match dB  verdict    recording
+       26      0       0.0  TOO NOISY  hiss.wav
+    0 ok, 1 too noisy, 0 short of bytes, 0 failed
+
+    """
+  short = """
+    bytes  tones  match dB  verdict           recording
+     2044    242       7.5  NEEDS MORE BYTES  hiss.wav
+    0 ok, 0 too noisy, 1 short of bytes, 0 failed
+
+    """
+  with_tool(() => {
+    write_file("hiss.wav", hiss_wav)
+    expect run_command("pack hiss.wav --out bank --budget 26") == CommandResult { stdout: noisy }
+    expect run_command("pack hiss.wav --out bank --budget 2048") == CommandResult { stdout: short }
+  })
+}
+
 test "a bad recording is reported, and the others are still packed" with scenarios {
   with_tool(() => {
     result = run_command("pack notes.txt gone.wav glass.wav -o bank -b 66 -a 1ms")
