@@ -139,6 +139,18 @@ fn Packer.draft_of(edit self, recording: Recording) -> Draft {
     and (result.packed.verdict != :fine)
       == (100 * error_of(saved, recording) > 5 * energy_of(recording.samples))
 
+  // A flagged sound needs more bytes exactly when it was packed again at the trial budget, and
+  // missed no more than 5% there.
+  spec trial_budget = min(max(2 * old @budget, 2048), 1 << 32)
+  claim if result.packed.verdict != :fine {
+    last Workspace.pack(_, tried, budget, attack, _) returned trial
+      and tried == recording
+      and budget == trial_budget
+      and attack == old @attack
+      and (result.packed.verdict == :short_of_bytes)
+        == (100 * error_of(trial, recording) <= 5 * energy_of(recording.samples))
+  }
+
   // More bytes are only asked for if no other tone would fit.
   claim if result.packed.verdict == :short_of_bytes { result.file.size + 8 > @budget }
 

@@ -1,5 +1,6 @@
+import sim
 import system { FakeDisk, FakeEnv }
-import ./hits { glass, recorded, ringing }
+import ./hits { Ring, glass, hiss, recorded, ringing }
 import ./plain_playback { wav_file }
 
 data Names { files: List<cli.File> }
@@ -77,4 +78,30 @@ test "a sound replaces an earlier one or an empty file, and nothing else" (
   for i in 0..take_count {
     expect (entries[i].outcome is :packed(_)) == (i != 2 or is_replaced)
   }
+}
+
+type RingCount = Int where 0 <= it <= 30
+
+test "more bytes are asked for exactly when the trial budget makes the sound ok" (
+  ring_count: RingCount,
+) {
+  // Hiss fits in more bytes if it's short, or if the attack can take it in.
+  length = sim.one_of([200, 700])
+  noise = hiss(sim.one_of([0.0, 3e4, 1e6]), 0.0, length)
+  rings = List.filled_by(ring_count, k => Ring { level: 2e5, pitch: 0.1 * F64(k + 1), fade: 0.004 })
+  levels = ringing(rings, length)
+  Fs.files["0.wav"] = wav_file(recorded(List.filled_by(length, n => levels[n] + noise[n])))
+
+  (budget, attack) = (sim.one_of([26, 42, 130, 1100]), sim.one_of([0s, 1ms, 1s]))
+  verdict = verdict_at(budget, attack)
+  if verdict != :fine {
+    is_rescued = verdict_at(max(2 * budget, 2048), attack) == :fine
+    expect verdict == if is_rescued { Verdict.short_of_bytes } else { :too_noisy }
+  }
+}
+
+fn verdict_at(budget: Budget, attack: Duration) -> Verdict {
+  entries = pack_all(cli.given<Names>().files[..1], "bank", budget, attack)
+  :packed(packed) = entries[0].outcome else panic("the take wasn't packed")
+  packed.verdict
 }
