@@ -1,7 +1,6 @@
 # Notes
 
 ## Open questions
-- **What's "too noisy"?** The spec gives no measure. Here it's a sound whose stored form misses more than 5% of its energy, when one more tone wouldn't help much. That also catches clean sounds with many weak tones: 21 of the bench library's 180 plain pans are TOO NOISY at 1,024 bytes, and all of them match to 33 dB or better at 2,048. The alternative is to search on past the budget before judging, which would slow each flagged sound.
 - **Should a take that reads as silence be flagged?** It's reported as "exact" and "ok", like real silence. So is a stereo take whose channels are opposite, and a float take that's below about -144 dB, though both hold a hit. The alternatives are to flag every silent sound, or to take one channel and turn floats up.
 - **Is there a longest recording?** None is set. Packing takes about 115 MB for each minute at 48 kHz, so a session of hours among the takes could use up the memory and end the batch. A limit would refuse that one file.
 
@@ -14,6 +13,7 @@
 6. A sound that's too noisy for the method is flagged.
 7. A bad file is refused with a reason, and neither crashes the batch nor costs me another sound.
 8. Packing never destroys a recording.
+9. Packing at the trial budget makes every NEEDS MORE BYTES sound ok, and no TOO NOISY one. That's twice my budget, or 2,048 bytes if that's more, and 4 GiB at most.
 
 ## Other rules
 - A recording is packed as one hit, so a take with several taps or a bounce has to be cut up first.
@@ -23,7 +23,7 @@
 - The budget counts the whole file, of which 26 bytes are the header and checksum. The attack is cut short if it would take more than half of the rest.
 - Some of the budget is left over when no further tone can be found that helps.
 - A sound is flagged when what it plays misses more than 5% of the recording's energy.
-- NEEDS MORE BYTES means that the budget is full, and that the last tone removed at least 5% of the error in what's played, or there was no room for one. A flag doesn't change the exit code.
+- A flag doesn't change the exit code. A sound may be said to NEED MORE BYTES while some of its budget is left over, since a larger one can also hold a longer attack.
 - glass.wav is saved as glass.clink, which replaces any from an earlier run. Any other file of that name, unless it's empty, is left alone, and the recording fails. If two files of a batch would get the same name, ignoring case, nothing is packed.
 - A batch isn't packed in the order given, though it's reported in that order. Sounds are saved up to eight at a time on each core, so a run that's stopped may have any of them saved, each whole.
 - A recording that can't be read or saved for lack of open files is tried again alone, after the rest of the batch. It only fails if there are still too few.

@@ -18,7 +18,13 @@ Stores a recorded knock or clink as a few milliseconds of real attack and a list
      1018     94       1.0  TOO NOISY  takes/scrape.wav
     3 ok, 1 too noisy, 0 short of bytes, 0 failed
 
-The match is how far the playback's error is below the recording. Under 13 dB, a sound is flagged as TOO NOISY, or as NEEDS MORE BYTES if the budget ran out while it was still giving strong tones. It's saved all the same. A pan with more tones than the budget holds, each of them weak, is also called TOO NOISY, so try a larger budget before you give up on one.
+The match is how far the playback's error is below the recording. Under 13 dB, a sound is flagged, and is packed once more to see whether bytes are all that it lacks. That *trial budget* is twice yours, or 2,048 bytes if that's more, and 4 GiB at most.
+- **ok**: it misses no more than 5% of the recording's energy.
+- **NEEDS MORE BYTES**: it's flagged, but would be ok at the trial budget, with the same `--attack`.
+- **TOO NOISY**: it's flagged at the trial budget too. A still larger budget may yet rescue it.
+- **FAILED**: nothing was saved or replaced, and the reason is on standard error.
+
+A flagged sound is saved all the same. Its file, bytes, tones and match are those of your own budget.
 
 **`play`** writes a 24-bit mono WAV file, to `--out` or to a pipe. Retuning acts like tape, so a lower sound is also longer. **`show`** lists a sound's tones.
 
@@ -49,7 +55,8 @@ Packing and playback are both proved against one description of a sound's sample
 - A packed file reads back as the sound that was packed, with the recording's length and rate.
 - The attack is a stretch of the recording, and each of its samples is stored to within a 32nd of its own size, plus about a 4,000th of the loudest one and one 24-bit step.
 - The attack starts an eighth of its full length before the first sample that reaches a tenth of the peak, or else at the recording's start, and all before it is quieter than that. Turning `--attack` into a number of samples is only tested.
-- A sound is flagged exactly when what its file plays misses more than 5% of the recording's energy, added up in whole numbers. It NEEDS MORE BYTES only if no other tone would fit. That it's then told from TOO NOISY by how much less it misses than it would without its last tone is proved of `quality.measure` and `Quality.verdict`, and only tested of the whole command. The decibels and the printed report are only tested.
+- A sound is flagged exactly when what its file plays misses more than 5% of the recording's energy, added up in whole numbers. The decibels and the printed report are only tested.
+- A flagged sound NEEDS MORE BYTES exactly when its trial, with the same recording and attack at the trial budget, misses no more than 5%. No other sound gets a trial. That a later run at that budget finds the same tones as the trial did is only tested.
 
 **Playback**
 - Unless it's retuned, `play` writes exactly as many samples as the sound has. At any tuning, the WAV header gives the rate and the number of samples that follow it.

@@ -151,20 +151,27 @@ fn Packer.draft_of(edit self, recording: Recording) -> Draft {
         == (100 * error_of(trial, recording) <= 5 * energy_of(recording.samples))
   }
 
-  // More bytes are only asked for if no other tone would fit.
-  claim if result.packed.verdict == :short_of_bytes { result.file.size + 8 > @budget }
+  // No other sound is packed twice.
+  claim if result.packed.verdict == :fine { Workspace.pack.calls.size == 1 }
 
   stored = @workspace.pack(recording, @budget, @attack, @tables)
   file = sound.encode(stored)
-  measured = quality.measure(recording, stored, edit @workspace.misses)
+  measured = quality.measure(recording, stored, @workspace.misses)
   packed = Packed {
     bytes: file.size,
     tones: stored.tones.size,
     decibels: measured.decibels(),
-    verdict: measured.verdict(is_full: file.size + sound.tone_size > @budget),
+    verdict: if measured.is_fine() { :fine } else { @verdict_on_flagged(recording) },
   }
 
   Draft { file, packed }
+}
+
+// The trial's sound is only measured, and never saved.
+fn Packer.verdict_on_flagged(edit self, recording: Recording) -> Verdict {
+  trial = @workspace.pack(recording, packing.trial_budget(@budget), @attack, @tables)
+  measured = quality.measure(recording, trial, @workspace.misses)
+  if measured.is_fine() { :short_of_bytes } else { :too_noisy }
 }
 
 fn save(draft: Draft, source: cli.File, folder: Path) -> Outcome {

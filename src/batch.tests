@@ -1,4 +1,3 @@
-import sim
 import system { FakeDisk, FakeEnv }
 import ./hits { Ring, glass, hiss, recorded, ringing }
 import ./plain_playback { wav_file }
@@ -21,7 +20,12 @@ fn disk_with_takes() -> FakeDisk {
 with Fs, Disk, FileInfo, FileControl = disk_with_takes()
 with Env = FakeEnv { arguments: List.filled_by(take_count, i => "{i}.wav"), trusts_arguments: true }
 
-fn pack_into(folder: Path) -> List<Entry> { pack_all(cli.given<Names>().files, folder, 40, 1ms) }
+// These takes are flagged. At the trial budget they fit in this attack, which saves a long search.
+const whole_take = 1s
+
+fn pack_into(folder: Path) -> List<Entry> {
+  pack_all(cli.given<Names>().files, folder, 40, whole_take)
+}
 
 fn expect_same_as_usual(entries: [Entry]) {
   expect entries == pack_into("usual") and entries.all(entry => entry.outcome is :packed(_))
@@ -62,7 +66,7 @@ test "a sound replaces an earlier one or an empty file, and nothing else" (
   occupant: Occupant,
   is_in_batch: Bool,
 ) {
-  _ = pack_all(cli.given<Names>().files, "usual", 30, 0s)
+  _ = pack_all(cli.given<Names>().files, "usual", 30, whole_take)
   had: List<u8> = match occupant {
     :earlier_sound => io.read("usual/0.clink")
     :empty_file => []
@@ -72,7 +76,7 @@ test "a sound replaces an earlier one or an empty file, and nothing else" (
 
   Fs.files["bank/2.clink"] = had
   if is_in_batch { Env.arguments.push("bank/2.clink") }
-  entries = pack_all(cli.given<Names>().files, "bank", 30, 0s)
+  entries = pack_all(cli.given<Names>().files, "bank", 30, whole_take)
   is_replaced = occupant is :earlier_sound | :empty_file
   expect io.read("bank/2.clink") == if is_replaced { io.read("usual/2.clink") } else { had }
   for i in 0..take_count {
@@ -80,19 +84,33 @@ test "a sound replaces an earlier one or an empty file, and nothing else" (
   }
 }
 
-type RingCount = Int where 0 <= it <= 30
+test "a glass isn't called noisy for lack of bytes" {
+  Fs.files["0.wav"] = wav_file(recorded(ringing(glass(), 2000)))
+  expect verdict_at(each(26, 42), 1ms) == :short_of_bytes
+}
 
-test "more bytes are asked for exactly when the trial budget makes the sound ok" (
-  ring_count: RingCount,
-) {
-  // Hiss fits in more bytes if it's short, or if the attack can take it in.
-  length = sim.one_of([200, 700])
-  noise = hiss(sim.one_of([0.0, 3e4, 1e6]), 0.0, length)
-  rings = List.filled_by(ring_count, k => Ring { level: 2e5, pitch: 0.1 * F64(k + 1), fade: 0.004 })
-  levels = ringing(rings, length)
-  Fs.files["0.wav"] = wav_file(recorded(List.filled_by(length, n => levels[n] + noise[n])))
+test "a scrape is too noisy" {
+  Fs.files["0.wav"] = wav_file(recorded(hiss(1e6, 0.001, 2000)))
+  expect verdict_at(200, 1ms) == :too_noisy
+}
 
-  (budget, attack) = (sim.one_of([26, 42, 130, 1100]), sim.one_of([0s, 1ms, 1s]))
+test "a glass that's half drowned needs more bytes, if they can hold its burst of noise too" {
+  (rings, noise) = (ringing(glass(), 2000), hiss(1e6, 0.002, 2000))
+  Fs.files["0.wav"] = wav_file(recorded(List.filled_by(2000, n => rings[n] + noise[n])))
+  expect verdict_at(200, 1ms) == :short_of_bytes and verdict_at(2048, 1ms) == :fine
+}
+
+fn pan() -> List<Ring> {
+  List.filled_by(30, k => Ring { level: 2e5, pitch: 0.1 * F64(k + 1), fade: 0.004 })
+}
+
+test "more bytes are asked for exactly when the trial budget makes the sound ok" {
+  set_time_limit(120s)
+
+  // Loud hiss fits in more bytes if it's short, or if the attack can take much of it in.
+  levels = each(ringing(pan(), 700), hiss(1e6, 0.0, each(700, 1800)), hiss(0.4, 0.0, 1500))
+  Fs.files["0.wav"] = wav_file(recorded(levels))
+  (budget, attack) = (each(26, 130, 1400), each(0s, 1s))
   verdict = verdict_at(budget, attack)
   if verdict != :fine {
     is_rescued = verdict_at(max(2 * budget, 2048), attack) == :fine

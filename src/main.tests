@@ -21,7 +21,7 @@ fn bell() -> Sound {
 fn with_tool(scene: fn()) {
   stored = sound.encode(bell())
   tap = wav_file(recorded(ringing(glass(), 300)))
-  scrape = wav_file(recorded(hiss(1e6, 0.0, 500)))
+  scrape = wav_file(recorded(hiss(1e6, 0.0, 2000)))
   files: List<(Str, [u8])> = [
     ("bell.clink", stored[..]),
     ("notes.txt", "props".bytes),
@@ -97,7 +97,7 @@ test "pack saves each sound, and flags the noisy one" with scenarios {
   expected = """
     bytes  tones  match dB  verdict    recording
        58      3      41.9  ok         glass.wav
-       58      3       0.4  TOO NOISY  more/scrape.wav
+       58      3       0.1  TOO NOISY  more/scrape.wav
     1 ok, 1 too noisy, 0 short of bytes, 0 failed
 
     """
@@ -205,10 +205,16 @@ test "a wrong option is refused" with scenarios {
   })
 }
 
+// The long attack is cut to fit these budgets, and saves a search at the trial budget.
 test "whatever fails, pack saves a whole sound or none" with scenarios {
-  with_tool(() => check_all_or_nothing("pack glass.wav -o . -b 40"))
+  with_tool(() => check_all_or_nothing("pack glass.wav -o . -b 40 -a 1s"))
 }
 
 test "two packs into one folder act as if one ran after the other" with scenarios {
-  with_tool(() => check_concurrent("pack glass.wav -o bank -b 40", "pack glass.wav -o bank -b 30"))
+  with_tool(
+    () => check_concurrent(
+      "pack glass.wav -o bank -b 40 -a 1s",
+      "pack glass.wav -o bank -b 30 -a 1s",
+    )
+  )
 }

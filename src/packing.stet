@@ -8,7 +8,13 @@ import ./tone
 import ./wav { Length, Rate, Recording, Sample, clip }
 
 // No WAV file is larger than the upper limit.
-pub type Budget = Int where overhead <= it <= 1 << 32, "has to be from 26 bytes to 4 GiB"
+const max_budget = 1 << 32
+pub type Budget = Int where overhead <= it <= max_budget, "has to be from 26 bytes to 4 GiB"
+
+const min_trial_budget = 2048
+
+// The budget at which a flagged sound is tried again, to see whether it only lacks bytes.
+pub fn trial_budget(budget: Budget) -> Budget { (2 * budget).clamp(min_trial_budget, max_budget) }
 
 // A hit begins when it first reaches this fraction of its peak.
 const onset_ratio = 10

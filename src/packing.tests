@@ -40,6 +40,15 @@ test onset {
   [-838_861, -8_388_608] => 0
 }
 
+test trial_budget {
+  26            => 2048
+  1024          => 2048
+  1025          => 2050
+  2_147_483_647 => 4_294_967_294
+  2_147_483_649 => 4_294_967_296
+  4_294_967_296 => 4_294_967_296
+}
+
 test "the attack's time is rounded to the nearest sample" {
   expect samples_in(5ms, 48_000) == 240 and samples_in(1ms, 44_100) == 44
   expect samples_in(7ms, 44_100) == 309 and samples_in(0s, 8000) == 0

@@ -341,7 +341,7 @@ spec fn pair_gain(samples: [Near], levels: [Level], pair: Int) -> Int {
 }
 
 // Adds the tone's wave to the samples.
-pub simd fn put_back(tone: Tone, edit samples: [Near]) {
+simd fn put_back(tone: Tone, edit samples: [Near]) {
   spec before = widened(old samples)
   spec wave = tone.wave(before.size)
   claim every n in 0..samples.size {

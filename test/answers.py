@@ -8,7 +8,7 @@ EXPECTED = {
     "encodings": "c4035dd6ddddfb72",
     "lengths": "ae95e0fe291ffc90",
     "clipped": "9900572724b72f06",
-    "large_budget": "99fb988c3e54a9c0",
+    "large_budget": "8555e527c2c7c6f3",
     "small_budget": "419c49748cbe01f4",
 }
 
