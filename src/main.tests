@@ -179,6 +179,60 @@ test "a take whose header was never filled in isn't packed as an empty sound" wi
   })
 }
 
+const tap_wav: [u8] = embed "../test/takes/tap.wav"
+const flipped_wav: [u8] = embed "../test/takes/flipped.wav"
+const faint_wav: [u8] = embed "../test/takes/faint.wav"
+const silent_wav: [u8] = embed "../test/takes/silent.wav"
+
+const silence_reason = "it reads as silence, because the channels cancel or the take is too quiet"
+
+test "a take whose channels cancel is refused, and the earlier sound stays" with scenarios {
+  packed = """
+    bytes  tones  match dB  verdict  recording
+       42      1      43.1  ok       good/tap.wav
+    1 ok, 0 too noisy, 0 short of bytes, 0 failed
+
+    """
+  failed = """
+    bytes  tones  match dB  verdict  recording
+        -      -         -  FAILED   flipped/tap.wav
+    0 ok, 0 too noisy, 0 short of bytes, 1 failed
+
+    """
+  shown = """
+    256 samples at 16384 Hz, in 42 bytes: 0.0 ms of silence, 0.5 ms of attack and 1 tone
+    pitch Hz  level dB  phase deg  half-life ms
+     1500.04     -13.9        174           4.2
+
+    """
+  with_tool(() => {
+    write_file("good/tap.wav", tap_wav)
+    write_file("flipped/tap.wav", flipped_wav)
+    expect run_command("pack good/tap.wav --out bank --budget 42")
+      == CommandResult { stdout: packed }
+    expect run_command("pack flipped/tap.wav --out bank --budget 42")
+      == CommandResult { ..refused("flipped/tap.wav: {silence_reason}"), stdout: failed }
+    expect run_command("show bank/tap.clink") == CommandResult { stdout: shown }
+  })
+}
+
+test "a take that's too quiet to read is refused, but real silence is ok" with scenarios {
+  expected = """
+    bytes  tones  match dB  verdict  recording
+        -      -         -  FAILED   faint.wav
+       26      0     exact  ok       silent.wav
+    1 ok, 0 too noisy, 0 short of bytes, 1 failed
+
+    """
+  with_tool(() => {
+    write_file("faint.wav", faint_wav)
+    write_file("silent.wav", silent_wav)
+    expect run_command("pack faint.wav silent.wav --out bank")
+      == CommandResult { ..refused("faint.wav: {silence_reason}"), stdout: expected }
+    expect read_file_bytes("bank/faint.clink") is none and saved("bank/silent.clink").size == 26
+  })
+}
+
 test "one sound never replaces another of the same batch" with scenarios {
   with_tool(() => {
     expect run_command("pack glass.wav more/Glass.WAV -o bank")
