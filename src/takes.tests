@@ -1,3 +1,4 @@
+import sim
 import system { FakeDisk }
 import ./plain_playback { wav_file }
 
@@ -64,4 +65,69 @@ test "a take whose header rules it out is refused without being read" (at: Heade
   }
 
   expect load("damaged.wav", []) == wav.decode(file)
+}
+
+// `finest` is the smallest level that isn't zero, where 1.0 is full scale.
+table Storage | tag: u16 | width: Int | finest: F64 {
+  bits8       | 1        | 1          | 0.0078125
+  bits16      | 1        | 2          | 3.0517578125e-5
+  bits24      | 1        | 3          | 1.1920928955078125e-7
+  bits32      | 1        | 4          | 4.656612873077393e-10
+  float32     | 3        | 4          | 1.401298464324817e-45
+  float64     | 3        | 8          | 5e-324
+}
+
+fn Storage.bytes_of(self, level: F64) -> List<u8> {
+  bits = match self {
+    :float32 => u64(F32(level).bits())
+    :float64 => level.bits()
+    else => u64.wrap((level / @finest).to_int_clamped() + if self == :bits8 { 128 } else { 0 })
+  }
+
+  copy bits.le_bytes()[..@width]
+}
+
+fn Storage.header(self, channels: Int, length: Size) -> List<u8> {
+  var file = wav_file(Recording { rate: 8000, samples: [] })
+  file.store_le16(20, @tag)
+  file.store_le16(22, u16(channels))
+  file.store_le16(32, u16(channels * @width))
+  file.store_le16(34, u16(8 * @width))
+  file.store_le32(40, u32(length * channels * @width))
+  file
+}
+
+test "a take is read as silence only if it's all zeros, and refused only if it would be" (
+  storage: Storage,
+) {
+  half_step = 0.5 / F64(wav.full_scale)
+  sizes = [0.0, storage.finest, half_step, 2.0 * half_step, 0.5].filter(
+    size => size == 0.0 or size >= storage.finest
+  )
+  levels = List.filled_by(1 + Sim.below(3), _ => sim.one_of(sizes) * sim.one_of([1.0, -1.0]))
+
+  // That frame is among zeros, in the first piece or the last. A tag follows them.
+  zeros = levels.flat_map(_ => storage.bytes_of(sim.one_of([0.0, -0.0])))
+  length = sim.one_of([1, 100, piece_size / zeros.size + 50])
+  at = sim.one_of([0, length - 1])
+  var file = storage.header(levels.size, length)
+  for n in 0..length {
+    if n == at {
+      file.append(levels.flat_map(level => storage.bytes_of(level)))
+    } else {
+      file.extend(zeros)
+    }
+  }
+
+  file.extend("TAG")
+  Fs.files["faint.wav"] = file
+  is_heard = (levels.sum() / F64(levels.size)).abs() > half_step
+  if is_heard or levels.all(level => level == 0.0) {
+    recording = load("faint.wav", [])
+    expect recording.samples.any(sample => sample != 0) == is_heard
+    expect wav.decode(file) == recording
+  } else {
+    expect load("faint.wav", []) fails wav.Problem(problem) and problem.message.contains("silence")
+    expect wav.decode(file) fails wav.Problem(problem) and problem.message.contains("silence")
+  }
 }
