@@ -1,7 +1,6 @@
 # Notes
 
 ## Open questions
-- **Should a take that reads as silence be flagged?** It's reported as "exact" and "ok", like real silence. So is a stereo take whose channels are opposite, and a float take that's below about -144 dB, though both hold a hit. The alternatives are to flag every silent sound, or to take one channel and turn floats up.
 - **Is there a longest recording?** None is set. Packing takes about 115 MB for each minute at 48 kHz, so a session of hours among the takes could use up the memory and end the batch. A limit would refuse that one file.
 
 ## Rules that must always hold
@@ -14,10 +13,11 @@
 7. A bad file is refused with a reason, and neither crashes the batch nor costs me another sound.
 8. Packing never destroys a recording.
 9. Packing at the trial budget makes every NEEDS MORE BYTES sound ok, and no TOO NOISY one. That's twice my budget, or 2,048 bytes if that's more, and 4 GiB at most.
+10. A take that reads as silence is refused, unless every sample of every channel in its file is zero.
 
 ## Other rules
 - A recording is packed as one hit, so a take with several taps or a bounce has to be cut up first.
-- A recording may be 8, 16, 24 or 32-bit integers, or 32 or 64-bit floats. Its channels are averaged, so two that are out of phase cancel. One whose floats go past full scale is turned down to fit.
+- A recording may be 8, 16, 24 or 32-bit integers, or 32 or 64-bit floats. Its channels are averaged. One whose floats go past full scale is turned down to fit.
 - A WAV file whose header counts no samples is refused if anything follows that header. Otherwise the header's count is believed, and what follows those samples is ignored with no warning.
 - A hit starts where it first reaches a tenth of its peak. The attack starts an eighth of its own length before that, and anything earlier plays as silence.
 - The budget counts the whole file, of which 26 bytes are the header and checksum. The attack is cut short if it would take more than half of the rest.

@@ -26,6 +26,8 @@ The match is how far the playback's error is below the recording. Under 13 dB, a
 
 A flagged sound is saved all the same. Its file, bytes, tones and match are those of your own budget.
 
+A take's channels are averaged, and rounded to 24 bits. If that leaves only silence, because the channels cancel or the take is too quiet, it fails, unless all its samples were zero to begin with. That check has a limit: one mean of more than half a 24-bit step (about -144 dB) is enough to pass it. So channels that only nearly cancel are packed as the little that's left, and may be called ok, since the match is measured against that.
+
 **`play`** writes a 24-bit mono WAV file, to `--out` or to a pipe. Retuning acts like tape, so a lower sound is also longer. **`show`** lists a sound's tones.
 
 The exit code is 1 if a file couldn't be read or written, and 2 for a wrong option.
@@ -77,4 +79,4 @@ Packing and playback are both proved against one description of a sound's sample
 - **Indexes and sums** in the search, the residual and playback are checked at run time where they aren't proved. A failure there would end the whole batch, and only tests say that no recording causes one. Running out of memory would end it too, and nothing limits a recording's length but the WAV format.
 
 ## What's only tested
-The search, the FFT and the retuned attack are in floating point. They're compared bit for bit with plain versions (src/plain_*.tests), and with made-up hits whose tones are known. The other values that the WAV reader gives, reading a file in pieces, sharing a batch among the cores and trying again after running short of open files are only tested too. test/open_files.py does that last under a real limit. test/answers.py checks that unusual recordings give the same bytes as before the program was tuned. test/studio.py runs the built program on 2,000 taps, and checks a few files against a separate decoder. No real recordings have been tried.
+The search, the FFT and the retuned attack are in floating point. They're compared bit for bit with plain versions (src/plain_*.tests), and with made-up hits whose tones are known. The other values that the WAV reader gives, refusing a take that reads as silence, reading a file in pieces, sharing a batch among the cores and trying again after running short of open files are only tested too. test/open_files.py does that last under a real limit. test/answers.py checks that unusual recordings give the same bytes as before the program was tuned. test/studio.py runs the built program on 2,000 taps, and checks a few files against a separate decoder. No real recordings have been tried.

@@ -45,7 +45,7 @@ fn layout_of(file: io.File) -> Layout {
 
 fn read_in_pieces(source: Path, take spare: List<Sample>) -> Recording? {
   file = try open_if_plain(source)
-  var samples = spare
+  var samples = spare, is_blank = true
   rate = try file.fail_if_changed(() => {
     layout = layout_of(file)
     if layout.has_floats() { return none }
@@ -59,10 +59,11 @@ fn read_in_pieces(source: Path, take spare: List<Sample>) -> Recording? {
       edit frames = piece[..count * frame_size]
       if file.read_at(layout.start + at * frame_size, edit frames) < frames.size { return none }
       layout.read_frames(frames, edit samples[at..at + count])
+      is_blank = is_blank and layout.is_blank(frames)
     }
 
     some(layout.rate())
   })
 
-  Recording { rate, samples }
+  wav.recording_of(rate, samples, is_blank)
 }

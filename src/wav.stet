@@ -30,6 +30,7 @@ pub table Problem | message: Str {
   bad_format      | "the WAV file's format is damaged"
   unsupported     | "only uncompressed WAV files can be read"
   not_finite      | "a sample is infinite or isn't a number"
+  lost_in_silence | "it reads as silence, because the channels cancel or the take is too quiet"
   too_long        | "it's too long to fit in a 24-bit WAV file"
 }
 
@@ -116,7 +117,26 @@ pub fn decode(file: [u8]) -> Recording fails Problem {
 
   var samples = List.filled(layout.length, Sample(0))
   layout.read_frames(frames, edit samples, peak)
-  Recording { rate: format.rate, samples }
+  recording_of(format.rate, samples, layout.is_blank(frames))
+}
+
+// Whether every sample of every channel is zero.
+pub fn Layout.is_blank(self, frames: [u8]) -> Bool {
+  encoding = @format.encoding
+  for at in 0..=frames.size - encoding.width by encoding.width {
+    if read_level(frames[at..], encoding) != 0.0 { return false }
+  }
+
+  true
+}
+
+// Averaging the channels and rounding to 24 bits can leave nothing of a take that isn't blank.
+pub fn recording_of(rate: Rate, take samples: List<Sample>, is_blank: Bool) -> Recording
+    fails Problem {
+  require samples.size <= max_length
+
+  if not is_blank and samples.all(sample => sample == 0) { fail :lost_in_silence }
+  Recording { rate, samples }
 }
 
 // Sets a sample for each frame. A level of `peak` becomes full scale.

@@ -50,6 +50,11 @@ test "channels are averaged" {
   expect samples_of(format_of(1, 2, 16), [1, 0, 3, 0, 0xFF, 0xFF, 0, 0]) == [512, -128]
 }
 
+test "channels that nearly cancel are read if their mean is over half a step" {
+  expect samples_of(format_of(1, 2, 24), [0, 0, 0x40, 2, 0, 0xC0]) == [1]
+  expect samples_of(format_of(1, 2, 24), [0, 0, 0x40, 1, 0, 0xC0]) fails :lost_in_silence
+}
+
 test "floats past full scale are turned down, and not clipped" {
   expect samples_of(format_of(3, 1, 32), floats([-4.0, 2.0])) == [-8388608, 4194304]
 }
@@ -125,8 +130,11 @@ test "24-bit frames are read as the plain version reads them" (seed: u8, length:
     if rng.chance(0.5) { u8(rng.below(256)) } else { rng.choice<u8>([0, 0x7F, 0x80, 0xFF]) else 0 }
   })
 
-  expect decode(file_of(format_of(1, u16(channels), 24), frames)).samples
-    == plain_samples(frames, Format { encoding: :signed24, channels, rate: 8000 })
+  file = file_of(format_of(1, u16(channels), 24), frames)
+  expected = plain_samples(frames, Format { encoding: :signed24, channels, rate: 8000 })
+  is_lost = expected.all(sample => sample == 0) and frames.any(byte => byte != 0)
+  samples = some(decode(file).samples) catch :lost_in_silence { none }
+  expect samples == if is_lost { none } else { some(expected) }
 }
 
 test "a file's start gives its length, unless the file is too small for that" {
