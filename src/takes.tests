@@ -53,14 +53,13 @@ test "floats are turned down by the loudest of the whole take, and not of a piec
 
 type HeaderByte = Int where 0 <= it < wav.header_size
 
-// A take that seems cut short may only have its format late, so that one has to be read.
 test "a take whose header rules it out is refused without being read" (at: HeaderByte, byte: u8) {
   var file = wav_file(Recording { rate: 8000, samples: List.filled(2000, Sample(0)) })
   file[at] = byte
   Fs.files["damaged.wav"] = file
   _ = wav.layout_of(file, file.size) catch problem {
     expect load("damaged.wav", []) fails wav.Problem(reason) and reason == problem
-    expect problem == :truncated or Fs.read.calls.is_empty()
+    expect Fs.read never called
     return
   }
 
@@ -130,4 +129,27 @@ test "a take is read as silence only if it's all zeros, and refused only if it w
     expect load("faint.wav", []) fails wav.Problem(problem) and problem.message.contains("silence")
     expect wav.decode(file) fails wav.Problem(problem) and problem.message.contains("silence")
   }
+}
+
+test "a take that counts too many samples is never read, whatever comes before them" (
+  storage: Storage,
+  note_sizes: [u16; 3],
+  is_format_last: Bool,
+) {
+  header = storage.header(1 + Sim.below(2), sim.one_of([30_000_001, 100_000_000]))
+  notes = note_sizes.flat_map(size => {
+    concat(["note", u32(size).le_bytes(), List.filled(Int(size).round_up(2), u8(0))])
+  })
+
+  format: [u8] = if is_format_last { [] } else { header[12..36] }
+  Fs.files["session.wav"] = concat([header[..12], notes, format, header[36..], notes])
+  expect guess_length("session.wav") == 0
+  expect load("session.wav", []) fails wav.Problem(problem) and problem is :too_long | :truncated
+  expect Fs.read never called
+}
+
+test "a take isn't read whole because its header couldn't be looked at" {
+  FileInfo.stat.answer_next(:failed(:too_many))
+  expect load("long.wav", []) fails io.Error { reason: :too_many, .. }
+  expect Fs.read never called
 }

@@ -75,6 +75,9 @@ pub fn layout_of(file: [u8], file_size: Size) -> Layout fails Problem {
   // A recording is only taken to be empty if there's nothing where its samples would be.
   claim if succeeds and result.length == 0 { result.start == file_size }
 
+  // No take is so long that packing it would use up the memory.
+  claim if succeeds { result.length <= 30_000_000 }
+
   if file.size < 12 or file[..4] != "RIFF".bytes or file[8..12] != "WAVE".bytes { fail :not_wav }
   (format_at, format_size) = find_chunk(file, "fmt ")
   format = read_format(file.slice(format_at, format_at + format_size) else fail :truncated)
