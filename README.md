@@ -28,12 +28,16 @@ A flagged sound is saved all the same. Its file, bytes, tones and match are thos
 
 A take's channels are averaged, and rounded to 24 bits. If that leaves only silence, because the channels cancel or the take is too quiet, it fails, unless all its samples were zero to begin with. That check has a limit: one mean of more than half a 24-bit step (about -144 dB) is enough to pass it. So channels that only nearly cancel are packed as the little that's left, and may be called ok, since the match is measured against that.
 
+A take may have up to 30,000,000 samples in each channel, which is 10 minutes 25 seconds at 48 kHz. A longer one fails, and a plain file does so from its header, without the memory that its samples would take. Longer .clink files from earlier versions still play.
+
 **`play`** writes a 24-bit mono WAV file, to `--out` or to a pipe. Retuning acts like tape, so a lower sound is also longer. **`show`** lists a sound's tones.
 
 The exit code is 1 if a file couldn't be read or written, and 2 for a wrong option.
 
 ## Speed
-On four cores, a library of 1,000 takes of 0.4 to 3 seconds packs in about 2.5 seconds and 37 MB. Playing one takes about 2.4 ms and 3.4 MB, most of it to start the program and sync the file. A recording is held in memory while it's packed: one that rings for a minute takes 1 second and 117 MB.
+On four cores, a library of 1,000 takes of 0.4 to 3 seconds packs in about 2.2 seconds and 45 MB. A flagged sound also takes the time of its trial, so at a budget of 512, where 373 are flagged, the library takes 4.3 seconds. Playing one takes about 2.4 ms and 3.4 MB, most of it to start the program and sync the file.
+
+A recording is held in memory while it's packed: one that rings for a minute takes 1 second and 117 MB. One of 30,000,000 samples takes 1.1 GB, and each core packs its own, so for a batch of such takes allow 1.4 GB for each core. Eight of them took 3.4 GB on four cores. Setting `STET_CORES=1` packs one at a time. A pipe or a file of floats is also held whole while it's read, which takes its own size.
 
 To time a build on that library:
 
@@ -69,6 +73,7 @@ Packing and playback are both proved against one description of a sound's sample
 **Reading**
 - No input can make the WAV reader or the .clink reader panic.
 - A file that's read whole is read no further than 4 GiB and 8 bytes, which is the most that a WAV file can hold. That a file of the wrong format is refused from its first bytes is only tested.
+- A header is never accepted if it counts more than 30,000,000 samples in each channel, and a whole 24-bit mono file of up to that many, as `play` writes one, passes that check. That a plain file is refused before its samples are read is only tested.
 - A recording is only read as empty if its file ends where the samples would begin.
 - The vector code for 24-bit frames gives each mono sample exactly, and each stereo pair's mean to the nearest step.
 
@@ -76,7 +81,7 @@ Packing and playback are both proved against one description of a sound's sample
 - **Three laws of IEEE floats are assumed** by the claims about the samples that `play` writes. They say when rounding, adding and converting whole numbers is exact (src/whole.stet), which the prover can't see. The tests try them at their limits, and slow/float_laws.stet, which is run by hand, tries the first on every 32-bit float and the others on over a hundred million numbers.
 - **A tone's samples are defined by the oscillator,** since the prover can't follow `exp` or `cos`. That they have the pitch and the envelope that the format gives them is tested against a separate formula: the envelope for every decay and level, and the played samples for generated tones at any tuning.
 - **Playback's proofs end at `pass_on`** in src/playback.stet, which hands each piece to the writer. Writing those pieces, and saving each packed sound under its own name, are only tested.
-- **Indexes and sums** in the search, the residual and playback are checked at run time where they aren't proved. A failure there would end the whole batch, and only tests say that no recording causes one. Running out of memory would end it too, and nothing limits a recording's length but the WAV format.
+- **Indexes and sums** in the search, the residual and playback are checked at run time where they aren't proved. A failure there would end the whole batch, and only tests say that no recording causes one. Running out of memory would end it too.
 
 ## What's only tested
-The search, the FFT and the retuned attack are in floating point. They're compared bit for bit with plain versions (src/plain_*.tests), and with made-up hits whose tones are known. The other values that the WAV reader gives, refusing a take that reads as silence, reading a file in pieces, sharing a batch among the cores and trying again after running short of open files are only tested too. test/open_files.py does that last under a real limit. test/answers.py checks that unusual recordings give the same bytes as before the program was tuned. test/studio.py runs the built program on 2,000 taps, and checks a few files against a separate decoder. No real recordings have been tried.
+The search, the FFT and the retuned attack are in floating point. They're compared bit for bit with plain versions (src/plain_*.tests), and with made-up hits whose tones are known. The other values that the WAV reader gives, refusing a take that reads as silence, reading a file in pieces, sharing a batch among the cores and trying again after running short of open files are only tested too. test/open_files.py does that last under a real limit. test/answers.py checks that unusual recordings give the same sounds as before the program was tuned. test/long_takes.py tries the limit of length from both sides. test/studio.py runs the built program on 2,000 taps, and checks a few files against a separate decoder. No real recordings have been tried.

@@ -40,9 +40,14 @@ test "sounds that couldn't be saved for lack of open files are saved afterward" 
 }
 
 test "so are recordings that couldn't be read" {
-  // Each is looked at for its length, and then read in pieces or else whole.
-  for _ in 0..2 * take_count { FileInfo.stat.answer_next(:failed(:too_many)) }
-  for _ in 0..take_count { Fs.read.answer_next(:failed(:too_many)) }
+  // Each is looked at for its length, and then read in pieces or, if it's no plain file, whole.
+  if each(true, false) {
+    for _ in 0..2 * take_count { FileInfo.stat.answer_next(:failed(:too_many)) }
+  } else {
+    for _ in 0..2 * take_count { FileInfo.stat.answer_next(:failed(:missing)) }
+    for _ in 0..take_count { Fs.read.answer_next(:failed(:too_many)) }
+  }
+
   expect_same_as_usual(pack_into("bank"))
 }
 

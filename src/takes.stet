@@ -1,11 +1,10 @@
-// Reads recordings from the disk. Most are plain files whose first bytes give their layout, and
-// those are read in pieces, so that their bytes needn't be held beside their samples.
+// Reads recordings from the disk. A plain file's header is checked before its samples are read.
+// Most are then read in pieces, so that their bytes needn't be held beside their samples.
 must not panic
 
 import io
 import ./wav { Layout, Recording, Sample }
 
-const start_size = 4096
 const piece_size = 1 << 16
 
 // Returns how long a recording is, or 0 if that can't be told from a quick look. Any failure is
@@ -21,13 +20,9 @@ pub fn guess_length(source: Path) -> Size {
 
 // The samples reuse the memory of `spare`.
 pub fn load(source: Path, take spare: List<Sample>) -> Recording {
-  // A file that seems cut short may only have its format late, and one that changed as it was read
-  // can be read again. Any other problem is final, however large the file is.
-  quick = read_in_pieces(source, spare) catch failure {
-    if failure is wav.Problem(problem) and problem != :truncated { fail problem }
-    none
-  }
-
+  // A file that changed as it was read can be read again. Any other failure is passed on, since the
+  // file may be too large to read whole.
+  quick = read_in_pieces(source, spare) catch io.Error { reason: :changed, .. } { none }
   quick else wav.decode(io.read(source, max_bytes: wav.max_file_size))
 }
 
@@ -38,9 +33,12 @@ pub fn open_if_plain(source: Path) -> io.File? {
 }
 
 fn layout_of(file: io.File) -> Layout {
-  var start = [u8(0); start_size]
-  count = file.read_at(0, edit start)
-  wav.layout_of(start[..count], file.size())
+  wav.find_layout(file.size(), at => {
+    if at > wav.max_file_size { fail file.error(:too_large) }
+    var bytes = List.filled(wav.glance_size, u8(0))
+    bytes.truncate(file.read_at(at, edit bytes))
+    bytes
+  })
 }
 
 fn read_in_pieces(source: Path, take spare: List<Sample>) -> Recording? {

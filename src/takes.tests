@@ -27,7 +27,7 @@ test "a take of several pieces is read whole, whatever the spare list held" {
 }
 
 test "a take whose format comes late is still read" {
-  expect guess_length("noted.wav") == 0
+  expect guess_length("noted.wav") == 23_000
   expect load("noted.wav", []) == long_take()
 }
 
@@ -57,7 +57,7 @@ test "a take whose header rules it out is refused without being read" (at: Heade
   var file = wav_file(Recording { rate: 8000, samples: List.filled(2000, Sample(0)) })
   file[at] = byte
   Fs.files["damaged.wav"] = file
-  _ = wav.layout_of(file, file.size) catch problem {
+  _ = wav.layout_of(file) catch problem {
     expect load("damaged.wav", []) fails wav.Problem(reason) and reason == problem
     expect Fs.read never called
     return

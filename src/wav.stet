@@ -14,6 +14,12 @@ pub const max_file_size = (1 << 32) + 8
 pub const max_length = ((1 << 32) - 1 - header_size) / 3
 pub const max_rate = ((1 << 32) - 1) / 3
 
+// A take is held in memory while it's packed. What's played may be longer.
+const max_take_length = 30_000_000
+
+// The header is read this many bytes at a time.
+pub const glance_size = 4096
+
 pub type Sample = i32 where -full_scale <= it < full_scale
 pub type Length = Int where 0 <= it <= max_length
 pub type Rate = Int where 1 <= it <= max_rate
@@ -31,7 +37,7 @@ pub table Problem | message: Str {
   unsupported     | "only uncompressed WAV files can be read"
   not_finite      | "a sample is infinite or isn't a number"
   lost_in_silence | "it reads as silence, because the channels cancel or the take is too quiet"
-  too_long        | "it's too long to fit in a 24-bit WAV file"
+  too_long        | "it's too long: the limit is 30,000,000 samples in each channel"
 }
 
 table Encoding | width: Width {
@@ -66,8 +72,10 @@ table encoding_of(tag: u16, bits: u16) -> Encoding? {
 // Where a file's frames are, and how to read them.
 pub type Layout { format: Format, pub readonly start: Size, pub readonly length: Length }
 
-// `file` may be only the first bytes of a file of `file_size`. If they're too few, it's truncated.
-pub fn layout_of(file: [u8], file_size: Size) -> Layout fails Problem {
+// `glance` returns the file's next `glance_size` bytes from an offset, or as many as there are.
+// Chunks are stepped over, so the samples needn't be read.
+pub fn find_layout<E>(file_size: Size, glance: fn(Size) -> List<u8> fails E | Problem) -> Layout
+    fails E | Problem {
   claim if succeeds {
     result.start + result.length * result.frame_size() <= file_size
   }
@@ -75,18 +83,30 @@ pub fn layout_of(file: [u8], file_size: Size) -> Layout fails Problem {
   // A recording is only taken to be empty if there's nothing where its samples would be.
   claim if succeeds and result.length == 0 { result.start == file_size }
 
-  // No take is so long that packing it would use up the memory.
+  // A session of hours is never accepted, since packing it could use up the memory.
   claim if succeeds { result.length <= 30_000_000 }
 
-  if file.size < 12 or file[..4] != "RIFF".bytes or file[8..12] != "WAVE".bytes { fail :not_wav }
-  (format_at, format_size) = find_chunk(file, "fmt ")
-  format = read_format(file.slice(format_at, format_at + format_size) else fail :truncated)
-  (start, size) = find_chunk(file, "data")
-  if start + size > file_size or size % format.frame_size() != 0 { fail :truncated }
+  riff = glance(0)
+  if riff.size < 12 or riff[..4] != "RIFF".bytes or riff[8..12] != "WAVE".bytes {
+    fail Problem.not_wav
+  }
+
+  (format_at, format_size) = find_chunk("fmt ", glance)
+  if format_at + format_size > file_size { fail Problem.truncated }
+  format = read_format(glance(format_at).first_items(format_size))
+  (start, size) = find_chunk("data", glance)
+  if start + size > file_size { fail Problem.truncated }
+  length = size / format.frame_size()
+  if length > max_take_length { fail Problem.too_long }
+  if size % format.frame_size() != 0 { fail Problem.truncated }
 
   // A recorder fills in the size last, so one that's cut off leaves a 0 there.
-  if size == 0 and start < file_size { fail :unfinished }
-  Layout { format, start, length: Length.of(size / format.frame_size()) else fail :too_long }
+  if size == 0 and start < file_size { fail Problem.unfinished }
+  Layout { format, start, length }
+}
+
+pub fn layout_of(file: [u8]) -> Layout fails Problem {
+  find_layout(file.size, at => copy file[min(at, file.size)..].first_items(glance_size))
 }
 
 fn Format.frame_size(self) -> Size { @channels * @encoding.width }
@@ -103,7 +123,7 @@ pub fn Layout.rate(self) -> Rate { @format.rate }
 pub fn Layout.has_floats(self) -> Bool { @format.encoding is :float32 | :float64 }
 
 pub fn decode(file: [u8]) -> Recording fails Problem {
-  layout = layout_of(file, file.size)
+  layout = layout_of(file)
   (format, frame_size) = (layout.format, layout.frame_size())
   frames = file[layout.start..layout.start + layout.length * frame_size]
 
@@ -222,13 +242,17 @@ inline fn row_at(frames: [u8], at: Size) -> [Sample; 16] {
 }
 
 // Returns where a chunk's body starts, and the size that it claims.
-fn find_chunk(file: [u8], name: [u8]) -> (Size, u32) fails Problem {
+fn find_chunk<E>(name: [u8], glance: fn(Size) -> List<u8> fails E | Problem) -> (Size, u32)
+    fails E | Problem {
   var at: Size = 12
   loop {
-    header = file.slice(at, at + 8) else fail :truncated
-    size = header.load_le32(4)
-    if header[..4] == name { return (at + 8, size) }
-    at += 8 + Int(size) + Int(size) % 2  // A chunk of odd size is padded.
+    (first, bytes) = (at, glance(at))
+    if bytes.size < 8 { fail Problem.truncated }
+    while bytes.slice(at - first, at - first + 8) is some(header) {
+      size = header.load_le32(4)
+      if header[..4] == name { return (at + 8, size) }
+      at += 8 + Int(size) + Int(size) % 2  // A chunk of odd size is padded.
+    }
   }
 }
 
@@ -283,14 +307,18 @@ pub spec fn has_header(file: [u8], rate: Int, length: Int) -> Bool {
 
 pub spec fn size_of_file(length: Int) -> Int { 44 + 3 * length + length % 2 }
 
-// The reader agrees with that header about the length and the rate.
+// The reader agrees with that header about the length and the rate, up to the limit for a take.
 pub proof fn header_reads_back(file: [u8], rate: Rate, length: Length) {
   require has_header(file, rate, length), file.size == size_of_file(length)
 
-  claim layout_of(file, file.size) returns layout
-    and layout.length == length
-    and layout.rate() == rate
-    and layout.start == header_size
+  claim if length <= 30_000_000 {
+    layout_of(file) returns layout
+      and layout.length == length
+      and layout.rate() == rate
+      and layout.start == header_size
+  } else {
+    layout_of(file) fails Problem.too_long
+  }
 }
 
 // Returns the start of a 24-bit mono file. The samples follow it, and then `padding`.

@@ -82,12 +82,27 @@ test "a format that's too short, or at odds with itself, is refused" {
   expect samples_of(damaged, []) fails :bad_format
 }
 
-test "a recording is refused if it couldn't be played back at its length" {
-  var start = file_of(format_of(1, 1, 8), [])
-  start.store_le32(start.size - 4, u32(max_length))
-  expect layout_of(start, 1 << 32).length == max_length
-  start.store_le32(start.size - 4, u32(max_length + 1))
-  expect layout_of(start, 1 << 32) fails :too_long
+// The layout of a file of `file_size`, of which only the start can be read.
+fn layout_from(start: [u8], file_size: Size) -> Layout {
+  find_layout(file_size, at => copy start[min(at, start.size)..])
+}
+
+test "a recording may have 30,000,000 samples in each channel, and no more" {
+  (tag, channels, bits) = each((1, 1, 8), (1, 2, 24), (3, 1, 32), (3, 6, 64))
+  var start = file_of(format_of(u16(tag), u16(channels), u16(bits)), [])
+  start.store_le32(start.size - 4, u32(30_000_000 * channels * bits / 8))
+  expect layout_from(start, 1 << 33).length == 30_000_000
+
+  // The last is what a recorder writes when it can't count any higher.
+  start.store_le32(start.size - 4, u32(each(30_000_001 * channels * bits / 8, 0xFFFF_FFFF)))
+  expect layout_from(start, 1 << 33) fails Problem.too_long
+}
+
+test "a chunk is found wherever it falls among the glances" {
+  notes = chunk("note", List.filled(glance_size - each(0..50), u8(0)))
+  (format, data) = (chunk("fmt ", format_of(1, 1, 16)), chunk("data", [1, 0]))
+  body = each(concat([notes, format, data]), concat([data, notes, format]))
+  expect decode(chunk("RIFF", concat(["WAVE", body]))).samples == [256]
 }
 
 fn encode(recording: Recording) -> List<u8> {
@@ -139,7 +154,7 @@ test "24-bit frames are read as the plain version reads them" (seed: u8, length:
 
 test "a file's start gives its length, unless the file is too small for that" {
   file = file_of(format_of(1, 2, 24), List.filled(600, u8(0)))
-  expect layout_of(file[..56], file.size).length == 100
-  expect layout_of(file[..55], file.size) fails :truncated
-  expect layout_of(file[..56], file.size - 1) fails :truncated
+  expect layout_from(file[..56], file.size).length == 100
+  expect layout_from(file[..55], file.size) fails Problem.truncated
+  expect layout_from(file[..56], file.size - 1) fails Problem.truncated
 }

@@ -1,7 +1,7 @@
 #!/usr/bin/env python3
 # Runs the built program, $PROGRAM, on unusual recordings and options, and checks that all that it
-# writes is byte for byte what the program wrote before it was tuned. After a change that's meant to
-# alter the answers, run this with --print for the new digests.
+# writes stays byte for byte the same. The sounds are those from before it was tuned. After a change
+# that's meant to alter the answers, run this with --print for the new digests.
 import glob, hashlib, os, random, shutil, struct, subprocess, sys
 
 EXPECTED = {
