@@ -1,8 +1,7 @@
 # Notes
 
 ## Open questions
-- **Should a piped take be refused from its header too?** Only a plain file is. A pipe is read whole first, up to 4 GiB, so a three-hour session takes 1.5 GB before it's refused. With less memory than that, it would end the batch.
-- **Should a take that's refused still count when names clash?** Names are compared before any take is read. So good/tap.wav and a bad flipped/tap.wav in one batch pack nothing, though no earlier sound is touched.
+None.
 
 ## Rules that must always hold
 1. A tone is kept only if, rounded as it's stored, it brings the sound closer to my recording.
@@ -16,20 +15,26 @@
 9. Packing at the trial budget makes every NEEDS MORE BYTES sound ok, and no TOO NOISY one. That's twice my budget, or 2,048 bytes if that's more, and 4 GiB at most.
 10. A take that reads as silence is refused, unless every sample of every channel in its file is zero.
 11. A recording of more than 30,000,000 samples in each channel is refused, and a plain file from its header alone. Longer .clink files still play.
+12. With `--split`, every sample from the first cut to the take's end is in exactly one piece, and nothing loud is left out.
+13. A piece's sound is byte for byte what I'd get by packing just its samples. So rules 1 to 6 and 9 hold of each piece, while 10 and 11 are about the whole take.
+14. Without `--split`, no answer depends on the rules for splitting.
 
 ## Other rules
-- A recording is packed as one hit, so a take with several taps or a bounce has to be cut up first.
+- Without `--split`, a recording is packed as one hit, however many taps it has.
+- With `--split`, each time in the rule for finding hits becomes the nearest whole number of samples, halves up, and at least one. Both ends of the stretch from 55 ms to 5 ms before a sample count, and before the take there's silence.
+- A piped take is read whole, up to 4 GiB, before it can be refused.
 - A recording may be 8, 16, 24 or 32-bit integers, or 32 or 64-bit floats. Its channels are averaged. One whose floats go past full scale is turned down to fit.
 - A WAV file whose header counts no samples is refused if anything follows that header. Otherwise the header's count is believed, and what follows those samples is ignored with no warning.
 - A take that's both too long and cut short is said to be cut short.
-- A hit starts where it first reaches a tenth of its peak. The attack starts an eighth of its own length before that, and anything earlier plays as silence.
+- Within a recording or a piece, the sound starts where it first reaches a tenth of its own peak. The attack starts an eighth of its own length before that, and anything earlier plays as silence.
 - The budget counts the whole file, of which 26 bytes are the header and checksum. The attack is cut short if it would take more than half of the rest.
 - Some of the budget is left over when no further tone can be found that helps.
 - A sound is flagged when what it plays misses more than 5% of the recording's energy.
 - A flag doesn't change the exit code. A sound may be said to NEED MORE BYTES while some of its budget is left over, since a larger one can also hold a longer attack.
-- glass.wav is saved as glass.clink, which replaces any from an earlier run. Any other file of that name, unless it's empty, is left alone, and the recording fails. If two files of a batch would get the same name, ignoring case, nothing is packed.
+- glass.wav is saved as glass.clink, which replaces any from an earlier run. Any other file of that name, unless it's empty, is left alone, and the recording fails. If two files of a batch would get the same name, ignoring case, nothing is packed. Names are compared before any take is read, so a refused take's name still clashes.
+- With `--split`, those rules apply to glass-001.clink and so on, and a name that's taken fails only its own piece. glass.wav and glass-001.wav don't clash, but a piece does replace a sound that an earlier run made from glass-001.wav.
 - A batch isn't packed in the order given, though it's reported in that order. Sounds are saved up to eight at a time on each core, so a run that's stopped may have any of them saved, each whole.
-- A recording that can't be read or saved for lack of open files is tried again alone, after the rest of the batch. It only fails if there are still too few.
+- A recording that can't be read, or a sound that can't be saved, for lack of open files is tried again alone, after the rest of the batch. It only fails if there are still too few.
 - Retuning acts like tape: an octave up is half as long.
 - Tuning is rounded to a hundredth of a semitone, and goes up to 120 semitones either way. What it pushes past half the sample rate is left out.
 - Playback clips at full scale. Whether a tone is kept is judged before clipping, so on an overloaded take a few kept tones may not improve what's played.
