@@ -12,7 +12,7 @@ import ./quality { Verdict, energy_of, error_of }
 import ./residual { each_helps }
 import ./sound
 import ./takes
-import ./wav { Recording, Sample }
+import ./wav { Excerpt, Sample }
 
 pub data Packed { bytes: Size, tones: Size, decibels: F64?, verdict: Verdict }
 pub type Outcome = packed(Packed) | failed(Text)
@@ -122,12 +122,12 @@ fn Packer.prepare(edit self, source: cli.File) -> Stage {
     return :done(:failed("{source.text()}: {problem.message}"))
   }
 
-  draft = @draft_of(recording)
+  draft = @draft_of(recording.whole())
   @samples = take recording.samples
   :unsaved(draft)
 }
 
-fn Packer.draft_of(edit self, recording: Recording) -> Draft {
+fn Packer.draft_of(edit self, recording: Excerpt) -> Draft {
   claim @budget == old @budget and result.file.size <= @budget
 
   // The file holds a sound of the recording's length, whose every tone helps. It's flagged exactly
@@ -168,7 +168,7 @@ fn Packer.draft_of(edit self, recording: Recording) -> Draft {
 }
 
 // The trial's sound is only measured, and never saved.
-fn Packer.verdict_on_flagged(edit self, recording: Recording) -> Verdict {
+fn Packer.verdict_on_flagged(edit self, recording: Excerpt) -> Verdict {
   trial = @workspace.pack(recording, packing.trial_budget(@budget), @attack, @tables)
   measured = quality.measure(recording, trial, @workspace.misses)
   if measured.is_fine() { :short_of_bytes } else { :too_noisy }

@@ -5,7 +5,7 @@ import ./residual { Near, Residual, each_helps }
 import ./search
 import ./sound { Sound, overhead, tone_size }
 import ./tone
-import ./wav { Length, Rate, Recording, Sample, clip }
+import ./wav { Excerpt, Length, Rate, Sample, clip }
 
 // No WAV file is larger than the upper limit.
 const max_budget = 1 << 32
@@ -31,7 +31,7 @@ pub fn Workspace.new() -> Workspace { Workspace { misses: [], signal: [], survey
 // `tables` only saves time. If they don't suit the recording, it gets its own.
 pub fn Workspace.pack(
   edit self,
-  recording: Recording,
+  recording: Excerpt,
   budget: Budget,
   attack_time: Duration,
   tables: Windows = Windows.for_batch([]),

@@ -3,11 +3,12 @@ import random
 import sim
 import ./hits { Ring, glass, hiss, recorded, ringing }
 import ./plain_playback
+import ./wav { Recording }
 
 // Each test also checks that packing knows what its sound plays.
 fn sound_for(recording: Recording, budget: Budget, attack_time: Duration) -> Sound {
   var workspace = Workspace()
-  packed = workspace.pack(recording, budget, attack_time)
+  packed = workspace.pack(recording.whole(), budget, attack_time)
   played = plain_playback.play(packed).samples
   expect workspace.misses
     == List.filled_by(played.size, n => Near(recording.samples[n] - played[n]))
@@ -126,6 +127,15 @@ test "a sound doesn't depend on what the workspace held, or on whose tables it u
   tables = Windows.for_batch([600, 600])
   for length in [300, 700, 0, 90] {
     recording = recorded(hiss(1e6, 0.004, length))
-    expect workspace.pack(recording, 70, 1ms, tables) == sound_for(recording, 70, 1ms)
+    expect workspace.pack(recording.whole(), 70, 1ms, tables) == sound_for(recording, 70, 1ms)
+  }
+}
+
+test "part of a recording gives the sound that a copy of it does" {
+  var workspace = Workspace()
+  long = recorded(hiss(1e6, 0.004, 900))
+  for (start, end) in [(0, 300), (301, 900), (77, 77)] {
+    alone = Recording { rate: long.rate, samples: long.samples[start..end] }
+    expect workspace.pack(long.excerpt(start, end), 70, 1ms) == sound_for(alone, 70, 1ms)
   }
 }

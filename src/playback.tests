@@ -42,7 +42,7 @@ test "tones that add up past full scale are clipped, and don't wrap" {
 
 fn stored(rings: [Ring]) -> Sound {
   var workspace = packing.Workspace()
-  workspace.pack(recorded(ringing(rings, 1000)), 200, 10ms)
+  workspace.pack(recorded(ringing(rings, 1000)).whole(), 200, 10ms)
 }
 
 // Compares every sample, through the join, apart from the first few, where the hit's sudden start

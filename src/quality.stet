@@ -1,7 +1,7 @@
 // Judges a stored sound by comparing what it plays with the recording.
 import ./residual { Near, energy }
 import ./sound { Sound }
-import ./wav { Recording }
+import ./wav { Excerpt }
 
 // Sums of squares: of the recording, and of what playback misses.
 pub data Quality { energy: i128, error: i128 }
@@ -18,16 +18,16 @@ const tolerable_ratio = 20
 pub spec fn energy_of(samples: [i32]) -> Int { energy(samples.map(sample => Int(sample))) }
 
 // The sum of the squares of what playback misses.
-pub spec fn error_of(sound: Sound, recording: Recording) -> Int {
+pub spec fn error_of(sound: Sound, recording: Excerpt) -> Int {
   energy(misses_of(sound, recording))
 }
 
-spec fn misses_of(sound: Sound, recording: Recording) -> [Int] {
+spec fn misses_of(sound: Sound, recording: Excerpt) -> [Int] {
   range_list(0, recording.samples.size).map(n => Int(recording.samples[n]) - sound.sample_at(n))
 }
 
 // `misses` is how far playback is from each recorded sample.
-pub fn measure(recording: Recording, sound: Sound, misses: [Near]) -> Quality {
+pub fn measure(recording: Excerpt, sound: Sound, misses: [Near]) -> Quality {
   require sound.length == recording.samples.size, misses.size == sound.length
   proved require every n in 0..misses.size {
     misses[n] == recording.samples[n] - sound.sample_at(n)

@@ -3,7 +3,7 @@ import ./hits { Ring, glass, hiss, recorded, ringing }
 import ./packing
 import ./plain_playback
 import ./tone { Tone }
-import ./wav { Sample }
+import ./wav { Recording, Sample }
 
 fn plain_error(recording: Recording, sound: Sound) -> i128 {
   require sound.length == recording.samples.size
@@ -23,8 +23,8 @@ fn plain_measure(recording: Recording, sound: Sound) -> Quality {
 fn is_fine_at(levels: [F64], budget: packing.Budget) -> Bool {
   recording = recorded(levels)
   var workspace = packing.Workspace()
-  packed = workspace.pack(recording, budget, 1ms)
-  quality = measure(recording, packed, workspace.misses)
+  packed = workspace.pack(recording.whole(), budget, 1ms)
+  quality = measure(recording.whole(), packed, workspace.misses)
   expect quality == plain_measure(recording, packed)
   quality.is_fine()
 }
@@ -46,7 +46,7 @@ test "the sums, worked by hand" {
   }
 
   misses: List<Near> = [2, -3, -24]
-  expect measure(Recording { rate: 8000, samples: [2, 7, 1000] }, stored, misses)
+  expect measure(Recording { rate: 8000, samples: [2, 7, 1000] }.whole(), stored, misses)
     == Quality { energy: 1_000_053, error: 589 }
 }
 
@@ -94,5 +94,5 @@ test "the sums are the plain version's, however the tones clip" (
   stored = Sound { rate: 8000, length: 6, silence: 1, attack, tones }
   played = plain_playback.play(stored).samples
   misses = List.filled_by(6, n => Near(samples[n] - played[n]))
-  expect measure(recording, stored, misses) == plain_measure(recording, stored)
+  expect measure(recording.whole(), stored, misses) == plain_measure(recording, stored)
 }

@@ -25,6 +25,17 @@ pub type Length = Int where 0 <= it <= max_length
 pub type Rate = Int where 1 <= it <= max_rate
 pub data Recording { rate: Rate, samples: List<Sample> } where samples.size <= max_length
 
+// All or part of a recording. It borrows its samples, which may be most of a long take.
+pub data Excerpt { rate: Rate, samples: [Sample] } where samples.size <= max_length
+
+pub fn Recording.excerpt(self, start: Size, end: Size) -> Excerpt {
+  require start <= end <= @samples.size
+
+  Excerpt { rate: @rate, samples: @samples[start..end] }
+}
+
+pub fn Recording.whole(self) -> Excerpt { Excerpt { rate: @rate, samples: @samples } }
+
 pub spec fn clipped(level: Int) -> Int { max(-full_scale, min(level, full_scale - 1)) }
 
 pub inline fn clip(level: Int) -> Sample { Sample(level.clamp(-full_scale, full_scale - 1)) }
