@@ -11,12 +11,16 @@ import ./peaks { Windows }
 import ./quality { Verdict, energy_of, error_of }
 import ./residual { each_helps }
 import ./sound
+import ./split { Rule }
 import ./takes
-import ./wav { Excerpt, Sample }
+import ./wav { Excerpt, Recording, Sample }
 
 pub data Packed { bytes: Size, tones: Size, decibels: F64?, verdict: Verdict }
 pub type Outcome = packed(Packed) | failed(Text)
-pub data Entry { name: Text, outcome: Outcome }
+pub data Entry { name: Text, hit: Hit?, outcome: Outcome }
+
+// One piece of a take that was split: its number, from 1, and the time of its cut, rounded down.
+pub data Hit { number: Int, milliseconds: Int }
 
 // Two recordings whose sounds would be saved under one name.
 pub data Clash { first: Text, second: Text }
@@ -24,78 +28,100 @@ pub data Clash { first: Text, second: Text }
 // A sound's file, and what the report will say once it's saved.
 type Draft { file: List<u8>, packed: Packed }
 
-// How far a recording has got. A draft is kept until it's saved, since a pipe can't be read twice.
+// How far a sound has got. A draft is kept until it's saved, since a pipe can't be read twice.
 type Stage = unread | unsaved(Draft) | done(Outcome)
 
 spec fn Stage.fits(self, budget: Int) -> Bool {
   if self is :unsaved(draft) { draft.file.size <= budget }
 }
 
+// A row of the report to come. `at` is its take's position in the batch. A take is one item until
+// it has been split.
+type Item { at: Size, hit: Hit? = none, stage: Stage }
+
+// Each save holds files open, and a take may have thousands of pieces.
+const max_saves_at_once = 8
+
 // What one core needs. It keeps its lists from one recording to the next.
 type Packer {
   budget: Budget,
   attack: Duration,
+  rule: Rule?,
   tables: read Windows,
   samples: List<Sample> = [],
   workspace: Workspace = Workspace(),
 }
 
-pub fn pack_all(files: [cli.File], folder: Path, budget: Budget, attack: Duration) -> List<Entry> {
+// With a `rule`, each take is split into its hits.
+pub fn pack_all(
+  files: [cli.File],
+  folder: Path,
+  budget: Budget,
+  attack: Duration,
+  rule: Rule? = none,
+) -> List<Entry> {
   claim before io.save(_, contents) { contents.size <= budget }
   claim before io.save(target, _) { bank.is_other_format(target) returned false }
   claim never uses files except [files.read, io.make_folders, io.save]
 
-  // Names are compared as a disk that ignores case would compare them.
+  // Names are compared as a disk that ignores case would compare them. Every take that's split
+  // has a first piece, and if any two pieces would clash, so would those.
   var owners = Map<Text, Text>()
   for file in files {
-    key = unicode.name_key(stored_name(file.text()))
+    key = unicode.name_key(stored_name(file.text(), rule.map(_ => 1)))
     if owners.get(key) is some(first) { fail Clash { first, second: file.text() } }
     owners[key] = file.text()
   }
 
   io.make_folders(folder)
   lengths = cores.map(files, file => takes.guess_length(file.path()))
-  tables = Windows.for_batch(lengths)
+
+  // Tables for whole takes would be far larger than their pieces need.
+  tables = Windows.for_batch(if rule is none { lengths } else { [] })
   count = cores.count().clamp(1, max(files.size, 1))
   shares = with Jobs = Agenda(lengths, count) {
     cores.map(List.filled_by(count, core => core), core => {
-      var packer = Packer { budget, attack, tables }
+      var packer = Packer { budget, attack, rule, tables }
       packer.pack_share(files, folder, core)
     })
   }
 
   // What was put off for lack of open files is done one at a time, now that nothing else holds any.
-  var packer = Packer { budget, attack, tables }
+  var packer = Packer { budget, attack, rule, tables }
   prove every share in shares {
-    every (_, stage) in share { stage.fits(budget) }
+    every item in share { item.stage.fits(budget) }
   }
 
-  stages = shares.flatten().sorted_by(((at, _)) => at)
-  prove every (_, stage) in stages { stage.fits(budget) }
-  stages.map(((at, stage)) => {
-    outcome = packer.finish(stage, files[at], folder) catch e { failed(e) }
-    Entry { name: files[at].text(), outcome }
-  })
+  items = shares.flatten().sorted_by(item => item.at)
+  prove every item in items { item.stage.fits(budget) }
+  items.flat_map(item => packer.finish(item, files[item.at], folder))
 }
 
-// Packs recordings until none are left, and returns their positions and how far each got.
-fn Packer.pack_share(edit self, files: [cli.File], folder: Path, core: Int) -> List<(Size, Stage)> {
+// Packs recordings until none are left, and returns how far each sound got.
+fn Packer.pack_share(edit self, files: [cli.File], folder: Path, core: Int) -> List<Item> {
   claim before io.save(_, contents) { contents.size <= old @budget }
   claim before io.save(target, _) { bank.is_other_format(target) returned false }
-  claim every (_, stage) in result { stage.fits(old @budget) }
+  claim every item in result { item.stage.fits(old @budget) }
 
-  var stages = List<(Size, Stage)>()
+  var items = List<Item>()
   loop {
     group = Jobs.next(core)
-    if group.is_empty() { return stages }
-    prepared = group.map(at => (at, @prepare(files[at]) catch e { after_failure(:unread, e) }))
-    stages.append(tasks.map(prepared, ((at, stage)) => (at, try_to_save(stage, files[at], folder))))
+    if group.is_empty() { return items }
+    var prepared = List<Item>()
+    for at in group {
+      drafted = @prepare(files[at], at) catch e { [Item { at, stage: after_failure(:unread, e) }] }
+      prepared.append(drafted)
+    }
+
+    items.append(tasks.map(prepared, max_saves_at_once, item => {
+      Item { ..item, stage: try_to_save(item, files[item.at], folder) }
+    }))
   }
 }
 
-fn try_to_save(stage: Stage, source: cli.File, folder: Path) -> Stage {
-  :unsaved(draft) = stage else return stage
-  Stage.done(save(draft, source, folder)) catch e { after_failure(stage, e) }
+fn try_to_save(item: Item, source: cli.File, folder: Path) -> Stage {
+  :unsaved(draft) = item.stage else return item.stage
+  Stage.done(save(draft, source, item.hit, folder)) catch e { after_failure(item.stage, e) }
 }
 
 // Running short of open files isn't the recording's fault, so it stays at the stage that it
@@ -106,25 +132,52 @@ fn after_failure(reached: Stage, error: io.Error) -> Stage {
 
 fn failed(error: io.Error) -> Outcome { :failed("{error.unquoted()}") }
 
-fn Packer.finish(edit self, stage: Stage, source: cli.File, folder: Path) -> Outcome {
-  match if stage is :unread { @prepare(source) } else { stage } {
-    :unread => panic("a recording that was prepared has been read")
-    :unsaved(draft) => save(draft, source, folder)
-    :done(outcome) => outcome
-  }
+fn Packer.finish(edit self, item: Item, source: cli.File, folder: Path) -> List<Entry> {
+  if item.stage is not :unread { return [entry_for(item, source, folder)] }
+  items = @prepare(source, item.at) catch e { [Item { ..item, stage: :done(failed(e)) }] }
+  items.map(prepared => entry_for(prepared, source, folder))
 }
 
-fn Packer.prepare(edit self, source: cli.File) -> Stage {
-  claim @budget == old @budget
-  claim if succeeds { result is not :unread and result.fits(@budget) }
-
-  recording = takes.load(source.path(), replace(edit @samples, [])) catch wav.Problem(problem) {
-    return :done(:failed("{source.text()}: {problem.message}"))
+// Saves the sound, if that's still to do.
+fn entry_for(item: Item, source: cli.File, folder: Path) -> Entry {
+  outcome = match item.stage {
+    :unread => panic("a recording that was prepared has been read")
+    :unsaved(draft) => save(draft, source, item.hit, folder) catch e { failed(e) }
+    :done(outcome) => outcome
   }
 
-  draft = @draft_of(recording.whole())
+  Entry { name: source.text(), hit: item.hit, outcome }
+}
+
+fn Packer.prepare(edit self, source: cli.File, at: Size) -> List<Item> {
+  claim @budget == old @budget
+  claim if succeeds {
+    every item in result { item.stage is not :unread and item.stage.fits(@budget) }
+  }
+
+  recording = takes.load(source.path(), replace(edit @samples, [])) catch wav.Problem(problem) {
+    return [Item { at, stage: :done(:failed("{source.text()}: {problem.message}")) }]
+  }
+
+  items: List<Item> = if @rule is some(rule) {
+    @draft_pieces(recording, rule, at)
+  } else {
+    [Item { at, stage: :unsaved(@draft_of(recording.whole())) }]
+  }
+
   @samples = take recording.samples
-  :unsaved(draft)
+  items
+}
+
+fn Packer.draft_pieces(edit self, recording: Recording, rule: Rule, at: Size) -> List<Item> {
+  var items = List<Item>()
+  for i, piece in split.pieces(recording, rule) {
+    hit = Hit { number: i + 1, milliseconds: 1000 * piece.cut / recording.rate }
+    draft = @draft_of(recording.excerpt(piece.cut, piece.end))
+    items.push(Item { at, hit, stage: :unsaved(draft) })
+  }
+
+  items
 }
 
 fn Packer.draft_of(edit self, recording: Excerpt) -> Draft {
@@ -174,8 +227,8 @@ fn Packer.verdict_on_flagged(edit self, recording: Excerpt) -> Verdict {
   if measured.is_fine() { :short_of_bytes } else { :too_noisy }
 }
 
-fn save(draft: Draft, source: cli.File, folder: Path) -> Outcome {
-  target = target_of(source.text(), folder)
+fn save(draft: Draft, source: cli.File, hit: Hit?, folder: Path) -> Outcome {
+  target = target_of(source.text(), hit?.number, folder)
 
   // Anything but an earlier sound could be a recording. `io.save` refuses what isn't a plain file.
   if bank.is_other_format(target) {
@@ -186,19 +239,24 @@ fn save(draft: Draft, source: cli.File, folder: Path) -> Outcome {
   :packed(draft.packed)
 }
 
-fn target_of(source: Str, folder: Path) -> Path { "{folder}/{stored_name(source)}" }
+fn target_of(source: Str, hit_number: Int?, folder: Path) -> Path {
+  "{folder}/{stored_name(source, hit_number)}"
+}
 
-fn stored_name(source: Str) -> Text {
+fn stored_name(source: Str, hit_number: Int?) -> Text {
   (before, after) = source.cut_last('/')
   name = after else before
   (stem, extension) = name.cut_last('.')
   is_wav = extension is some(letters) and letters.equals_no_case_ascii("wav")
-  "{if is_wav { stem } else { name }}.clink"
+  suffix = hit_number.map(number => "-{number.zero_pad(3)}") else ""
+  "{if is_wav { stem } else { name }}{suffix}.clink"
 }
 
 test stored_name {
-  "glass.wav"          => "glass.clink"
-  "takes/v1.2/PAN.WAV" => "PAN.clink"
-  "pipe.2"             => "pipe.2.clink"
-  "wav"                => "wav.clink"
+  "glass.wav", none          => "glass.clink"
+  "takes/v1.2/PAN.WAV", none => "PAN.clink"
+  "pipe.2", none             => "pipe.2.clink"
+  "wav", none                => "wav.clink"
+  "takes/glass.wav", 1       => "glass-001.clink"
+  "pipe.2", 1000             => "pipe.2-1000.clink"
 }

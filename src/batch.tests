@@ -128,3 +128,42 @@ fn verdict_at(budget: Budget, attack: Duration) -> Verdict {
   :packed(packed) = entries[0].outcome else panic("the take wasn't packed")
   packed.verdict
 }
+
+// Ten taps, each a little quieter and longer than the last. Returns their pieces.
+fn write_taps() -> List<List<F64>> {
+  pieces = List.filled_by(10, k => {
+    tap = ringing([Ring { level: 4e6 - 3e5 * F64(k), pitch: 0.7, fade: 0.03 }], 600 + k)
+    List.filled(8, 0.0) + tap
+  })
+
+  Fs.files["0.wav"] = wav_file(recorded(List.filled(50, 9.0) + pieces.flatten()))
+  pieces
+}
+
+fn split_into(folder: Path) -> List<Entry> {
+  pack_all(cli.given<Names>().files[..2], folder, 40, whole_take, Rule { floor: 5, gap: 10ms })
+}
+
+test "a piece's sound and verdict are those of its samples alone" {
+  pieces = write_taps()
+  entries = split_into("bank")
+  expect entries.map(entry => entry.name) == List<Text>.filled(10, "0.wav") + ["1.wav"]
+  for i, levels in pieces {
+    Fs.files["0.wav"] = wav_file(recorded(levels))
+    alone = pack_all(cli.given<Names>().files[..1], "alone", 40, whole_take)
+    expect entries[i].outcome == alone[0].outcome
+    expect io.read("bank/0-{(i + 1).zero_pad(3)}.clink") == io.read("alone/0.clink")
+  }
+}
+
+test "pieces that were put off for lack of open files keep their numbers and their rows" {
+  _ = write_taps()
+  if each(true, false) {
+    for _ in 0..each(1, 11) { Disk.draft.answer_next(:failed(:too_many)) }
+  } else {
+    for _ in 0..3 { FileInfo.stat.answer_next(:failed(:too_many)) }
+  }
+
+  expect split_into("bank") == split_into("usual") and io.list_names("bank").size == 11
+  for name in io.list_names("usual") { expect io.read("bank/{name}") == io.read("usual/{name}") }
+}

@@ -8,6 +8,7 @@ import ./packing { Budget }
 import ./playback { Player, max_cents }
 import ./report
 import ./sound { Sound }
+import ./split { Floor, Gap, Rule }
 
 // Whatever a file holds, no more of it is read than a WAV or .clink file can have.
 claim before io.read(_, max_bytes) { max_bytes <= (1 << 32) + 8 }
@@ -24,6 +25,17 @@ data Pack {
   out: cli.File,             // the folder for the .clink files
   budget: Budget = 1024,     // the most bytes that each file may take
   attack: AttackTime = 5ms,  // how much of each hit to keep as samples
+  split: Bool,               // save a sound for each hit in a take
+  floor: Floor?,             // with --split, the percentage of the peak that's loud (5 by default)
+  gap: Gap?,                 // with --split, how near taps stay together (100ms by default)
+}
+
+// These checks aren't a `where` on Pack, which would hide from the limits that `out` is --out.
+fn Pack.rule(self) -> Rule? {
+  if @split { return Rule { floor: @floor else 5, gap: @gap else 100ms } }
+  if @floor is not none { fail cli.invalid("clink", "--floor needs --split") }
+  if @gap is not none { fail cli.invalid("clink", "--gap needs --split") }
+  none
 }
 
 type AttackTime = Duration where it >= 0s, "can't be negative"
@@ -38,7 +50,11 @@ type Semitones = F64 where -120.0 <= it <= 120.0, "has to be from -120 to 120"
 Command is cli.Cli
 
 Pack is cli.Cli {
-  out as "-o --out FOLDER", budget as "-b --budget BYTES", attack as "-a --attack TIME"
+  out as "-o --out FOLDER",
+  budget as "-b --budget BYTES",
+  attack as "-a --attack TIME",
+  floor as "--floor PERCENT",
+  gap as "--gap TIME"
 }
 
 Play is cli.Cli { out as "-o --out WAV", semitones as "-s --semitones N" }
@@ -49,7 +65,8 @@ type Refusal { message: Text }
 fn pack(files: [cli.File], options: Pack) -> u8 {
   claim before io.save(_, contents) { contents.size <= options.budget }
 
-  entries = batch.pack_all(files, options.out.path(), options.budget, options.attack)
+  rule = options.rule() catch e { return cli.report(e) }
+  entries = batch.pack_all(files, options.out.path(), options.budget, options.attack, rule)
   var exit_code: u8 = 0
   for entry in entries {
     if entry.outcome is :failed(message) { exit_code = complain(message) }

@@ -17,9 +17,9 @@ pub fn summary(entries: [Entry]) -> Text {
         "{packed.tones}",
         packed.decibels.map(decibels => decibels.to_fixed(1)) else "exact",
         packed.verdict.words,
-        entry.name,
+        label_of(entry),
       ]
-      :failed(_) => ["-", "-", "-", "FAILED", entry.name]
+      :failed(_) => ["-", "-", "-", "FAILED", label_of(entry)]
     })
   }
 
@@ -27,6 +27,12 @@ pub fn summary(entries: [Entry]) -> Text {
     + "{count_of(entries, :fine)} ok, {count_of(entries, :too_noisy)} too noisy, "
     + "{count_of(entries, :short_of_bytes)} short of bytes, "
     + "{entries.count(entry => entry.outcome is :failed(_))} failed\n"
+}
+
+fn label_of(entry: Entry) -> Text {
+  hit = entry.hit else return entry.name
+  seconds = "{hit.milliseconds / 1000}.{(hit.milliseconds % 1000).zero_pad(3)}"
+  "{entry.name} hit {hit.number} at {seconds}s"
 }
 
 fn count_of(entries: [Entry], verdict: Verdict) -> Int {
