@@ -11,7 +11,7 @@ import ./peaks { Windows }
 import ./quality { Verdict, energy_of, error_of }
 import ./residual { each_helps }
 import ./sound
-import ./split { Rule }
+import ./split { Piece, Rule }
 import ./takes
 import ./wav { Excerpt, Recording, Sample }
 
@@ -38,6 +38,18 @@ spec fn Stage.fits(self, budget: Int) -> Bool {
 // A row of the report to come. `at` is its take's position in the batch. A take is one item until
 // it has been split.
 type Item { at: Size, hit: Hit? = none, stage: Stage }
+
+spec fn Item.is_for(self, recording: Recording, piece: Piece, number: Int) -> Bool {
+  piece.cut <= piece.end <= recording.samples.size
+    and @hit is some(hit)
+    and hit.number == number
+    and 0 <= 1000 * piece.cut - hit.milliseconds * recording.rate < recording.rate
+    and @stage is :unsaved(draft)
+    and sound.decode(draft.file) returns saved
+    and saved.length == piece.end - piece.cut
+    and saved.rate == recording.rate
+    and each_helps(saved.tones, recording.samples[piece.cut..piece.end][saved.tones_start()..])
+}
 
 // Each save holds files open, and a take may have thousands of pieces.
 const max_saves_at_once = 8
@@ -170,8 +182,21 @@ fn Packer.prepare(edit self, source: cli.File, at: Size) -> List<Item> {
 }
 
 fn Packer.draft_pieces(edit self, recording: Recording, rule: Rule, at: Size) -> List<Item> {
+  claim @budget == old @budget
+  claim every item in result { item.stage is :unsaved(_) and item.stage.fits(@budget) }
+
+  // Each piece has an item, in order, with its number, its time and a sound of its own samples.
+  claim last split.pieces(cut_up, used) returned pieces
+    and cut_up == recording
+    and used == rule
+    and result.size == pieces.size
+    and every i, piece in pieces { result[i].is_for(recording, piece, i + 1) }
+
   var items = List<Item>()
-  for i, piece in split.pieces(recording, rule) {
+  pieces = split.pieces(recording, rule)
+  for i, piece in pieces {
+    invariant items.size == i and every k in 0..i { items[k].is_for(recording, pieces[k], k + 1) }
+
     hit = Hit { number: i + 1, milliseconds: 1000 * piece.cut / recording.rate }
     draft = @draft_of(recording.excerpt(piece.cut, piece.end))
     items.push(Item { at, hit, stage: :unsaved(draft) })
