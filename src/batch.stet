@@ -125,9 +125,13 @@ fn Packer.pack_share(edit self, files: [cli.File], folder: Path, core: Int) -> L
       prepared.append(drafted)
     }
 
-    items.append(tasks.map(prepared, max_saves_at_once, item => {
+    saved = tasks.map(prepared, max_saves_at_once, item => {
       Item { ..item, stage: try_to_save(item, files[item.at], folder) }
-    }))
+    })
+
+    // A draft that's put off is unchanged. Saying so here keeps the proof quick.
+    prove every item in saved { item.stage.fits(old @budget) }
+    items.append(saved)
   }
 }
 

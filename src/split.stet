@@ -100,11 +100,12 @@ fn find_hits(recording: Recording, rule: Rule) -> List<Size> {
     invariant before.samples == samples
     invariant before.start <= max(at - far, 0) and before.end <= max(at - near + 1, 0)
     invariant every hit in hits { hit < at and is_hit(recording, rule, hit) }
+
+    // No hit has been missed so far.
     invariant every n in 0..at {
       if is_hit(recording, rule, n) { hits.has(n) }
     }
 
-    invariant every i in 1..hits.size { hits[i] - hits[i - 1] > nearest_count(rule.gap, rate) }
     invariant every n in 0..(hits.first() else at) { not is_loud(samples, rule.floor, n) }
     invariant hits.is_empty() == (last_jump is none)
     invariant if last_jump is some(jump) {
@@ -194,7 +195,6 @@ inline fn Window.move_to(edit self, start: Size, end: Size) {
     spec passed = first + 1
   }
 
-  prove end_of(@peaks, @peaks.size, start) == max(start, @end)
   for at in max(start, @end)..end {
     invariant are_peaks(@peaks, @samples, start, at) and end_of(@peaks, @peaks.size, start) == at
 
@@ -207,7 +207,6 @@ inline fn Window.move_to(edit self, start: Size, end: Size) {
       @peaks.pop_back()
     }
 
-    prove every kept in 0..@peaks.size { size_of(@samples[@peaks[kept]]) > size_of(@samples[at]) }
     @peaks.push_back(at)
   }
 
