@@ -5,11 +5,12 @@ Stores a recorded knock or clink as a few milliseconds of real attack and a list
     stet build -o tmp/clink
 
     tmp/clink pack takes/*.wav --out bank
+    tmp/clink pack takes/taps.wav --out bank --split
     tmp/clink show bank/glass.clink
     tmp/clink play bank/glass.clink --out glass.wav
     tmp/clink play bank/glass.clink --semitones -3.5 --out lower.wav
 
-**`pack`** reads uncompressed WAV files with one hit in each, saves a .clink file for each in the folder, and prints a report. `--budget` is the most bytes that a file may take (1024 by default), and `--attack` is how much of the hit is kept as samples (5ms). A tone takes 8 bytes.
+**`pack`** reads uncompressed WAV files with one hit in each (for several, see `--split` below), saves a .clink file for each in the folder, and prints a report. `--budget` is the most bytes that a file may take (1024 by default), and `--attack` is how much of the hit is kept as samples (5ms). A tone takes 8 bytes.
 
     bytes  tones  match dB  verdict    recording
      1018     94      52.0  ok         takes/glass.wav
@@ -28,16 +29,43 @@ A flagged sound is saved all the same. Its file, bytes, tones and match are thos
 
 A take's channels are averaged, and rounded to 24 bits. If that leaves only silence, because the channels cancel or the take is too quiet, it fails, unless all its samples were zero to begin with. That check has a limit: one mean of more than half a 24-bit step (about -144 dB) is enough to pass it. So channels that only nearly cancel are packed as the little that's left, and may be called ok, since the match is measured against that.
 
-A take may have up to 30,000,000 samples in each channel, which is 10 minutes 25 seconds at 48 kHz. A longer one fails, and a plain file does so from its header, without the memory that its samples would take. Longer .clink files from earlier versions still play.
+A take may have up to 30,000,000 samples in each channel, which is 10 minutes 25 seconds at 48 kHz. A longer one fails, and a plain file does so from its header, without the memory that its samples would take. Longer .clink files from earlier versions still play. A pipe is read whole before it can be refused.
 
 **`play`** writes a 24-bit mono WAV file, to `--out` or to a pipe. Retuning acts like tape, so a lower sound is also longer. **`show`** lists a sound's tones.
 
 The exit code is 1 if a file couldn't be read or written, and 2 for a wrong option.
 
+## Splitting a take
+`pack --split` saves a sound for each hit in a take. Each piece is packed as a recording of its own, with the whole budget and its own attack and verdict.
+
+    tmp/clink pack takes/glass.wav --out bank --split --budget 52
+
+    bytes  tones  match dB  verdict  recording
+       52      2      39.3  ok       takes/glass.wav hit 1 at 0.096s
+       52      2      30.1  ok       takes/glass.wav hit 2 at 0.291s
+       52      2      38.4  ok       takes/glass.wav hit 3 at 0.536s
+    3 ok, 0 too noisy, 0 short of bytes, 0 failed
+
+Those are saved as glass-001.clink, glass-002.clink and glass-003.clink, and each time is that of the cut. **Nothing is removed, so an earlier run's higher numbers stay.** If a later run finds only two hits, glass-003.clink is still the old one.
+
+- A sample is *loud* if it isn't zero and is at least `--floor` percent of the take's peak. That's a whole number from 1 to 100, and 5 by default.
+- The first loud sample is a *jump*. So is any loud sample that's more than twice the size of every sample from 55 ms to 5 ms before it.
+- A jump starts a *hit* unless another jump comes `--gap` or less before it, so a quick rattle stays together. The gap is 100ms by default, and 10ms at least.
+- The take is cut 1 ms before each hit, and what comes before the first cut is left out. A take with no loud sample is one piece.
+
+The rule has limits:
+- A tap that doesn't double what's still ringing stays in the piece before.
+- A ring is cut off where its piece ends. What's left of it is part of the next piece.
+- Like any recording, a piece plays as silence until just before it reaches a tenth of its own peak. So a faint touch within the gap before a hard tap starts the piece, but isn't heard.
+
+A piece that can't be saved has a FAILED row, and the others keep their numbers. A take that's refused has one FAILED row, and saves nothing. The limit on length and the check for silence apply to the whole take.
+
 ## Speed
 On four cores, a library of 1,000 takes of 0.4 to 3 seconds packs in about 2.2 seconds and 45 MB. A flagged sound also takes the time of its trial, so at a budget of 512, where 373 are flagged, the library takes 4.3 seconds. Playing one takes about 2.4 ms and 3.4 MB, most of it to start the program and sync the file.
 
 A recording is held in memory while it's packed: one that rings for a minute takes 1 second and 117 MB. One of 30,000,000 samples takes 1.1 GB, and each core packs its own, so for a batch of such takes allow 1.4 GB for each core. Eight of them took 3.4 GB on four cores. Setting `STET_CORES=1` packs one at a time. A pipe or a file of floats is also held whole while it's read, which takes its own size.
+
+A take that's split stays on one core, which packs its pieces one after another. Ten minutes with 400 taps take 1.4 seconds and 116 MB, where the 400 pieces as separate files take 1.2 seconds on one core. Packed whole, or as one piece, that take needs 17 seconds and 956 MB.
 
 To time a build on that library:
 
@@ -64,6 +92,12 @@ Packing and playback are both proved against one description of a sound's sample
 - A sound is flagged exactly when what its file plays misses more than 5% of the recording's energy, added up in whole numbers. The decibels and the printed report are only tested.
 - A flagged sound NEEDS MORE BYTES exactly when its trial, with the same recording and attack at the trial budget, misses no more than 5%. No other sound gets a trial. That a later run at that budget finds the same tones as the trial did is only tested.
 
+**Splitting**
+- The hits that are found are exactly those of the rule above, at any rate, floor and gap, with each time rounded to the nearest sample, halves up, and at least one.
+- Each hit is in a piece of its own, which is cut 1 ms before it or at the take's start. From the first cut to the take's end, every sample is in exactly one piece, and nothing before that cut is loud.
+- Each piece gets one sound, in order, with its number and the time of its cut. That sound has the piece's length and rate, fits the budget, and has only tones that help on the piece's own samples. It's made by the same code as a whole take's, so the claims on packing cover it.
+- That it's byte for byte the sound of those samples in a file of their own is only tested. So are reading `--floor` and `--gap`, the files' names and the report's rows.
+
 **Playback**
 - Unless it's retuned, `play` writes exactly as many samples as the sound has. At any tuning, the WAV header gives the rate and the number of samples that follow it.
 - Unless it's retuned, every sample that it writes is the one that packing judged, in the same place, given the laws of floats below.
@@ -84,4 +118,4 @@ Packing and playback are both proved against one description of a sound's sample
 - **Indexes and sums** in the search, the residual and playback are checked at run time where they aren't proved. A failure there would end the whole batch, and only tests say that no recording causes one. Running out of memory would end it too.
 
 ## What's only tested
-The search, the FFT and the retuned attack are in floating point. They're compared bit for bit with plain versions (src/plain_*.tests), and with made-up hits whose tones are known. The other values that the WAV reader gives, refusing a take that reads as silence, reading a file in pieces, sharing a batch among the cores and trying again after running short of open files are only tested too. test/open_files.py does that last under a real limit. test/answers.py checks that unusual recordings give the same sounds as before the program was tuned. test/long_takes.py tries the limit of length from both sides. test/studio.py runs the built program on 2,000 taps, and checks a few files against a separate decoder. No real recordings have been tried.
+The search, the FFT and the retuned attack are in floating point. They're compared bit for bit with plain versions (src/plain_*.tests), and with made-up hits whose tones are known. The other values that the WAV reader gives, refusing a take that reads as silence, reading a file in pieces, sharing a batch among the cores and trying again after running short of open files are only tested too. test/open_files.py does that last under a real limit. test/answers.py checks that unusual recordings give the same sounds as before the program was tuned. test/long_takes.py tries the limit of length from both sides. test/split.py splits ten minutes with 400 taps, and compares each sound with that of its piece packed alone. test/studio.py runs the built program on 2,000 taps, and checks a few files against a separate decoder. No real recordings have been tried.
