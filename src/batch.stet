@@ -121,21 +121,22 @@ fn Packer.pack_share(edit self, files: [cli.File], folder: Path, core: Int) -> L
     if group.is_empty() { return items }
     var prepared = List<Item>()
     for at in group {
+      invariant @budget == old @budget and every item in prepared { item.stage.fits(old @budget) }
+
       drafted = @prepare(files[at], at) catch e { [Item { at, stage: after_failure(:unread, e) }] }
       prepared.append(drafted)
     }
 
-    saved = tasks.map(prepared, max_saves_at_once, item => {
+    items.append(tasks.map(prepared, max_saves_at_once, item => {
       Item { ..item, stage: try_to_save(item, files[item.at], folder) }
-    })
-
-    // A draft that's put off is unchanged. Saying so here keeps the proof quick.
-    prove every item in saved { item.stage.fits(old @budget) }
-    items.append(saved)
+    }))
   }
 }
 
 fn try_to_save(item: Item, source: cli.File, folder: Path) -> Stage {
+  // A draft that's put off is unchanged.
+  claim result is :done(_) or identical(result, item.stage)
+
   :unsaved(draft) = item.stage else return item.stage
   Stage.done(save(draft, source, item.hit, folder)) catch e { after_failure(item.stage, e) }
 }
