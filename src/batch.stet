@@ -274,12 +274,17 @@ fn target_of(source: Str, hit_number: Int?, folder: Path) -> Path {
 }
 
 fn stored_name(source: Str, hit_number: Int?) -> Text {
+  suffix = hit_number.map(number => "-{number.zero_pad(3)}") else ""
+  "{stem_of(source)}{suffix}.clink"
+}
+
+// What the names of a take's sounds start with.
+pub fn stem_of(source: Str) -> Str {
   (before, after) = source.cut_last('/')
   name = after else before
   (stem, extension) = name.cut_last('.')
   is_wav = extension is some(letters) and letters.equals_no_case_ascii("wav")
-  suffix = hit_number.map(number => "-{number.zero_pad(3)}") else ""
-  "{if is_wav { stem } else { name }}{suffix}.clink"
+  if is_wav { stem } else { name }
 }
 
 test stored_name {
