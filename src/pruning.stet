@@ -1,0 +1,58 @@
+// Removes the sounds that are left over from an earlier split, and lists them.
+import io
+import printf
+import ./bank
+import ./batch { Entry }
+import ./leftovers
+
+type NotASound { path: Text }
+
+// Returns a message for each thing that went wrong. Each file is listed as soon as it's gone, so
+// that a run that's stopped has listed all but the last.
+pub fn prune(folder: Path, entries: [Entry]) -> List<Text> {
+  var problems = List<Text>(), has_removed = false
+  for leftover in leftovers.find(io.list_names(folder), entries) {
+    name = leftover.name()
+    is_removed = remove(folder, name) catch failure {
+      problems.push(match failure {
+        NotASound(file) => "{file.path}: it isn't a packed sound, so it wasn't removed"
+        io.Error(e) => "{e.unquoted()}"
+      })
+
+      continue
+    }
+
+    if not is_removed { continue }
+    has_removed = true
+    list(name) catch e {
+      problems.push("{name} was removed, but couldn't be listed: {e.unquoted()}")
+      break
+    }
+  }
+
+  if has_removed {
+    io.sync(folder) catch e { problems.push("{e.unquoted()}") }
+  }
+
+  problems
+}
+
+// Returns false if no file has that name.
+fn remove(folder: Path, name: Str) -> Bool {
+  path: Path = "{folder}/{name}"
+  stat = io.stat_no_follow(path) else return false
+  match stat.kind {
+    // Anything but an earlier sound could be a recording.
+    :file => if bank.is_other_format(path) { fail NotASound { path: "{path}" } }
+    :link => {}
+    else => return false
+  }
+
+  // A durable removal can fail in its sync, when the file is already gone and has to be listed.
+  io.remove(path, durable: false)
+  true
+}
+
+fn list(name: Str) {
+  io.write_stdout("removed {printf.replace_control_chars(name)}\n")
+}
