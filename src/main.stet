@@ -6,6 +6,7 @@ import ./bank
 import ./batch
 import ./packing { Budget }
 import ./playback { Player, max_cents }
+import ./pruning
 import ./report
 import ./sound { Sound }
 import ./split { Floor, Gap, Rule }
@@ -28,6 +29,7 @@ data Pack {
   split: Bool,               // save a sound for each hit in a take
   floor: Floor?,             // with --split, the percentage of the peak that's loud (5 by default)
   gap: Gap?,                 // with --split, how near taps stay together (100ms by default)
+  prune: Bool,               // with --split, remove each take's sounds above its last number
 }
 
 // These checks aren't a `where` on Pack, which would hide from the limits that `out` is --out.
@@ -35,6 +37,7 @@ fn Pack.rule(self) -> Rule? {
   if @split { return Rule { floor: @floor else 5, gap: @gap else 100ms } }
   if @floor is not none { fail cli.invalid("clink", "--floor needs --split") }
   if @gap is not none { fail cli.invalid("clink", "--gap needs --split") }
+  if @prune { fail cli.invalid("clink", "--prune needs --split") }
   none
 }
 
@@ -73,6 +76,10 @@ fn pack(files: [cli.File], options: Pack) -> u8 {
   }
 
   io.with_stdout(add => add(report.summary(entries)))
+  if options.prune {
+    for message in pruning.prune(options.out.path(), entries) { exit_code = complain(message) }
+  }
+
   exit_code
 }
 

@@ -1,7 +1,9 @@
 // These tests run the real main on a simulated machine.
 import server/scenarios {
-  CommandResult, check_all_or_nothing, check_concurrent, read_file_bytes, run_command, write_file,
+  CommandResult, check_all_or_nothing, check_concurrent, main_host, read_file_bytes, run_command,
+  write_file,
 }
+import tasks
 import ./attack { Attack }
 import ./hits { glass, hiss, recorded, ringing }
 import ./plain_playback { wav_file }
@@ -279,15 +281,23 @@ fn with_split_takes(scene: fn()) {
   scenarios.run(main, autostart: false, files: split_takes, scene)
 }
 
-test "--split saves a sound for each hit, as --floor and --gap say" with scenarios {
-  three = """
-    bytes  tones  match dB  verdict  recording
-       52      2      39.3  ok       takes/glass.wav hit 1 at 0.096s
-       52      2      30.1  ok       takes/glass.wav hit 2 at 0.291s
-       52      2      38.4  ok       takes/glass.wav hit 3 at 0.536s
-    3 ok, 0 too noisy, 0 short of bytes, 0 failed
+const glass_in_three = """
+  bytes  tones  match dB  verdict  recording
+     52      2      39.3  ok       takes/glass.wav hit 1 at 0.096s
+     52      2      30.1  ok       takes/glass.wav hit 2 at 0.291s
+     52      2      38.4  ok       takes/glass.wav hit 3 at 0.536s
+  3 ok, 0 too noisy, 0 short of bytes, 0 failed
 
-    """
+  """
+const glass_in_two = """
+  bytes  tones  match dB  verdict           recording
+     52      2      12.9  NEEDS MORE BYTES  takes/glass.wav hit 1 at 0.096s
+     52      2      38.4  ok                takes/glass.wav hit 2 at 0.536s
+  1 ok, 0 too noisy, 1 short of bytes, 0 failed
+
+  """
+
+test "--split saves a sound for each hit, as --floor and --gap say" with scenarios {
   shown = """
     500 samples at 2048 Hz, in 52 bytes: 0.5 ms of silence, 4.9 ms of attack and 2 tones
     pitch Hz  level dB  phase deg  half-life ms
@@ -295,23 +305,16 @@ test "--split saves a sound for each hit, as --floor and --gap say" with scenari
       297.21     -71.8         36          34.4
 
     """
-  two = """
-    bytes  tones  match dB  verdict           recording
-       52      2      12.9  NEEDS MORE BYTES  takes/glass.wav hit 1 at 0.096s
-       52      2      38.4  ok                takes/glass.wav hit 2 at 0.536s
-    1 ok, 0 too noisy, 1 short of bytes, 0 failed
-
-    """
   with_split_takes(() => {
     write_file("takes/glass.wav", saved("glass.wav"))
     expect run_command("pack takes/glass.wav --out bank --split --budget 52")
-      == CommandResult { stdout: three }
+      == CommandResult { stdout: glass_in_three }
     expect run_command("show bank/glass-002.clink") == CommandResult { stdout: shown }
     third = saved("bank/glass-003.clink")
     expect run_command("pack takes/glass.wav --out bank --split --budget 52 --floor 30")
-      == CommandResult { stdout: two }
+      == CommandResult { stdout: glass_in_two }
     expect run_command("pack takes/glass.wav --out wide --split --budget 52 --gap 200ms")
-      == CommandResult { stdout: two }
+      == CommandResult { stdout: glass_in_two }
 
     // The earlier run's second sound is replaced, and its third stays.
     expect saved("bank/glass-002.clink") == third and saved("bank/glass-003.clink") == third
@@ -403,5 +406,133 @@ test "takes that are split clash only if their pieces would, even if one is refu
       "pack one.wav one-001.wav -o bank -b 52 --split --floor 100 --gap 10ms"
     ).exit_code == 0
     expect saved("bank/one-001.clink").size == 52 and saved("bank/one-001-001.clink").size == 26
+  })
+}
+
+test "--prune removes the third sound once a take gives only two" with scenarios {
+  command = "pack takes/glass.wav --out bank --split --budget 52"
+  with_split_takes(() => {
+    write_file("takes/glass.wav", saved("glass.wav"))
+    expect run_command("{command} --prune") == CommandResult { stdout: glass_in_three }
+    expect run_command("{command} --floor 30") == CommandResult { stdout: glass_in_two }
+    unpruned = (saved("bank/glass-001.clink"), saved("bank/glass-002.clink"))
+    expect run_command("{command} --floor 30 --prune")
+      == CommandResult { stdout: "{glass_in_two}removed glass-003.clink\n" }
+    expect (saved("bank/glass-001.clink"), saved("bank/glass-002.clink")) == unpruned
+    expect run_command("show bank/glass-003.clink")
+      == refused("bank/glass-003.clink: no such file or folder")
+  })
+}
+
+fn write_sounds(names: [Str]) {
+  for name in names { write_file("bank/{name}.clink", sound.encode(bell())) }
+}
+
+test "--prune goes by take and then by number, and leaves every other spelling" with scenarios {
+  rows = """
+    bytes  tones  match dB  verdict  recording
+       52      2      39.1  ok       one.wav hit 1 at 0.018s
+       52      2      39.3  ok       glass.wav hit 1 at 0.096s
+       52      2      30.1  ok       glass.wav hit 2 at 0.291s
+       52      2      38.4  ok       glass.wav hit 3 at 0.536s
+    4 ok, 0 too noisy, 0 short of bytes, 0 failed
+
+    """
+  gone = ["one-002", "glass-005", "glass-999", "glass-1000"]
+  kept = [
+    "glass", "glass-000", "glass-04", "glass-0004", "Glass-006", "glass-big-004", "pan-004",
+    "old/glass-004",
+  ]
+  command = "pack one.wav glass.wav --out bank --split --budget 52 --prune"
+  with_split_takes(() => {
+    write_sounds(["one-001"])
+    write_sounds(gone)
+    write_sounds(kept)
+    expect run_command(command)
+      == CommandResult { stdout: rows + gone.map(name => "removed {name}.clink\n").join("") }
+    for name in gone { expect read_file_bytes("bank/{name}.clink") is none }
+    expect run_command(command) == CommandResult { stdout: rows }
+    for name in kept { expect saved("bank/{name}.clink") == sound.encode(bell()) }
+  })
+}
+
+test "--prune needs --split, and nothing is written or removed without it" with scenarios {
+  with_split_takes(() => {
+    write_sounds(["one-002"])
+    result = run_command("pack one.wav --out bank --prune")
+    expect result.exit_code == 2 and result.stdout == "" and result.stderr.contains("--prune")
+    expect read_file_bytes("bank/one.clink") is none
+    expect saved("bank/one-002.clink") == sound.encode(bell())
+    expect run_command("pack --help").stdout.contains("--prune")
+  })
+}
+
+test "--prune leaves the sounds of a take that's refused" with scenarios {
+  kept = ["gone-001", "gone-002", "cancelled-001", "cancelled-002"]
+  with_split_takes(() => {
+    write_sounds(kept)
+    write_sounds(["one-002"])
+    result = run_command("pack gone.wav cancelled.wav one.wav -o bank -b 52 --split --prune")
+    expect result.exit_code == 1 and result.stdout.ends_with("2 failed\nremoved one-002.clink\n")
+    for name in kept { expect saved("bank/{name}.clink") == sound.encode(bell()) }
+  })
+}
+
+test "--prune counts a piece that couldn't be saved" with scenarios {
+  with_split_takes(() => {
+    write_file("bank/glass-002.clink", "my notes\n")
+    write_sounds(["glass-004"])
+    result = run_command("pack glass.wav -o bank -b 52 --split --prune")
+    expect result.exit_code == 1 and result.stdout.ends_with("1 failed\nremoved glass-004.clink\n")
+    expect saved("bank/glass-003.clink").size == 52
+  })
+}
+
+test "--prune leaves a recording that has a leftover's name" with scenarios {
+  with_split_takes(() => {
+    write_file("bank/one-002.clink", saved("one.wav"))
+    write_sounds(["one-003"])
+    result = run_command("pack one.wav bank/one-002.clink -o bank -b 52 --split --prune")
+    expect result.exit_code == 1 and result.stdout.ends_with("0 failed\nremoved one-003.clink\n")
+    expect result.stderr
+      == "clink: bank/one-002.clink: it isn't a packed sound, so it wasn't removed\n"
+    expect saved("bank/one-002.clink") == saved("one.wav")
+  })
+}
+
+test "--prune reports a file that it's denied, and removes the others" with scenarios {
+  with_split_takes(() => {
+    write_sounds(["one-002", "one-003"])
+    main_host().edit_disk(disk => disk.denied.push("bank/one-002.clink"))
+    result = run_command("pack one.wav -o bank -b 52 --split --prune")
+    expect result.exit_code == 1 and result.stdout.ends_with("0 failed\nremoved one-003.clink\n")
+    expect result.stderr == "clink: bank/one-002.clink: access is denied\n"
+  })
+}
+
+test "two takes that are pruned in one folder act as if one ran after the other" with scenarios {
+  with_split_takes(() => {
+    write_sounds(["one-002", "silent-002"])
+    check_concurrent(
+      "pack silent.wav -o bank --split --prune",
+      "pack one.wav -o bank -b 52 --split --prune",
+    )
+  })
+}
+
+test "two runs that prune one take list every leftover between them" with scenarios {
+  gone = ["silent-002", "silent-003"]
+  with_split_takes(() => {
+    write_sounds(gone)
+    results = simulate(only: [:slow], () => {
+      tasks.map([1, 2], 2, _ => run_command("pack silent.wav -o bank --split --prune"))
+    })
+
+    expect results.all(result => result.exit_code == 0)
+      and saved("bank/silent-001.clink").size == 26
+    for name in gone {
+      expect read_file_bytes("bank/{name}.clink") is none
+      expect results.any(result => result.stdout.contains("removed {name}.clink\n"))
+    }
   })
 }

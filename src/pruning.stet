@@ -16,6 +16,7 @@ pub fn prune(folder: Path, entries: [Entry]) -> List<Text> {
     is_removed = remove(folder, name) catch failure {
       problems.push(match failure {
         NotASound(file) => "{file.path}: it isn't a packed sound, so it wasn't removed"
+        io.Error(e) if e.reason is :missing => continue  // Another run has just removed it.
         io.Error(e) => "{e.unquoted()}"
       })
 
