@@ -6,7 +6,11 @@ pub data Numbered { stem: Text, digits: Text }
 
 pub fn Numbered.name(self) -> Text { "{@stem}-{@digits}.clink" }
 
+spec fn Numbered.number(self) -> Int { value_of_digits(@digits.bytes, 10) }
+
 fn parse(name: Str) -> Numbered? {
+  claim if result is some(file) { file.name() == name }
+
   (stem, some(digits)) = (try name.strip_suffix(".clink")).cut_last('-') else return none
   is_padded_right = digits.size == 3 or (digits.size > 3 and digits[0] != '0')
   if not is_padded_right or not digits.bytes.all(byte => byte.is_digit()) { return none }
@@ -23,6 +27,16 @@ type Take { row: Size, pieces: Int }
 
 // A take that was refused isn't among these, so it costs none of its earlier sounds.
 fn takes_by_stem(entries: [Entry]) -> Map<Text, Take> {
+  claim every stem, _ in result {
+    any entry in entries { entry.hit is not none and stem_of(entry.name) == stem }
+  }
+
+  claim every entry in entries {
+    if entry.hit is some(hit) {
+      result.get(stem_of(entry.name)) is some(owner) and hit.number <= owner.pieces
+    }
+  }
+
   var takes = Map<Text, Take>()
   for row, entry in entries {
     hit = entry.hit else continue
@@ -35,6 +49,19 @@ fn takes_by_stem(entries: [Entry]) -> Map<Text, Take> {
 
 // Returns the leftovers among `names`, by take in the report's order and then by number.
 pub fn find(names: [Text], entries: [Entry]) -> List<Numbered> {
+  claim every file in result { names.has(file.name()) }
+
+  // Each belongs to a take that gave pieces, and is numbered above all of them.
+  claim every file in result {
+    any entry in entries { entry.hit is not none and stem_of(entry.name) == file.stem }
+  }
+
+  claim every file in result {
+    every entry in entries {
+      if entry.hit is some(hit) and stem_of(entry.name) == file.stem { hit.number < file.number() }
+    }
+  }
+
   takes = takes_by_stem(entries)
   names
     .filter_map(name => parse(name))

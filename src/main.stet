@@ -67,6 +67,12 @@ type Refusal { message: Text }
 
 fn pack(files: [cli.File], options: Pack) -> u8 {
   claim before io.save(_, contents) { contents.size <= options.budget }
+  claim before io.remove(_, _) { options.prune and options.split }
+  claim never uses files except [files.read, io.make_folders, io.save, io.remove, io.sync]
+
+  // Pruning goes by the rows that were reported, and only starts once every sound has been saved.
+  claim before io.save(_, _) { io.remove never called }
+  claim before pruning.prune(_, rows) { report.summary(rows) returned _ }
 
   rule = options.rule() catch e { return cli.report(e) }
   entries = batch.pack_all(files, options.out.path(), options.budget, options.attack, rule)

@@ -10,6 +10,17 @@ type NotASound { path: Text }
 // Returns a message for each thing that went wrong. Each file is listed as soon as it's gone, so
 // that a run that's stopped has listed all but the last.
 pub fn prune(folder: Path, entries: [Entry]) -> List<Text> {
+  claim before remove(_, name) {
+    last leftovers.find(_, rows) returned found
+      and identical(rows, entries)
+      and any file in found { file.name() == name }
+  }
+
+  // A file is listed exactly when it has been removed.
+  claim before list(name) { remove(_, name) returned true }
+  claim after remove(_, name) returned true { list(name) called }
+  claim never uses files except [files.read, remove, io.sync]
+
   var problems = List<Text>(), has_removed = false
   for leftover in leftovers.find(io.list_names(folder), entries) {
     name = leftover.name()
@@ -40,12 +51,18 @@ pub fn prune(folder: Path, entries: [Entry]) -> List<Text> {
 
 // Returns false if no file has that name.
 fn remove(folder: Path, name: Str) -> Bool {
+  claim (succeeds and result) == io.remove returned _
+  claim before io.remove(target, _) {
+    bank.is_other_format(target) returned false
+      or (last io.stat_no_follow(target) returned some(found) and found.kind == :link)
+  }
+
   path: Path = "{folder}/{name}"
   stat = io.stat_no_follow(path) else return false
   match stat.kind {
     // Anything but an earlier sound could be a recording.
     :file => if bank.is_other_format(path) { fail NotASound { path: "{path}" } }
-    :link => {}
+    :link => {}  // What it leads to isn't touched.
     else => return false
   }
 
