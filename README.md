@@ -33,7 +33,7 @@ A take may have up to 30,000,000 samples in each channel, which is 10 minutes 25
 
 **`play`** writes a 24-bit mono WAV file, to `--out` or to a pipe. Retuning acts like tape, so a lower sound is also longer. **`show`** lists a sound's tones.
 
-The exit code is 1 if a file couldn't be read or written, and 2 for a wrong option.
+The exit code is 1 if a file couldn't be read, written or removed, and 2 for a wrong option.
 
 ## Splitting a take
 `pack --split` saves a sound for each hit in a take. Each piece is packed as a recording of its own, with the whole budget and its own attack and verdict.
@@ -46,7 +46,7 @@ The exit code is 1 if a file couldn't be read or written, and 2 for a wrong opti
        52      2      38.4  ok       takes/glass.wav hit 3 at 0.536s
     3 ok, 0 too noisy, 0 short of bytes, 0 failed
 
-Those are saved as glass-001.clink, glass-002.clink and glass-003.clink, and each time is that of the cut. **Nothing is removed, so an earlier run's higher numbers stay.** If a later run finds only two hits, glass-003.clink is still the old one.
+Those are saved as glass-001.clink, glass-002.clink and glass-003.clink, and each time is that of the cut. **An earlier run's higher numbers stay, unless you add `--prune`.** If a later run finds only two hits, glass-003.clink is still the old one.
 
 - A sample is *loud* if it isn't zero and is at least `--floor` percent of the take's peak. That's a whole number from 1 to 100, and 5 by default.
 - The first loud sample is a *jump*. So is any loud sample that's more than twice the size of every sample from 55 ms to 5 ms before it.
@@ -59,6 +59,19 @@ The rule has limits:
 - Like any recording, a piece plays as silence until just before it reaches a tenth of its own peak. So a faint touch within the gap before a hard tap starts the piece, but isn't heard.
 
 A piece that can't be saved has a FAILED row, and the others keep their numbers. A take that's refused has one FAILED row, and saves nothing. The limit on length and the check for silence apply to the whole take.
+
+## Clearing away leftover numbers
+`pack --split --prune` also removes each take's sounds whose numbers are above the count of pieces that it gave this time. They're listed after the report, by take and then by number.
+
+    2 ok, 0 too noisy, 0 short of bytes, 0 failed
+    removed glass-003.clink
+    removed glass-1000.clink
+
+A name has to be spelled exactly as `--split` would spell it, so glass.clink, glass-04.clink, glass-0004.clink, Glass-006.clink and glass-big-004.clink stay. Subfolders aren't searched. A sound that you once packed from a hand-cut glass-007.wav has such a name, and does go.
+
+- A take that's refused keeps all its earlier sounds. A piece that couldn't be saved still counts as a piece.
+- A file that holds something other than a packed sound could be a recording, so it stays. So does one that the system won't read or remove. For either, the reason is on standard error, the others still go, and the exit code is 1.
+- `--prune` without `--split` is a wrong option.
 
 ## Speed
 On four cores, a library of 1,000 takes of 0.4 to 3 seconds packs in about 2.2 seconds and 45 MB. A flagged sound also takes the time of its trial, so at a budget of 512, where 373 are flagged, the library takes 4.3 seconds. Playing one takes about 2.4 ms and 3.4 MB, most of it to start the program and sync the file.
@@ -98,6 +111,12 @@ Packing and playback are both proved against one description of a sound's sample
 - Each piece gets one sound, in order, with its number and the time of its cut. That sound has the piece's length and rate, fits the budget, and has only tones that help on the piece's own samples. It's made by the same code as a whole take's, so the claims on packing cover it.
 - That it's byte for byte the sound of those samples in a file of their own is only tested. So are reading `--floor` and `--gap`, the files' names and the report's rows.
 
+**Pruning**
+- `pack` removes nothing unless it has both `--split` and `--prune`, and saves nothing once it has begun to remove. That the sounds and rows are the same as without `--prune` is only tested.
+- A name is only picked for removal if it belongs to a take that gave pieces in this run, and its number is above all of theirs. That every such name is picked, their order, the rule on leading zeros and getting a take's name from its path are only tested.
+- `pack` tries to print a line for a name exactly when the system has said that its removal succeeded. The line's text, and the path that's made from the name, are only tested.
+- It only removes a link, or what has passed the same check for another format as before a save. A file that's put there between the check and the removal still goes.
+
 **Playback**
 - Unless it's retuned, `play` writes exactly as many samples as the sound has. At any tuning, the WAV header gives the rate and the number of samples that follow it.
 - Unless it's retuned, every sample that it writes is the one that packing judged, in the same place, given the laws of floats below.
@@ -118,4 +137,4 @@ Packing and playback are both proved against one description of a sound's sample
 - **Indexes and sums** in the search, the residual and playback are checked at run time where they aren't proved. A failure there would end the whole batch, and only tests say that no recording causes one. Running out of memory would end it too.
 
 ## What's only tested
-The search, the FFT and the retuned attack are in floating point. They're compared bit for bit with plain versions (src/plain_*.tests), and with made-up hits whose tones are known. The other values that the WAV reader gives, refusing a take that reads as silence, reading a file in pieces, sharing a batch among the cores and trying again after running short of open files are only tested too. test/open_files.py does that last under a real limit. test/answers.py checks that unusual recordings give the same sounds as before the program was tuned. test/long_takes.py tries the limit of length from both sides. test/split.py splits ten minutes with 400 taps, and compares each sound with that of its piece packed alone. test/studio.py runs the built program on 2,000 taps, and checks a few files against a separate decoder. No real recordings have been tried.
+The search, the FFT and the retuned attack are in floating point. They're compared bit for bit with plain versions (src/plain_*.tests), and with made-up hits whose tones are known. The other values that the WAV reader gives, refusing a take that reads as silence, reading a file in pieces, sharing a batch among the cores and trying again after running short of open files are only tested too. test/open_files.py does that last under a real limit. test/answers.py checks that unusual recordings give the same sounds as before the program was tuned. test/long_takes.py tries the limit of length from both sides. test/split.py splits ten minutes with 400 taps, and compares each sound with that of its piece packed alone. test/prune.py prunes a bank of 20,000 sounds. test/studio.py runs the built program on 2,000 taps, and checks a few files against a separate decoder. No real recordings have been tried.
