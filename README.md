@@ -95,13 +95,13 @@ Packing and playback are both proved against one description of a sound's sample
 
 **Packing**
 
-"The recording" here is what the reader gives, which is one channel of 24-bit samples.
+"The recording" here is what the reader gives, which is one channel of 24-bit samples. That it has all of your file's samples, at the right levels, is only tested, apart from what's under Reading below.
 - A tone that's offered is kept exactly when its rounded form reduces the sum of the squared errors after the attack, before clipping. So each tone in a packed file helps, and even clipped they're together closer to the recording than silence is. That the search finds good tones, or any, is only tested.
 - No file that `pack` saves is larger than the budget, and it has no other way to write one.
 - `pack` looks at what has a sound's name before each save, and only saves if that check finds no file of another format. That the check tells a packed sound from other files is only tested, and a file that's put there between the two is still replaced.
 - A packed file reads back as the sound that was packed, with the recording's length and rate.
 - The attack is a stretch of the recording, and each of its samples is stored to within a 32nd of its own size, plus about a 4,000th of the loudest one and one 24-bit step.
-- The attack starts an eighth of its full length before the first sample that reaches a tenth of the peak, or else at the recording's start, and all before it is quieter than that. Turning `--attack` into a number of samples is only tested.
+- The attack's full length is `--attack`, or less if that would take over half of the budget after the file's fixed 26 bytes. It starts an eighth of that length before the first sample that reaches a tenth of the peak, or else at the recording's start. All before it is under a tenth of the peak. Turning `--attack` into a number of samples is only tested.
 - A sound is flagged exactly when what its file plays misses more than 5% of the recording's energy, added up in whole numbers. The decibels and the printed report are only tested.
 - A flagged sound NEEDS MORE BYTES exactly when its trial, with the same recording and attack at the trial budget, misses no more than 5%. No other sound gets a trial. That a later run at that budget finds the same tones as the trial did is only tested.
 
@@ -113,22 +113,24 @@ Packing and playback are both proved against one description of a sound's sample
 
 **Pruning**
 - `pack` removes nothing unless it has both `--split` and `--prune`, and saves nothing once it has begun to remove. That the sounds and rows are the same as without `--prune` is only tested.
-- A name is only picked for removal if it belongs to a take that gave pieces in this run, and its number is above all of theirs. That every such name is picked, their order, the rule on leading zeros and getting a take's name from its path are only tested.
+- A name is only picked for removal if the report has rows for that take's pieces, and its number is above all of theirs. That every piece has a row, and that a refused take has no row for a piece, are only tested. So it's only tested that pruning spares the sounds that were just saved, and those of a refused take.
+- That every leftover is picked, their order, the rule on leading zeros and getting a take's name from its path are only tested.
 - `pack` tries to print a line for a name exactly when the system has said that its removal succeeded. The line's text, and the path that's made from the name, are only tested.
-- It only removes a link, or what has passed the same check for another format as before a save. A file that's put there between the check and the removal still goes.
+- Before it removes anything but a link, it makes the same check for a file of another format as before a save. A file that's put there between the check and the removal still goes. That folders and pipes stay is only tested.
 
 **Playback**
 - Unless it's retuned, `play` writes exactly as many samples as the sound has. At any tuning, the WAV header gives the rate and the number of samples that follow it.
 - Unless it's retuned, every sample that it writes is the one that packing judged, in the same place, given the laws of floats below.
-- Every tone that a file can hold has an envelope that falls at each sample, and it's silent for good once that has run out. A retuned tone has stopped by the time that the tape passes that point, given a speed within ten octaves and a start within 1,100 samples of the attack's end. That it doesn't stop sooner, and that each tone is given the right speed and start, are only tested.
-- At any tuning, rounding can't make an oscillator grow: no later sample is above the amplitude that it has now, by more than 0.1% and two 24-bit steps. That a tone's turn shrinks it, and that it starts within range, are checked as it begins to play.
+- Every tone that a file can hold has a level that falls at each sample, and it's silent for good once that has run out. That the played samples follow that level is only tested.
+- A retuned tone stops no later than that point would come on a faster or slower tape. That it doesn't stop sooner, and that each tone is given the right speed and start for the tuning, are only tested.
+- At any tuning, rounding can't make a tone grow louder: no sample is above an earlier level of that tone by more than 0.1% and two 24-bit steps. This rests on a check that's made as each tone begins to play, that it fades and starts within range.
 
 **Reading**
 - No input can make the WAV reader or the .clink reader panic.
 - A file that's read whole is read no further than 4 GiB and 8 bytes, which is the most that a WAV file can hold. That a file of the wrong format is refused from its first bytes is only tested.
-- A header is never accepted if it counts more than 30,000,000 samples in each channel, and a whole 24-bit mono file of up to that many, as `play` writes one, passes that check. That a plain file is refused before its samples are read is only tested.
-- A recording is only read as empty if its file ends where the samples would begin.
-- The vector code for 24-bit frames gives each mono sample exactly, and each stereo pair's mean to the nearest step.
+- The length that's accepted from a header is never more than 30,000,000 samples in each channel. A whole 24-bit mono file, as `play` writes one, is refused if it's longer, and otherwise its header is read with the right length and rate. For other WAV files that's only tested, as is refusing a plain file before its samples are read.
+- A header that counts no samples is only accepted if the file ends where they would begin.
+- The fast reader for 24-bit files gives each mono sample that it reads exactly, and each stereo pair's mean to the nearest step. It leaves a few samples to the general reader, which is only tested.
 
 ## Where the proofs stop
 - **Three laws of IEEE floats are assumed** by the claims about the samples that `play` writes. They say when rounding, adding and converting whole numbers is exact (src/whole.stet), which the prover can't see. The tests try them at their limits, and slow/float_laws.stet, which is run by hand, tries the first on every 32-bit float and the others on over a hundred million numbers.
