@@ -84,6 +84,15 @@ test "play refuses a bad input, and won't write over its input" with scenarios {
   })
 }
 
+test "play won't write over a recording" with scenarios {
+  with_tool(() => {
+    recording = saved("glass.wav")
+    expect run_command("play bell.clink --out glass.wav")
+      == refused("glass.wav: it isn't empty, so add --replace to write over it")
+    expect saved("glass.wav") == recording
+  })
+}
+
 test "play won't print a WAV file to a terminal" with scenarios {
   with_tool(() => {
     result = run_command("play bell.clink", has_terminal: true)
