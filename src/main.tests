@@ -1,4 +1,5 @@
 // These tests run the real main on a simulated machine.
+import file_details
 import server/scenarios {
   CommandResult, check_all_or_nothing, check_concurrent, main_host, read_file_bytes, run_command,
   write_file,
@@ -90,6 +91,30 @@ test "play won't write over a recording" with scenarios {
     expect run_command("play bell.clink --out glass.wav")
       == refused("glass.wav: it isn't empty, so add --replace to write over it")
     expect saved("glass.wav") == recording
+  })
+}
+
+fn write_link(name: Path, target: Path) {
+  main_host().edit_disk(disk => {
+    with Fs, Disk, FileInfo, FileControl = edit disk { file_details.make_symlink(target, name) }
+  })
+}
+
+test "unasked, play changes no file that had anything in it, by any name" (rest: List<u8>)
+    with scenarios {
+  had = concat([each("", "RIFF", "CLK1"), rest])
+  out = each("more/had", "near", "far")
+  with_tool(() => {
+    write_file("more/had", had)
+    write_link("near", "more/had")
+    write_link("far", "near")
+    result = run_command("play bell.clink --out {out}")
+    if had.is_empty() {
+      expect result == CommandResult {} and wav.decode(saved("more/had")).samples.size == 400
+    } else {
+      expect saved("more/had") == had
+      expect result == refused("{out}: it isn't empty, so add --replace to write over it")
+    }
   })
 }
 
