@@ -22,6 +22,7 @@
 15. Every file that `--prune` removes is listed, and every file that's listed is gone.
 16. The sounds that a run saves, and their rows, are the same with `--prune` as without it.
 17. Without `--prune`, nothing is removed.
+18. Without `--replace`, `play` never changes a file that had anything in it.
 
 ## Other rules
 - Without `--split`, a recording is packed as one hit, however many taps it has.
@@ -47,4 +48,5 @@
 - Retuning acts like tape: an octave up is half as long.
 - Tuning is rounded to a hundredth of a semitone, and goes up to 120 semitones either way. What it pushes past half the sample rate is left out.
 - Playback clips at full scale. Whether a tone is kept is judged before clipping, so on an overloaded take a few kept tones may not improve what's played.
-- `play` won't write over its own input, or print a WAV file to a terminal that `--out` doesn't name.
+- `play` won't print a WAV file to a terminal that `--out` doesn't name.
+- `--out` is standard output if it's /dev/stdout, /dev/fd/1 or /proc/self/fd/1, and then `play` writes wherever the shell has sent that. By any other name, a file that isn't empty needs `--replace`.

@@ -33,6 +33,8 @@ A take may have up to 30,000,000 samples in each channel, which is 10 minutes 25
 
 **`play`** writes a 24-bit mono WAV file, to `--out` or to a pipe. Retuning acts like tape, so a lower sound is also longer. **`show`** lists a sound's tones.
 
+If `--out` names a file that isn't empty, or a link to one, `play` refuses and leaves it alone. Add `--replace` to write over it, though never over the sound that's being played. Pipes, devices and standard output need no `--replace`, and without `--out` it's a wrong option.
+
 The exit code is 1 if a file couldn't be read, written or removed, and 2 for a wrong option.
 
 ## Splitting a take
@@ -119,6 +121,7 @@ Packing and playback are both proved against one description of a sound's sample
 - Before it removes anything but a link, it makes the same check for a file of another format as before a save. A file that's put there between the check and the removal still goes. That folders and pipes stay is only tested.
 
 **Playback**
+- Without `--replace`, `play` looks at what `--out` names before it writes, and only writes if that check finds nothing there. That the check knows a file that isn't empty, and a link to one, is only tested. So is a second check once the sound is written, which isn't made if `--out` is a link. A file that's put there after the last check is still replaced.
 - Unless it's retuned, `play` writes exactly as many samples as the sound has. At any tuning, the WAV header gives the rate and the number of samples that follow it.
 - Unless it's retuned, every sample that it writes is the one that packing judged, in the same place, given the laws of floats below.
 - Every tone that a file can hold has a level that falls at each sample, and it's silent for good once that has run out. That the played samples follow that level is only tested.

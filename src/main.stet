@@ -1,5 +1,5 @@
 import cli
-import file_changes
+import file_changes { Writer }
 import io
 import system
 import ./bank
@@ -46,6 +46,7 @@ type AttackTime = Duration where it >= 0s, "can't be negative"
 data Play {
   out: cli.File?,              // the WAV file to write, in place of standard output
   semitones: Semitones = 0.0,  // how far to retune it, up or down
+  replace: Bool,               // with --out, write over a file that isn't empty
 }
 
 type Semitones = F64 where -120.0 <= it <= 120.0, "has to be from -120 to 120"
@@ -104,6 +105,25 @@ fn play(file: cli.File, options: Play) {
       and if options.semitones == 0.0 { cents == 0 }
   }
 
+  // Without --replace, it only writes to a name that it has found to hold nothing.
+  claim never uses files except [
+    files.read,
+    io.save_or_print,
+    file_changes.save_by_writer,
+    Writer.add,
+    Writer.flush,
+  ]
+
+  claim before file_changes.save_by_writer(target, _, _) {
+    options.replace or last holds_anything(target) returned false
+  }
+
+  claim before io.save_or_print(out, _) {
+    if out is some(target) {
+      options.replace or last holds_anything(target) returned false
+    }
+  }
+
   if options.out is some(out) {
     if io.is_same_file(file.path(), out.path()) {
       fail Refusal { message: "{out.text()}: it's the file that's being played" }
@@ -116,15 +136,35 @@ fn play(file: cli.File, options: Play) {
     else panic("Semitones has the same range as Cents")
   stored = load(file)
   player = Player(stored, cents)
+  options.spare_old_file()
   if options.out is some(out) and is_plain_file_or_free(out.path()) {
-    // Each piece is written as it comes, since filling a fresh buffer takes longer than the writes.
-    file_changes.save_by_writer(out.path(), writer => player.write(piece => {
-      writer.add(piece)
-      writer.flush()
-    }))
+    file_changes.save_by_writer(out.path(), writer => {
+      // Each piece is written as it comes, since filling a fresh buffer takes longer than the
+      // writes.
+      player.write(piece => {
+        writer.add(piece)
+        writer.flush()
+      })
+
+      // A long sound takes a while, and another program may have used the name since.
+      options.spare_old_file()
+    })
   } else {
     io.save_or_print(options.out?.path(), add => player.write(add))
   }
+}
+
+fn Play.spare_old_file(self) {
+  if @out is some(out) and not @replace and holds_anything(out.path()) {
+    fail Refusal { message: "{out.text()}: it isn't empty, so add --replace to write over it" }
+  }
+}
+
+// Whether it's a plain file that isn't empty, or a link to one. Standard output isn't, wherever the
+// shell has sent it.
+fn holds_anything(path: Path) -> Bool {
+  if "{path}" is "/dev/stdout" | "/dev/fd/1" | "/proc/self/fd/1" { return false }
+  io.stat(path) is some(stat) and stat.kind == :file and stat.size > 0
 }
 
 fn is_plain_file_or_free(path: Path) -> Bool {
@@ -135,6 +175,8 @@ fn is_plain_file_or_free(path: Path) -> Bool {
 fn run(command: Command) -> u8 {
   match command {
     :pack(files, options) => return pack(files, options)
+    :play(_, Play { out: none, replace: true, .. }) =>
+      return cli.report(cli.invalid("clink", "--replace needs --out"))
     :play(file, options) => play(file, options)
     :show(file) => io.with_stdout(add => add(report.contents(load(file))))
   }

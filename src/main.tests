@@ -66,8 +66,8 @@ test "play writes a WAV file of the original length" with scenarios {
 test "play retunes by semitones" with scenarios {
   with_tool(() => {
     for (semitones, length) in [("12", 200), ("-12", 800), ("0.5", 389), ("-0", 400)] {
-      expect run_command("play bell.clink -s {semitones} -o bell.wav") == CommandResult {}
-      expect wav.decode(saved("bell.wav")).samples.size == length
+      expect run_command("play bell.clink -s {semitones} -o {length}.wav") == CommandResult {}
+      expect wav.decode(saved("{length}.wav")).samples.size == length
     }
 
     expect run_command("play bell.clink -s 121").exit_code == 2
@@ -79,7 +79,7 @@ test "play refuses a bad input, and won't write over its input" with scenarios {
     expect run_command("play notes.txt -o a.wav") == refused("notes.txt: it isn't a .clink file")
     expect run_command("play gone -o a.wav") == refused("gone: no such file or folder")
     expect read_file_bytes("a.wav") is none
-    expect run_command("play bell.clink -o ./bell.clink")
+    expect run_command("play bell.clink -o ./bell.clink {each("", "--replace")}")
       == refused("./bell.clink: it's the file that's being played")
     expect saved("bell.clink") == sound.encode(bell())
   })
@@ -118,6 +118,23 @@ test "unasked, play changes no file that had anything in it, by any name" (rest:
   })
 }
 
+test "--replace writes over a file, or what a link leads to" with scenarios {
+  with_tool(() => {
+    write_link("near", "glass.wav")
+    expect run_command("play bell.clink -o {each("glass.wav", "near")} --replace")
+      == CommandResult {}
+    expect wav.decode(saved("glass.wav")).samples.size == 400
+  })
+}
+
+test "--replace needs --out" with scenarios {
+  with_tool(() => {
+    result = run_command("play bell.clink --replace")
+    expect result.exit_code == 2 and result.stdout == "" and result.stderr.contains("--replace")
+    expect run_command("play --help").stdout.contains("--replace")
+  })
+}
+
 test "play won't print a WAV file to a terminal" with scenarios {
   with_tool(() => {
     result = run_command("play bell.clink", has_terminal: true)
@@ -126,7 +143,9 @@ test "play won't print a WAV file to a terminal" with scenarios {
 }
 
 test "whatever fails, play saves the whole file or none of it" with scenarios {
-  with_tool(() => check_all_or_nothing("play bell.clink -o bell.wav"))
+  with_tool(
+    () => check_all_or_nothing("play bell.clink -o {each("bell.wav", "glass.wav --replace")}")
+  )
 }
 
 test "pack saves each sound, and flags the noisy one" with scenarios {

@@ -95,7 +95,7 @@ def digest_of(case):
             digest.update(file.read() + clink("show", name))
         for semitones in ("0", "-0.01", "7.02", "-30", "120"):
             digest.update(clink("play", name, "--semitones", semitones))
-        digest.update(clink("play", name, "--semitones", "-1", "--out", "played.wav"))
+        digest.update(clink("play", name, "--semitones", "-1", "--out", "played.wav", "--replace"))
         with open("played.wav", "rb") as file:
             digest.update(file.read())
     return digest.hexdigest()[:16]

@@ -83,7 +83,7 @@ def test_a_few_props():
 
     for name, samples in props.items():
         assert 1024 - 8 < os.path.getsize(f"bank/{name}.clink") <= 1024
-        clink("play", f"bank/{name}.clink", "--out", "played.wav")
+        clink("play", f"bank/{name}.clink", "--out", "played.wav", "--replace")
         played = load("played.wav")
         assert len(played) == len(samples)
 
