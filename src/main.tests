@@ -531,13 +531,37 @@ test "--prune leaves the sounds of a take that's refused" with scenarios {
   })
 }
 
-test "--prune counts a piece that couldn't be saved" with scenarios {
+test "--prune spares a take with a piece that couldn't be saved, and prunes the others"
+    with scenarios {
+  expected = """
+    bytes  tones  match dB  verdict  recording
+       52      2      39.3  ok       glass.wav hit 1 at 0.096s
+        -      -         -  FAILED   glass.wav hit 2 at 0.291s
+       52      2      38.4  ok       glass.wav hit 3 at 0.536s
+       52      2      39.1  ok       one.wav hit 1 at 0.018s
+    3 ok, 0 too noisy, 0 short of bytes, 1 failed
+    removed one-002.clink
+
+    """
+  reason = "bank/glass-002.clink: a file that isn't a packed sound has that name"
   with_split_takes(() => {
     write_file("bank/glass-002.clink", "my notes\n")
-    write_sounds(["glass-004"])
-    result = run_command("pack glass.wav -o bank -b 52 --split --prune")
-    expect result.exit_code == 1 and result.stdout.ends_with("1 failed\nremoved glass-004.clink\n")
+    write_sounds(["glass-004", "one-002"])
+    expect run_command("pack glass.wav one.wav -o bank -b 52 --split --prune")
+      == CommandResult { ..refused(reason), stdout: expected }
     expect saved("bank/glass-003.clink").size == 52
+    expect saved("bank/glass-004.clink") == sound.encode(bell())
+  })
+}
+
+test "--prune removes nothing when there's no room to save" with scenarios {
+  earlier = ["glass-001", "glass-002", "glass-003", "glass-004", "glass-005"]
+  with_split_takes(() => {
+    write_sounds(earlier)
+    main_host().edit_disk(disk => { disk.free_bytes = 0 })
+    result = run_command("pack glass.wav -o bank -b 52 --split --prune")
+    expect result.exit_code == 1 and result.stdout.ends_with("3 failed\n")
+    for name in earlier { expect saved("bank/{name}.clink") == sound.encode(bell()) }
   })
 }
 
