@@ -62,6 +62,13 @@ pub fn find(names: [Text], entries: [Entry]) -> List<Numbered> {
     }
   }
 
+  // No sound goes unless all that stand in for it were saved.
+  claim every file in result {
+    every entry in entries {
+      if stem_of(entry.name) == file.stem { entry.outcome is :packed(_) }
+    }
+  }
+
   takes = takes_by_stem(entries)
   names
     .filter_map(name => parse(name))

@@ -565,6 +565,24 @@ test "--prune removes nothing when there's no room to save" with scenarios {
   })
 }
 
+test "whichever change to the disk fails, a leftover only goes if every new sound is there"
+    with scenarios {
+  command = "pack glass.wav -b 52 -a 1s --split --prune -o"
+  new = ["glass-001", "glass-002", "glass-003"]
+  with_split_takes(() => {
+    expect run_command("{command} usual").exit_code == 0
+    write_sounds(["glass-001", "glass-002", "glass-003", "glass-004"])
+    passed = each(0..24)
+    main_host().edit_disk(disk => { disk.failing_changes = [passed] })
+    _ = run_command("{command} bank")
+    if read_file_bytes("bank/glass-004.clink") is none {
+      for name in new {
+        expect saved("bank/{name}.clink") == saved("usual/{name}.clink")
+      }
+    }
+  })
+}
+
 test "--prune leaves a recording that has a leftover's name" with scenarios {
   with_split_takes(() => {
     write_file("bank/one-002.clink", saved("one.wav"))
