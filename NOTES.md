@@ -1,8 +1,7 @@
 # Notes
 
 ## Open questions
-- Should `--prune` clear away the numbers of a take that's refused? It gave no pieces, so by the ticket's words they'd all go. Rule 7 forbids that, so they all stay.
-- Should `--prune` remove a file that has a leftover's name but isn't a packed sound? It could be a recording, so by rule 8 it stays, unless it's empty. The reason is on standard error, and the exit code is 1.
+None.
 
 ## Rules that must always hold
 1. A tone is kept only if, rounded as it's stored, it brings the sound closer to my recording.
@@ -23,6 +22,8 @@
 16. The sounds that a run saves, and their rows, are the same with `--prune` as without it.
 17. Without `--prune`, nothing is removed.
 18. Without `--replace`, `play` never changes a file that had anything in it.
+19. Nothing is pruned from a take unless all of its new sounds were saved. So a refused take keeps its sounds.
+20. A file that isn't a packed sound isn't pruned, unless it's empty. It gives a reason, and exit code 1.
 
 ## Other rules
 - Without `--split`, a recording is packed as one hit, however many taps it has.
@@ -38,7 +39,6 @@
 - A flag doesn't change the exit code. A sound may be said to NEED MORE BYTES while some of its budget is left over, since a larger one can also hold a longer attack.
 - glass.wav is saved as glass.clink, which replaces any from an earlier run. Any other file of that name, unless it's empty, is left alone, and the recording fails. If two files of a batch would get the same name, ignoring case, nothing is packed. Names are compared before any take is read, so a refused take's name still clashes.
 - With `--split`, those rules apply to glass-001.clink and so on, and a name that's taken fails only its own piece. glass.wav and glass-001.wav don't clash, but a piece does replace a sound that an earlier run made from glass-001.wav.
-- For `--prune`, a piece that couldn't be saved still counts, and the numbers above the take's last piece still go.
 - A leftover is known by its name, whose number may be of any length. So pruning glass.wav also removes a sound that an earlier run made from glass-007.wav.
 - A folder, a pipe or a device with a leftover's name stays, with no message. A symbolic link is removed, and not what it leads to. A file that can't be read to see what it is stays, as one that the system won't remove does.
 - Nothing is removed until the report has been printed, and each file is listed as soon as it's gone. If its line can't be printed, it's named on standard error, and no more are removed. A run that's killed may leave one file unlisted.

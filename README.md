@@ -71,7 +71,7 @@ A piece that can't be saved has a FAILED row, and the others keep their numbers.
 
 A name has to be spelled exactly as `--split` would spell it, so glass.clink, glass-04.clink, glass-0004.clink, Glass-006.clink and glass-big-004.clink stay. Subfolders aren't searched. A sound that you once packed from a hand-cut glass-007.wav has such a name, and does go.
 
-- A take that's refused keeps all its earlier sounds. A piece that couldn't be saved still counts as a piece.
+- A take with any FAILED row has nothing removed, whether it was refused or a piece couldn't be saved. The other takes are still pruned.
 - A file that holds something other than a packed sound could be a recording, so it stays. So does one that the system won't read or remove. For either, the reason is on standard error, the others still go, and the exit code is 1.
 - `--prune` without `--split` is a wrong option.
 
@@ -115,7 +115,7 @@ Packing and playback are both proved against one description of a sound's sample
 
 **Pruning**
 - `pack` removes nothing unless it has both `--split` and `--prune`, and saves nothing once it has begun to remove. That the sounds and rows are the same as without `--prune` is only tested.
-- A name is only picked for removal if the report has rows for that take's pieces, and its number is above all of theirs. That every piece has a row, and that a refused take has no row for a piece, are only tested. So it's only tested that pruning spares the sounds that were just saved, and those of a refused take.
+- A name is only picked for removal if the report has rows for that take's pieces, none of that take's rows is FAILED, and its number is above all of theirs. That every piece has a row, and that a row is FAILED unless its sound was saved, are only tested. So it's only tested that pruning spares the sounds that were just saved, and those that nothing has replaced.
 - That every leftover is picked, their order, the rule on leading zeros and getting a take's name from its path are only tested.
 - `pack` tries to print a line for a name exactly when the system has said that its removal succeeded. The line's text, and the path that's made from the name, are only tested.
 - Before it removes anything but a link, it makes the same check for a file of another format as before a save. A file that's put there between the check and the removal still goes. That folders and pipes stay is only tested.

@@ -47,6 +47,19 @@ fn takes_by_stem(entries: [Entry]) -> Map<Text, Take> {
   takes
 }
 
+fn failed_stems(entries: [Entry]) -> Set<Text> {
+  claim every entry in entries {
+    if entry.outcome is :failed(_) { result.has(stem_of(entry.name)) }
+  }
+
+  var stems = Set<Text>()
+  for entry in entries {
+    if entry.outcome is :failed(_) { stems.add(stem_of(entry.name)) }
+  }
+
+  stems
+}
+
 // Returns the leftovers among `names`, by take in the report's order and then by number.
 pub fn find(names: [Text], entries: [Entry]) -> List<Numbered> {
   claim every file in result { names.has(file.name()) }
@@ -69,9 +82,10 @@ pub fn find(names: [Text], entries: [Entry]) -> List<Numbered> {
     }
   }
 
-  takes = takes_by_stem(entries)
+  (takes, failed) = (takes_by_stem(entries), failed_stems(entries))
   names
     .filter_map(name => parse(name))
+    .filter(file => not failed.has(file.stem))
     .filter(file => takes.get(file.stem) is some(owner) and file.is_above(owner.pieces))
     .sorted_by(file => (takes[file.stem].row, file.digits.size, file.digits[..]))
 }

@@ -1,10 +1,16 @@
-import ./batch { Hit }
+import ./batch { Hit, Packed }
 
-// The rows of a take whose pieces all failed to save. If it has none, it was refused.
-fn rows(name: Str, pieces: Size) -> List<Entry> {
+// The rows of a take whose pieces were all saved, but for the one numbered `unsaved`. If it has
+// none, it was refused.
+fn rows(name: Str, pieces: Size, unsaved: Int? = none) -> List<Entry> {
   refused = Entry { name, hit: none, outcome: :failed("") }
   if pieces == 0 { return [refused] }
-  List.filled_by(pieces, i => Entry { ..refused, hit: Hit { number: i + 1, milliseconds: 0 } })
+  packed = Packed { bytes: 26, tones: 0, decibels: 0.0, verdict: :too_noisy }
+  List.filled_by(pieces, i => Entry {
+    name,
+    hit: Hit { number: i + 1, milliseconds: 0 },
+    outcome: if unsaved == i + 1 { :failed("") } else { :packed(packed) },
+  })
 }
 
 fn is_left_by_two_pieces(name: Text) -> Bool { find([name], rows("takes/glass.WAV", 2)).size == 1 }
@@ -39,16 +45,18 @@ type PieceCount = Int where 0 <= it <= 4
 
 test "the leftovers are those that counting up from each take's last piece would find" (
   counts: [PieceCount; 4],
+  unsaved: [PieceCount?; 4],
   is_there: [[Bool; 12]; 4],
 ) {
   var entries = List<Entry>(), names = List<Text>(), expected = List<Text>()
   for i, stem in stems {
-    entries.append(rows("takes/{stem}.wav", counts[i]))
+    entries.append(rows("takes/{stem}.wav", counts[i], unsaved[i]))
+    is_whole = not (unsaved[i] is some(number) and 1 <= number <= counts[i])
     for k, number in numbers {
       if not is_there[i][k] { continue }
       name = "{stem}-{number.zero_pad(3)}.clink"
       names.push(name)
-      if 0 < counts[i] < number { expected.push(name) }
+      if is_whole and 0 < counts[i] < number { expected.push(name) }
     }
   }
 

@@ -1,6 +1,6 @@
 import file_details
 import system { FakeDisk, FakeStdout }
-import ./batch { Hit }
+import ./batch { Hit, Packed }
 
 fn disk_with_sounds() -> FakeDisk {
   var disk = FakeDisk.new()
@@ -13,7 +13,8 @@ with Stdout, Console = FakeStdout.new()
 
 fn prune_to_one(take_name: Str = "tap.wav") -> List<Text> {
   hit = Hit { number: 1, milliseconds: 0 }
-  prune("bank", [Entry { name: take_name, hit, outcome: :failed("") }])
+  packed = Packed { bytes: 26, tones: 0, decibels: none, verdict: :fine }
+  prune("bank", [Entry { name: take_name, hit, outcome: :packed(packed) }])
 }
 
 // These are the numbers that are gone, and the ones that are listed.
