@@ -428,6 +428,27 @@ test "a piece that can't be saved, or a refused take, costs no other sound" with
   })
 }
 
+const no_hit_reason = "there's no hit to split it at, since it has no loud sample"
+
+test "a dead take isn't split, and costs none of its sounds" with scenarios {
+  expected = """
+    bytes  tones  match dB  verdict  recording
+        -      -         -  FAILED   glass.wav
+    0 ok, 0 too noisy, 0 short of bytes, 1 failed
+
+    """
+  command = "pack glass.wav --out bank --split --budget 52"
+  names = ["bank/glass-001.clink", "bank/glass-002.clink", "bank/glass-003.clink"]
+  with_split_takes(() => {
+    expect run_command(command).exit_code == 0
+    earlier = names.map(name => saved(name))
+    write_file("glass.wav", wav_file(recorded(List.filled(each(0, 8000), 0.0))))
+    expect run_command("{command} {each("", "--prune")}")
+      == CommandResult { ..refused("glass.wav: {no_hit_reason}"), stdout: expected }
+    expect names.map(name => saved(name)) == earlier
+  })
+}
+
 test "a wrong --floor or --gap is named, and nothing is written" with scenarios {
   (options, name) = each(
     ("--gap 100ms", "--gap"),
