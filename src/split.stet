@@ -59,6 +59,11 @@ pub fn pieces(recording: Recording, rule: Rule) -> List<Piece> {
   // Nothing loud is left out.
   claim every n in 0..result[0].cut { not is_loud(recording.samples, rule.floor, n) }
 
+  // No piece is dead air, which would be saved over a real sound.
+  claim every piece in result {
+    any n in piece.cut..piece.end { is_loud(recording.samples, rule.floor, n) }
+  }
+
   // Each hit is in a piece of its own, which starts 1 ms before it. With no hit, it's all one.
   claim last find_hits(searched, used) returned hits
     and searched == recording
