@@ -13,7 +13,7 @@ None.
 7. A bad file is refused with a reason, and neither crashes the batch nor costs me another sound, new or earlier.
 8. Packing never destroys a recording.
 9. Packing at the trial budget makes every NEEDS MORE BYTES sound ok, and no TOO NOISY one. That's twice my budget, or 2,048 bytes if that's more, and 4 GiB at most.
-10. A take that reads as silence is refused, unless every sample of every channel in its file is zero.
+10. A take that reads as silence is refused, unless every sample of every channel in its file is zero. With `--split`, that one is refused too, since it has no hit.
 11. A recording of more than 30,000,000 samples in each channel is refused, and a plain file from its header alone. Longer .clink files still play.
 12. With `--split`, every sample from the first cut to the take's end is in exactly one piece, and nothing loud is left out.
 13. A piece's sound is byte for byte what I'd get by packing just its samples. So rules 1 to 6 and 9 hold of each piece, while 10 and 11 are about the whole take.

@@ -53,14 +53,14 @@ Those are saved as glass-001.clink, glass-002.clink and glass-003.clink, and eac
 - A sample is *loud* if it isn't zero and is at least `--floor` percent of the take's peak. That's a whole number from 1 to 100, and 5 by default.
 - The first loud sample is a *jump*. So is any loud sample that's more than twice the size of every sample from 55 ms to 5 ms before it.
 - A jump starts a *hit* unless another jump comes `--gap` or less before it, so a quick rattle stays together. The gap is 100ms by default, and 10ms at least.
-- The take is cut 1 ms before each hit, and what comes before the first cut is left out. A take with no loud sample is one piece.
+- The take is cut 1 ms before each hit, and what comes before the first cut is left out. A take with no loud sample has no hit, and is refused.
 
 The rule has limits:
 - A tap that doesn't double what's still ringing stays in the piece before.
 - A ring is cut off where its piece ends. What's left of it is part of the next piece.
 - Like any recording, a piece plays as silence until just before it reaches a tenth of its own peak. So a faint touch within the gap before a hard tap starts the piece, but isn't heard.
 
-A piece that can't be saved has a FAILED row, and the others keep their numbers. A take that's refused has one FAILED row, and saves nothing. The limit on length and the check for silence apply to the whole take.
+A piece that can't be saved has a FAILED row, and the others keep their numbers. A take that's refused has one FAILED row, and nothing of its own is saved, replaced or removed. The limit on length and the check for silence apply to the whole take.
 
 ## Clearing away leftover numbers
 `pack --split --prune` also removes each take's sounds whose numbers are above the count of pieces that it gave this time. They're listed after the report, by take and then by number.
@@ -110,6 +110,7 @@ Packing and playback are both proved against one description of a sound's sample
 **Splitting**
 - The hits that are found are exactly those of the rule above, at any rate, floor and gap, with each time rounded to the nearest sample, halves up, and at least one.
 - Each hit is in a piece of its own, which is cut 1 ms before it or at the take's start. From the first cut to the take's end, every sample is in exactly one piece, and nothing before that cut is loud.
+- Every piece has a loud sample, and a take has no pieces only if it has none. Such a take still gets a row. That the row is FAILED, and its reason, are only tested.
 - Each piece gets one sound, in order, with its number and the time of its cut. That sound has the piece's length and rate, fits the budget, and has only tones that help on the piece's own samples. It's made by the same code as a whole take's, so the claims on packing cover it.
 - That it's byte for byte the sound of those samples in a file of their own is only tested. So are reading `--floor` and `--gap`, the files' names and the report's rows.
 

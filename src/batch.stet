@@ -168,12 +168,13 @@ fn entry_for(item: Item, source: cli.File, folder: Path) -> Entry {
 
 fn Packer.prepare(edit self, source: cli.File, at: Size) -> List<Item> {
   claim @budget == old @budget
+  claim if succeeds { not result.is_empty() }
   claim if succeeds {
     every item in result { item.stage is not :unread and item.stage.fits(@budget) }
   }
 
   recording = takes.load(source.path(), replace(edit @samples, [])) catch wav.Problem(problem) {
-    return [Item { at, stage: :done(:failed("{source.text()}: {problem.message}")) }]
+    return [refusal(source, at, problem.message)]
   }
 
   items: List<Item> = if @rule is some(rule) {
@@ -183,7 +184,12 @@ fn Packer.prepare(edit self, source: cli.File, at: Size) -> List<Item> {
   }
 
   @samples = take recording.samples
-  items
+  if not items.is_empty() { return items }
+  [refusal(source, at, "there's no hit to split it at, since it has no loud sample")]
+}
+
+fn refusal(source: cli.File, at: Size, reason: Str) -> Item {
+  Item { at, stage: :done(:failed("{source.text()}: {reason}")) }
 }
 
 fn Packer.draft_pieces(edit self, recording: Recording, rule: Rule, at: Size) -> List<Item> {

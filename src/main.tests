@@ -334,6 +334,9 @@ fn with_split_takes(scene: fn()) {
   scenarios.run(main, autostart: false, files: split_takes, scene)
 }
 
+// A take of one sample, which is quick to pack.
+fn click() -> List<u8> { wav_file(recorded([1000.0])) }
+
 const glass_in_three = """
   bytes  tones  match dB  verdict  recording
      52      2      39.3  ok       takes/glass.wav hit 1 at 0.096s
@@ -401,14 +404,15 @@ test "a piece that can't be saved, or a refused take, costs no other sound" with
        52      2      39.3  ok         mixed.wav hit 1 at 0.000s
        52      2       0.2  TOO NOISY  mixed.wav hit 2 at 0.243s
        52      2      39.1  ok         one.wav hit 1 at 0.018s
-       26      0     exact  ok         silent.wav hit 1 at 0.000s
+        -      -         -  FAILED     silent.wav
         -      -         -  FAILED     cancelled.wav
-    5 ok, 1 too noisy, 0 short of bytes, 3 failed
+    4 ok, 1 too noisy, 0 short of bytes, 4 failed
 
     """
   reasons = """
     clink: bank/glass-002.clink: a file that isn't a packed sound has that name
     clink: notes.wav: it isn't a WAV file
+    clink: silent.wav: {no_hit_reason}
     clink: cancelled.wav: {silence_reason}
 
     """
@@ -423,7 +427,7 @@ test "a piece that can't be saved, or a refused take, costs no other sound" with
       expect saved("bank/{name}.clink").size == 52
     }
 
-    expect saved("bank/silent-001.clink").size == 26
+    expect read_file_bytes("bank/silent-001.clink") is none
     expect read_file_bytes("bank/cancelled-001.clink") is none
   })
 }
@@ -446,6 +450,28 @@ test "a dead take isn't split, and costs none of its sounds" with scenarios {
     expect run_command("{command} {each("", "--prune")}")
       == CommandResult { ..refused("glass.wav: {no_hit_reason}"), stdout: expected }
     expect names.map(name => saved(name)) == earlier
+  })
+}
+
+test "a take that play has replaced with silence keeps its sounds" with scenarios {
+  rest = Sound {
+    rate: 2048,
+    length: 41,
+    silence: 41,
+    attack: Attack { step: 1, codes: [] },
+    tones: [],
+  }
+
+  command = "pack glass.wav --out bank --split --budget 52"
+  with_split_takes(() => {
+    write_file("bank/rest.clink", sound.encode(rest))
+    expect run_command("play bank/rest.clink --out glass.wav").exit_code == 1
+    expect run_command(command).exit_code == 0
+    first = saved("bank/glass-001.clink")
+    expect run_command("play bank/rest.clink --out glass.wav --replace") == CommandResult {}
+    result = run_command("{command} --prune")
+    expect result.exit_code == 1 and result.stderr.contains("no hit")
+    expect saved("bank/glass-001.clink") == first
   })
 }
 
@@ -475,11 +501,11 @@ test "takes that are split clash only if their pieces would, even if one is refu
     expect run_command("pack one.wav more/ONE.wav -o bank --split")
       == refused("one.wav and more/ONE.wav would be saved under the same name")
     expect read_file_bytes("bank/one-001.clink") is none
-    write_file("one-001.wav", saved("silent.wav"))
+    write_file("one-001.wav", click())
     expect run_command(
       "pack one.wav one-001.wav -o bank -b 52 --split --floor 100 --gap 10ms"
     ).exit_code == 0
-    expect saved("bank/one-001.clink").size == 52 and saved("bank/one-001-001.clink").size == 26
+    expect saved("bank/one-001.clink").size == 52 and saved("bank/one-001-001.clink").size == 27
   })
 }
 
@@ -628,24 +654,25 @@ test "--prune reports a file that it's denied, and removes the others" with scen
 
 test "two takes that are pruned in one folder act as if one ran after the other" with scenarios {
   with_split_takes(() => {
-    write_sounds(["one-002", "silent-002"])
+    write_file("click.wav", click())
+    write_sounds(["one-002", "click-002"])
     check_concurrent(
-      "pack silent.wav -o bank --split --prune",
+      "pack click.wav -o bank --split --prune",
       "pack one.wav -o bank -b 52 --split --prune",
     )
   })
 }
 
 test "two runs that prune one take list every leftover between them" with scenarios {
-  gone = ["silent-002", "silent-003"]
+  gone = ["click-002", "click-003"]
   with_split_takes(() => {
+    write_file("click.wav", click())
     write_sounds(gone)
     results = simulate(only: [:slow], () => {
-      tasks.map([1, 2], 2, _ => run_command("pack silent.wav -o bank --split --prune"))
+      tasks.map([1, 2], 2, _ => run_command("pack click.wav -o bank --split --prune"))
     })
 
-    expect results.all(result => result.exit_code == 0)
-      and saved("bank/silent-001.clink").size == 26
+    expect results.all(result => result.exit_code == 0) and saved("bank/click-001.clink").size == 27
     for name in gone {
       expect read_file_bytes("bank/{name}.clink") is none
       expect results.any(result => result.stdout.contains("removed {name}.clink\n"))

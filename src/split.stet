@@ -51,34 +51,37 @@ spec fn is_hit(recording: Recording, rule: Rule, n: Int) -> Bool {
 }
 
 pub fn pieces(recording: Recording, rule: Rule) -> List<Piece> {
+  // A take only has no pieces if it has no loud sample.
+  claim if result.is_empty() {
+    every n in 0..recording.samples.size { not is_loud(recording.samples, rule.floor, n) }
+  }
+
   // From the first cut to the take's end, every sample is in exactly one piece.
-  claim result.size > 0 and result[result.size - 1].end == recording.samples.size
+  claim if result.last() is some(last) { last.end == recording.samples.size }
   claim every piece in result { piece.cut <= piece.end <= recording.samples.size }
   claim every i in 1..result.size { result[i].cut == result[i - 1].end }
 
   // Nothing loud is left out.
-  claim every n in 0..result[0].cut { not is_loud(recording.samples, rule.floor, n) }
+  claim if result.first() is some(first) {
+    every n in 0..first.cut { not is_loud(recording.samples, rule.floor, n) }
+  }
 
   // No piece is dead air, which would be saved over a real sound.
   claim every piece in result {
     any n in piece.cut..piece.end { is_loud(recording.samples, rule.floor, n) }
   }
 
-  // Each hit is in a piece of its own, which starts 1 ms before it. With no hit, it's all one.
+  // Each hit is in a piece of its own, which starts 1 ms before it.
   claim last find_hits(searched, used) returned hits
     and searched == recording
     and used == rule
-    and if hits.is_empty() {
-      result.size == 1 and result[0].cut == 0
-    } else {
-      result.size == hits.size and every i, hit in hits {
-        result[i].cut == max(hit - nearest_count(1ms, recording.rate), 0) and hit < result[i].end
-      }
+    and result.size == hits.size
+    and every i, hit in hits {
+      result[i].cut == max(hit - nearest_count(1ms, recording.rate), 0) and hit < result[i].end
     }
 
   length = recording.samples.size
   cuts = find_hits(recording, rule).map(hit => max(hit - samples_in(lead, recording.rate), 0))
-  if cuts.is_empty() { return [Piece { cut: 0, end: length }] }
   List.filled_by(cuts.size, i => Piece { cut: cuts[i], end: cuts.get(i + 1) else length })
 }
 

@@ -58,9 +58,8 @@ test "a take is cut 1 ms before each hit, or at its start" {
   expect pieces(clicks([(each(0, 7, 8), 9)], rate: 8000), usual) == [Piece { cut: 0, end: 1000 }]
 }
 
-test "a take with no loud sample is one piece" {
-  length = each(0, 1, 300)
-  expect pieces(clicks([], length), usual) == [Piece { cut: 0, end: length }]
+test "a take with no loud sample has no pieces" {
+  expect pieces(clicks([], each(0, 1, 300)), usual).is_empty()
 }
 
 // The rule, word for word and with no thought of speed.
@@ -83,7 +82,7 @@ fn plain_cuts(recording: Recording, rule: Rule) -> List<Int> {
     jumps.push(n)
   }
 
-  if cuts.is_empty() { [0] } else { cuts }
+  cuts
 }
 
 fn plain_count(time: Duration, rate: Int) -> Int {
@@ -102,7 +101,8 @@ test "the pieces are the plain version's, and leave out nothing loud" (seed: u16
   rule = Rule { floor, gap: sim.one_of([10ms, 10_500us, 30ms, 100ms]) }
   found = pieces(recording, rule)
   expect found.map(piece => Int(piece.cut)) == plain_cuts(recording, rule)
-  expect found.flat_map(piece => copy samples[piece.cut..piece.end]) == samples[found[0].cut..]
+  first_cut = found.first()?.cut else samples.size
+  expect found.flat_map(piece => copy samples[piece.cut..piece.end]) == samples[first_cut..]
   peak = samples.map(sample => Int(sample).abs()).max() else 0
-  expect samples[..found[0].cut].all(sample => 100 * Int(sample).abs() < floor * peak)
+  expect samples[..first_cut].all(sample => sample == 0 or 100 * Int(sample).abs() < floor * peak)
 }

@@ -11,7 +11,7 @@ command = [os.environ["PROGRAM"], "pack", *(f"{stem}.wav" for stem in stems), "-
 for stem in stems:
     with wave.open(f"{stem}.wav", "wb") as file:
         file.setparams((1, 2, 48000, 0, "NONE", ""))
-        file.writeframes(bytes(200))
+        file.writeframes(bytes(198) + b"\0\x40")
 
 report = subprocess.check_output(command, text=True)
 for name in leftovers:
