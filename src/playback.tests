@@ -1,9 +1,11 @@
+import math
 import random
 import ./attack { Attack }
 import ./hits { Ring, recorded, ringing }
 import ./packing
 import ./plain_playback
 import ./plain_tone { follows }
+import ./tape { on_tape, peak_of }
 import ./wav { Recording }
 
 // This has an amplitude of 1,024, a quarter of the sample rate, and a half-life of 2.5 samples.
@@ -65,6 +67,23 @@ test "a retuned sound is the same hit on a faster or slower tape" {
 test "what's pushed past half the sample rate is dropped, from the attack and the tones" {
   low = Ring { level: 5e5, pitch: 0.5, fade: 0.002 }
   expect_like(retune(stored([low, Ring { ..low, pitch: 2.4 }]), 1200), [low], 2.0)
+}
+
+// These are the taps of REVIEWS.md, as they were packed. Each has a tone near half the sample rate
+// that's far louder between its samples than at them.
+const banked: [(Str, [u8])] = embed "../test/sounds/"
+
+test "a tap from the bank is as loud as on tape, and sounds the same" {
+  set_time_limit(120s)
+
+  (_, file) = banked[each(0..banked.size)]
+  tap = Sound { ..sound.decode(file), length: 4000 }
+  cents = each(-1200, -350, -1, 1, 1200)
+  played = retune(tap, Cents(cents)).samples.map(sample => F64(sample))
+  tape = on_tape(as_recorded(tap).samples, cents, 32)
+  expect peak_of(played).is_near(peak_of(tape), 0.1 * peak_of(tape))
+  misses = List.filled_by(tape.size, n => played[n] - tape[n])
+  expect 100.0 * math.dot(misses, misses) < math.dot(tape, tape)
 }
 
 test "a retuned tone still dies away" {
