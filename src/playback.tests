@@ -1,5 +1,6 @@
 import math
 import random
+import sim
 import ./attack { Attack }
 import ./hits { Ring, recorded, ringing }
 import ./packing
@@ -84,6 +85,62 @@ test "a tap from the bank is as loud as on tape, and sounds the same" {
   expect peak_of(played).is_near(peak_of(tape), 0.1 * peak_of(tape))
   misses = List.filled_by(tape.size, n => played[n] - tape[n])
   expect 100.0 * math.dot(misses, misses) < math.dot(tape, tape)
+}
+
+// Each tone is rounded on its own, so the faintest sounds get a step for each.
+fn expect_no_louder_than_tape(sound: Sound, cents: Cents, crossings: Int) {
+  played = retune(sound, cents).samples.map(sample => F64(sample))
+  tape = on_tape(as_recorded(sound).samples, cents, crossings)
+  expect peak_of(played) <= F64(10).pow(3.0 / 20.0) * peak_of(tape) + F64(sound.tones.size + 1)
+}
+
+// Small steps and large ones are drawn about as often.
+fn draw_cents(edit rng: random.Rng) -> Cents {
+  size = F64(max_cents).pow(rng.float().sqrt()).to_int_clamped(1, max_cents)
+  Cents(if rng.chance(0.6) { size } else { -size })
+}
+
+// Tones crowd around the pitch that's taken to half the sample rate, and some nearly cancel.
+fn draw_tones(edit rng: random.Rng, speed: F64) -> List<Tone> {
+  var tones = List<Tone>()
+  for _ in 0..=rng.below(4) {
+    offset = F64(1 << 24).pow(rng.float()) * if rng.chance(0.7) { -1.0 } else { 1.0 }
+    drawn = Tone {
+      pitch: ((F64(1 << 24) + offset) / max(speed, 1.0)).to_int_clamped(0, (1 << 24) - 1),
+      phase: if rng.chance(0.5) { 1024 } else { rng.below(4096) },
+      level: 16_383 - rng.below(if rng.chance(0.7) { 3000 } else { 16_384 }),
+      decay: 16_383 - rng.below(if rng.chance(0.7) { 8000 } else { 16_384 }),
+    }
+
+    tones.push(if rng.chance(0.3) { Tone { ..drawn, pitch: rng.below(1 << 24) } } else { drawn })
+    if rng.chance(0.3) {
+      pitch = (drawn.pitch + rng.below(1 << rng.below(20))).clamp(0, (1 << 24) - 1)
+      tones.push(Tone { ..drawn, pitch, phase: (drawn.phase + 2048) % 4096 })
+    }
+  }
+
+  tones
+}
+
+test "whatever its tones, no sound is retuned to over 3 dB above tape" (seed: u32) {
+  set_time_limit(120s)
+
+  var rng = random.new(seed)
+  cents = draw_cents(edit rng)
+  speed = F64(2).pow(F64(cents) / 1200.0)
+  length = 4 + rng.below((1000.0 * speed).to_int_clamped(1, 30_000))
+  expect_no_louder_than_tape(sound_of(length, draw_tones(edit rng, speed)), cents, 16)
+}
+
+test "nor is a noisy tap, however sharp the tape's filter" (seed: u32) {
+  set_time_limit(120s)
+
+  var rng = random.new(seed), workspace = packing.Workspace()
+  (level, fade) = (sim.one_of([1e4, 2e6, 3e7]), sim.one_of([0.003, 0.03]))
+  rings = ringing([Ring { level, pitch: math.pi * rng.float(), fade: 0.002 }], 600)
+  levels = List.filled_by(600, n => rings[n] + level * (-fade * F64(n)).exp() * rng.normal())
+  tap = workspace.pack(recorded(levels).whole(), 200, sim.one_of([0ms, 2ms]))
+  expect_no_louder_than_tape(tap, Cents(max(draw_cents(edit rng), -2400)), sim.one_of([16, 64]))
 }
 
 test "a retuned tone still dies away" {
