@@ -1,7 +1,7 @@
 # Notes
 
 ## Open questions
-None.
+- Which filter is the tape's, in rule 21? I took a windowed sinc with 16 zero crossings on each side, which halves a pitch at half the sample rate. A much sharper one gave the same answer for every packed tap that was tried. But a sound whose whole energy is pushed to just past half the sample rate, with no sudden start, can be over 3 dB above what a sharper one leaves of it.
 
 ## Rules that must always hold
 1. A tone is kept only if, rounded as it's stored, it brings the sound closer to my recording.
@@ -24,6 +24,7 @@ None.
 18. Without `--replace`, `play` never changes a file that had anything in it.
 19. Nothing is pruned from a take unless all of its new sounds were saved. So a refused take keeps its sounds.
 20. A file that isn't a packed sound isn't pruned, unless it's empty. It gives a reason, and exit code 1.
+21. Retuning never makes a sound much louder than tape would. At any tuning, it peaks no more than 3 dB above its untuned playback on a slower or faster tape, apart from a 24-bit step of rounding for each tone.
 
 ## Other rules
 - Without `--split`, a recording is packed as one hit, however many taps it has.
@@ -46,7 +47,7 @@ None.
 - A batch isn't packed in the order given, though it's reported in that order. Sounds are saved up to eight at a time on each core, so a run that's stopped may have any of them saved, each whole.
 - A recording that can't be read, or a sound that can't be saved, for lack of open files is tried again alone, after the rest of the batch. It only fails if there are still too few.
 - Retuning acts like tape: an octave up is half as long.
-- Tuning is rounded to a hundredth of a semitone, and goes up to 120 semitones either way. What it pushes past half the sample rate is left out.
+- Tuning is rounded to a hundredth of a semitone, and goes up to 120 semitones either way. What it pushes past half the sample rate is left out, though a little of what's just past can be heard in the sound's resampled start. Tuning up also turns down what lands in the top twentieth of the range, by up to 4.4 dB once that start is over.
 - Playback clips at full scale. Whether a tone is kept is judged before clipping, so on an overloaded take a few kept tones may not improve what's played.
 - `play` won't print a WAV file to a terminal that `--out` doesn't name.
 - `--out` is standard output if it's /dev/stdout, /dev/fd/1 or /proc/self/fd/1, and then `play` writes wherever the shell has sent that. By any other name, a file that isn't empty needs `--replace`.

@@ -31,7 +31,7 @@ A take's channels are averaged, and rounded to 24 bits. If that leaves only sile
 
 A take may have up to 30,000,000 samples in each channel, which is 10 minutes 25 seconds at 48 kHz. A longer one fails, and a plain file does so from its header, without the memory that its samples would take. Longer .clink files from earlier versions still play. A pipe is read whole before it can be refused.
 
-**`play`** writes a 24-bit mono WAV file, to `--out` or to a pipe. Retuning acts like tape, so a lower sound is also longer. **`show`** lists a sound's tones.
+**`play`** writes a 24-bit mono WAV file, to `--out` or to a pipe. Retuning acts like tape, so a lower sound is also longer, and it peaks no more than 3 dB above what tape would give. **`show`** lists a sound's tones.
 
 If `--out` names a file that isn't empty, or a link to one, `play` refuses and leaves it alone. Add `--replace` to write over it, though never over the sound that's being played. Pipes, devices and standard output need no `--replace`, and without `--out` it's a wrong option.
 
@@ -76,7 +76,7 @@ A name has to be spelled exactly as `--split` would spell it, so glass.clink, gl
 - `--prune` without `--split` is a wrong option.
 
 ## Speed
-On four cores, a library of 1,000 takes of 0.4 to 3 seconds packs in about 2.2 seconds and 45 MB. A flagged sound also takes the time of its trial, so at a budget of 512, where 373 are flagged, the library takes 4.3 seconds. Playing one takes about 2.4 ms and 3.4 MB, most of it to start the program and sync the file.
+On four cores, a library of 1,000 takes of 0.4 to 3 seconds packs in about 2.2 seconds and 45 MB. A flagged sound also takes the time of its trial, so at a budget of 512, where 373 are flagged, the library takes 4.3 seconds. Playing one takes about 2.4 ms and 3.4 MB, most of it to start the program and sync the file. Retuning adds about half a millisecond. The few sounds that have to be resampled for long (see below) take about a tenth of a second and 4 MB for each million samples.
 
 A recording is held in memory while it's packed: one that rings for a minute takes 1 second and 117 MB. One of 30,000,000 samples takes 1.1 GB, and each core packs its own, so for a batch of such takes allow 1.4 GB for each core. Eight of them took 3.4 GB on four cores. Setting `STET_CORES=1` packs one at a time. A pipe or a file of floats is also held whole while it's read, which takes its own size.
 
@@ -89,6 +89,8 @@ To time a build on that library:
 
 ## How it works
 Each round of the search looks at the spectrum of what's left through windows of several lengths, and fits a fading sine wave to each high peak. Neighbors are then fitted together, which tells apart the close pairs that make a glass beat. Last, the tones are rounded and subtracted one at a time, strongest first, by an exact check (src/residual.stet) that drops any that don't help. The file's format is at the top of src/sound.stet.
+
+A retuned sound starts as its untuned playback, resampled (src/resampler.stet). Oscillators take over once they'd play what tape does, which is usually within a few hundredths of a second. That waits for any clipping to end, and for any tone that's very near half the sample rate, before or after retuning, since such a tone can be faint at each sample and loud in between. A sound that could be at its loudest as it ends is resampled throughout.
 
 The search is greedy, so the last bit of one sum can change which tones it finds. The vector code therefore keeps the plain code's order of arithmetic, and gives the same files on any processor.
 
@@ -126,7 +128,7 @@ Packing and playback are both proved against one description of a sound's sample
 - Unless it's retuned, `play` writes exactly as many samples as the sound has. At any tuning, the WAV header gives the rate and the number of samples that follow it.
 - Unless it's retuned, every sample that it writes is the one that packing judged, in the same place, given the laws of floats below.
 - Every tone that a file can hold has a level that falls at each sample, and it's silent for good once that has run out. That the played samples follow that level is only tested.
-- A retuned tone stops no later than that point would come on a faster or slower tape. That it doesn't stop sooner, and that each tone is given the right speed and start for the tuning, are only tested.
+- Once the oscillators have taken over, a retuned tone stops no later than that point would come on a faster or slower tape. That it doesn't stop sooner, and that each tone is given the right speed and start for the tuning, are only tested.
 - At any tuning, rounding can't make a tone grow louder: no sample is above an earlier level of that tone by more than 0.1% and two 24-bit steps. This rests on a check that's made as each tone begins to play, that it fades and starts within range.
 
 **Reading**
@@ -143,4 +145,4 @@ Packing and playback are both proved against one description of a sound's sample
 - **Indexes and sums** in the search, the residual and playback are checked at run time where they aren't proved. A failure there would end the whole batch, and only tests say that no recording causes one. Running out of memory would end it too.
 
 ## What's only tested
-The search, the FFT and the retuned attack are in floating point. They're compared bit for bit with plain versions (src/plain_*.tests), and with made-up hits whose tones are known. The other values that the WAV reader gives, refusing a take that reads as silence, reading a file in pieces, sharing a batch among the cores and trying again after running short of open files are only tested too. test/open_files.py does that last under a real limit. test/answers.py checks that unusual recordings give the same sounds as before the program was tuned. test/long_takes.py tries the limit of length from both sides. test/split.py splits ten minutes with 400 taps, and compares each sound with that of its piece packed alone. test/prune.py prunes a bank of 20,000 sounds. test/studio.py runs the built program on 2,000 taps, and checks a few files against a separate decoder. No real recordings have been tried.
+The search, the FFT and the start of a retuned sound are in floating point. They're compared bit for bit with plain versions (src/plain_*.tests), and with made-up hits whose tones are known. That a retuned sound stays within 3 dB of tape is tested on drawn tones and noisy taps, against a separate resampler. The other values that the WAV reader gives, refusing a take that reads as silence, reading a file in pieces, sharing a batch among the cores and trying again after running short of open files are only tested too. test/open_files.py does that last under a real limit. test/answers.py checks that unusual recordings give the same sounds as before the program was tuned. test/outputs.py plays to pipes, devices and a name that's taken meanwhile. test/long_takes.py tries the limit of length from both sides. test/split.py splits ten minutes with 400 taps, and compares each sound with that of its piece packed alone. test/prune.py prunes a bank of 20,000 sounds. test/studio.py runs the built program on 2,000 taps, and checks a few files against a separate decoder. No real recordings have been tried.

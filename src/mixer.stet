@@ -8,6 +8,19 @@ import ./whole { is_whole, largest_exact, laws_hold, value_of }
 // The sum of the voices' samples, n from here.
 pub spec fn total_at(voices: [Voice], n: Int) -> Int { voices.sum(voice => voice.level_at(n)) }
 
+// Returns the tones' voices, at their original tuning.
+pub fn voices_of(tones: [Tone]) -> List<Voice> {
+  claim every n: Size { total_at(result, n) == sum_at(tones, n) }
+
+  tones.map(tone => voice_of(tone))
+}
+
+fn voice_of(tone: Tone) -> Voice {
+  claim every n: Int { result.level_at(n) == tone.level_at(n) }
+
+  Voice(tone.mode(), tone.life())
+}
+
 // Sets `levels` to the sum of the voices' next samples. A sum that's too large to be exact is far
 // past full scale, so it's clipped either way.
 pub fn mix(edit voices: List<Voice>, edit levels: [F32]) {
@@ -106,16 +119,4 @@ simd fn narrow(carried: [Int], edit levels: [F32]) {
   }
 
   for i, total in carried { levels[i] = F32(total) }
-}
-
-// Returns the first samples of the tones together, without clipping. It's slower than `mix`.
-pub fn sum_of(tones: [Tone], length: Size) -> List<Int> {
-  claim result.size == length and every n in 0..length { result[n] == sum_at(tones, n) }
-
-  var sums = List.filled(length, 0)
-  for tone in tones {
-    for n, level in tone.wave(length) { sums[n] += level }
-  }
-
-  sums
 }

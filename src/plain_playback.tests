@@ -3,6 +3,7 @@
 import math { pi }
 import ./oscillator { Mode }
 import ./plain_oscillator
+import ./plain_tone { plain_amplitude }
 import ./playback { Cents, TooLong }
 import ./sound { Sound }
 import ./tone { Tone }
@@ -20,9 +21,14 @@ pub fn retune(sound: Sound, cents: Cents) -> Recording {
   if cents == 0 { return play(sound) }
   speed = (F64(cents) / 1200.0).exp2()
   length = scaled(sound.length, speed)
-  start = scaled(sound.tones_start(), speed)
-  var levels = List.filled(length, 0)
-  resample_attack(sound, speed, edit levels[..start])
+  untuned = mix(sound, sound.length)
+  var start = scaled(handover(sound, untuned, speed), speed), levels = List.filled(length, 0)
+  heard = untuned.map(level => clip(level))
+  resample(heard, speed, edit levels[..start])
+  if loudest_end(sound, speed) > 1.3 * F64(levels.map(level => level.abs()).max() else 0) {
+    start = length
+    resample(heard, speed, edit levels)
+  }
 
   delay = F64(start) * speed - F64(sound.tones_start())
   for tone in sound.tones {
@@ -36,18 +42,40 @@ fn scaled(length: Length, speed: F64) -> Length {
   (F64(length) / speed).ceil().to_int(0, wav.max_length) else fail TooLong {}
 }
 
-fn resample_attack(sound: Sound, speed: F64, edit levels: [Int]) {
-  // Speeding up widens the sinc, which filters out what would alias.
-  stretch = max(speed, 1.0)
-  reach = sinc_crossings * stretch
+// Oscillators take over once the sinc is clear of the attack, of all that clips, and of each tone
+// that has yet to beat twice against the highest pitch that's kept.
+fn handover(sound: Sound, untuned: [Int], speed: F64) -> Length {
+  var end = Int(sound.tones_start())
+  for tone in sound.tones {
+    two_beats = 4.0 * pi / (tone.mode().exponent.im - pi / max(speed, 1.0)).abs()
+    end = max(end, sound.tones_start() + two_beats.ceil().to_int_clamped(0, tone.life()))
+  }
 
-  // The sinc reads past the end of the attack, into the tones.
-  source = mix(
-    sound,
-    min(sound.tones_start() + reach.ceil().to_int_clamped(0, sound.length), sound.length),
-  )
-  first = ((F64(sound.silence) - reach) / speed).to_int_clamped(0, levels.size)
-  for n in first..levels.size {
+  for n, level in untuned {
+    if level != clip(level) { end = max(end, n + 1) }
+  }
+
+  (F64(end) + sinc_crossings * stretch_of(speed)).ceil().to_int_clamped(0, sound.length)
+}
+
+// The most that the tones which are kept could add up to, once the sinc reaches the sound's end.
+fn loudest_end(sound: Sound, speed: F64) -> F64 {
+  ringing = F64(sound.length - sound.tones_start())
+  time = max(ringing - (sinc_crossings * stretch_of(speed)).ceil(), 0.0)
+  sound.tones
+    .filter(tone => tone.mode().exponent.im * speed < pi and time < F64(tone.life()))
+    .sum(tone => plain_amplitude(tone, time))
+}
+
+// Speeding up widens the sinc, which filters out what would alias.
+fn stretch_of(speed: F64) -> F64 {
+  if speed > 1.0 { 1.02 * speed } else { 1.0 }
+}
+
+fn resample(source: [Sample], speed: F64, edit levels: [Int]) {
+  stretch = stretch_of(speed)
+  reach = sinc_crossings * stretch
+  for n in 0..levels.size {
     center = F64(n) * speed
     var level = 0.0
     from = (center - reach).ceil().to_int_clamped(0, source.size)
@@ -93,7 +121,12 @@ pub fn wave(tone: Tone, length: Size) -> List<i32> {
 fn wave_at(tone: Tone, speed: F64, delay: F64, length: Size) -> List<i32> {
   Mode { amplitude, exponent } = tone.mode()
   if exponent.im * speed >= pi { return [] }
-  retuned = Mode { amplitude: amplitude * (exponent * delay).exp(), exponent: exponent * speed }
+  gain = if speed > 1.0 { min(0.6 + 8.0 * (1.0 - exponent.im * speed / pi), 1.0) } else { 1.0 }
+  retuned = Mode {
+    amplitude: amplitude * (exponent * delay).exp() * gain,
+    exponent: exponent * speed,
+  }
+
   life = ((F64(tone.life()) - delay) / speed).ceil().to_int_clamped(0, length)
   plain_oscillator.wave(retuned, life)
 }

@@ -15,6 +15,6 @@ pub fn plain_sample(tone: Tone, time: F64) -> F64 {
 }
 
 // Whether a played sample is the plain one, apart from its rounding and that of 32-bit floats.
-pub fn follows(played: Int, tone: Tone, time: F64) -> Bool {
-  (F64(played) - plain_sample(tone, time)).abs() <= 0.5 + 4e-7 * plain_amplitude(tone, time)
+pub fn follows(played: Int, tone: Tone, time: F64, gain: F64 = 1.0) -> Bool {
+  (F64(played) - gain * plain_sample(tone, time)).abs() <= 0.5 + 4e-7 * plain_amplitude(tone, time)
 }

@@ -18,7 +18,7 @@ pub data TooLong {}
 // A piece's sums stay in the processor's nearest cache while every voice is added to them.
 const piece_size = 32 * block_size
 
-// A sound at some tuning. Its tones begin at `start`.
+// A sound at some tuning. Its voices begin at `start`.
 pub type Player {
   sound: read Sound,
   pub readonly length: Length,
@@ -42,28 +42,22 @@ pub fn Player.new(sound: Sound, cents: Cents) -> Player {
   claim if succeeds { result.sound == sound }
 
   if cents == 0 {
-    voices = sound.tones.map(tone => voice_of(tone))
-    prove every n: Size { total_at(voices, n) == sum_at(sound.tones, n) }
     return Player {
       sound,
       length: sound.length,
       start: sound.tones_start(),
       resampler: none,
-      voices,
+      voices: mixer.voices_of(sound.tones),
     }
   }
 
   speed = (F64(cents) / 1200.0).exp2()
-  (length, start) = (scaled(sound.length, speed), scaled(sound.tones_start(), speed))
+  length = scaled(sound.length, speed)
+  resampler = Resampler(sound, speed)
+  start = scaled(resampler.handover, speed)
   delay = F64(start) * speed - F64(sound.tones_start())
   voices = sound.tones.filter_map(tone => retuned_voice(tone, speed, delay, length - start))
-  Player { sound, length, start, resampler: Resampler(sound, speed), voices }
-}
-
-fn voice_of(tone: Tone) -> Voice {
-  claim every n: Int { result.level_at(n) == tone.level_at(n) }
-
-  Voice(tone.mode(), tone.life())
+  Player { sound, length, start, resampler, voices }
 }
 
 // Plays the tone at `speed` times the pitch and the rate of fading, starting `delay` of the
@@ -76,13 +70,22 @@ fn retuned_voice(tone: Tone, speed: F64, delay: F64, length: Size) -> Voice? {
 
   Mode { amplitude, exponent } = tone.mode()
   if exponent.im * speed >= pi { return none }
-  retuned = Mode { amplitude: amplitude * (exponent * delay).exp(), exponent: exponent * speed }
+  gain = if speed > 1.0 { edge_gain(exponent.im * speed) } else { 1.0 }
+  retuned = Mode {
+    amplitude: amplitude * (exponent * delay).exp() * gain,
+    exponent: exponent * speed,
+  }
+
   Voice(retuned, retuned_life(tone.life(), speed, delay, length))
 }
 
+// A faster tape's filter halves a pitch that's just under half the sample rate. To stay within 2 dB
+// of that, this gain falls over the last twentieth of the range.
+fn edge_gain(pitch: F64) -> F64 { min(0.6 + 8.0 * (1.0 - pitch / pi), 1.0) }
+
 fn retuned_life(life: Size, speed: F64, delay: F64, length: Size) -> Size {
   // A tone stops once the tape has passed the end of its life. Every tuning is within these ranges.
-  claim if life < 180_000_000 and 0.0009 <= speed <= 1100.0 and -1.0 <= delay <= 1100.0 {
+  claim if life < 180_000_000 and 0.0009 <= speed <= 1100.0 and -1.0 <= delay <= 2e9 {
     result == 0 or (F64(result) - 1.0) * speed + delay <= F64(life) + 0.001
   }
 
@@ -104,7 +107,7 @@ pub fn Player.write<E>(self, add: fn([u8]) fails E) -> ignorable ProofOnly<List<
     every n in 0..@length { written_at(result, n) == @sound.sample_at(n) }
   }
 
-  // At any tuning, all that follows the attack is the voices, so it's silent once they've stopped.
+  // At any tuning, all that follows `start` is the voices, so it's silent once they've stopped.
   claim if succeeds and laws_hold() {
     every n in @start..@length {
       written_at(result, n) == clipped(total_at(@voices, n - @start))
@@ -133,7 +136,7 @@ pub fn Player.write<E>(self, add: fn([u8]) fails E) -> ignorable ProofOnly<List<
 
     count = min(piece_size, (if at < @start { @start } else { @length }) - at)
     if at < @start {
-      for i in 0..count { levels[i] = @before_tones(at + i) }
+      for i in 0..count { levels[i] = @before_voices(at + i) }
     } else {
       mixer.mix(edit voices, edit levels[..count])
     }
@@ -171,7 +174,7 @@ spec fn written_at(file: [u8], n: Int) -> Int {
   if n >= 0 and at + 3 <= file.size { wav.sample_at(file, at) } else { 0 }
 }
 
-// A retuned attack is left to tests.
+// What's resampled is left to tests.
 spec fn Player.should_play(self, n: Int, sample: Int) -> Bool {
   if n >= @start { return sample == clipped(total_at(@voices, n - @start)) }
   if @is_as_recorded() { sample == @sound.sample_at(n) }
@@ -188,7 +191,7 @@ inline fn pass_on<E>(
   bytes.clear()
 }
 
-fn Player.before_tones(self, n: Size) -> F32 {
+fn Player.before_voices(self, n: Size) -> F32 {
   claim if n < @start and @is_as_recorded() and laws_hold() {
     clipped(value_of(result)) == @sound.sample_at(n)
   }

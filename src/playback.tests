@@ -2,10 +2,10 @@ import math
 import random
 import sim
 import ./attack { Attack }
-import ./hits { Ring, recorded, ringing }
+import ./hits { Ring, glass, recorded, ringing }
 import ./packing
 import ./plain_playback
-import ./plain_tone { follows }
+import ./plain_tone { follows, plain_amplitude }
 import ./tape { on_tape, peak_of }
 import ./wav { Recording }
 
@@ -65,6 +65,10 @@ test "a retuned sound is the same hit on a faster or slower tape" {
   expect_like(played, rings, F64(2).pow(F64(cents) / 1200.0))
 }
 
+test "oscillators play all but the start of a glass, even one that's cut off as it rings" {
+  expect Player(stored(glass()[..3]), Cents(each(-1200, -1, 1, 500))).start < 400
+}
+
 test "what's pushed past half the sample rate is dropped, from the attack and the tones" {
   low = Ring { level: 5e5, pitch: 0.5, fade: 0.002 }
   expect_like(retune(stored([low, Ring { ..low, pitch: 2.4 }]), 1200), [low], 2.0)
@@ -92,6 +96,37 @@ fn expect_no_louder_than_tape(sound: Sound, cents: Cents, crossings: Int) {
   played = retune(sound, cents).samples.map(sample => F64(sample))
   tape = on_tape(as_recorded(sound).samples, cents, crossings)
   expect peak_of(played) <= F64(10).pow(3.0 / 20.0) * peak_of(tape) + F64(sound.tones.size + 1)
+}
+
+test "a ring that's tuned up to just under half the sample rate is no louder than tape" {
+  ring = Tone {
+    pitch: (1 << 23) - each(20_000, 100_000, 400_000),
+    phase: 0,
+    level: 14_000,
+    decay: 0,
+  }
+
+  expect_no_louder_than_tape(sound_of(6000, [ring]), 1200, 16)
+}
+
+test "an overloaded sound is retuned as it's heard, clipped" {
+  low = Tone { pitch: 100_000, phase: 0, level: 15_000, decay: 3000 }
+  high = Tone { ..low, pitch: 15_000_000, level: 16_383 }
+  expect_no_louder_than_tape(sound_of(20_000, [low, high]), 1200, 16)
+}
+
+test "tones that swell to a click as the sound ends are no louder than tape" {
+  // They're all in phase at the last of their 477 samples, which is the last to be played.
+  tones = List.filled_by(30, k => {
+    Tone { pitch: (6 * k) << 13, phase: (-6 * k * 476).floor_mod(4096), level: 11_000, decay: 0 }
+  })
+
+  expect_no_louder_than_tape(sound_of(481, tones), 3600, 16)
+}
+
+test "a ring that's pushed just past half the sample rate is no louder than on a sharp tape" {
+  ring = Ring { level: 4e6, pitch: 1.03 * math.pi / 8.0, fade: 0.0005 }
+  expect_no_louder_than_tape(stored([ring]), 3600, 64)
 }
 
 // Small steps and large ones are drawn about as often.
@@ -148,21 +183,25 @@ test "a retuned tone still dies away" {
   expect levels[8] == 1024 and levels[80..].all(level => level == 0)
 }
 
-// The attack ends at sample 4. It checks the silence after the tone's life too.
+// The attack ends at sample 4. It checks all that the voices play, and the silence after the tone's
+// life. A tone that fades in time, and isn't near half the sample rate, has to be theirs within 60
+// samples.
 fn expect_envelope(tone: Tone, length: wav.Length, cents: Cents) {
-  speed = F64(2).pow(F64(cents) / 1200.0)
-  is_left_out = F64(tone.pitch) * speed >= F64(1 << 24)
-  for n, level in levels_of(retune(sound_of(length, [tone]), cents)) {
+  (sound, speed) = (sound_of(length, [tone]), F64(2).pow(F64(cents) / 1200.0))
+  (start, height) = (Player(sound, cents).start, F64(tone.pitch) * max(speed, 1.0) / F64(1 << 24))
+  has_faded = plain_amplitude(tone, F64(length - 4) / 2.0) < plain_amplitude(tone, 0.0) / 1000.0
+  if has_faded and (height - 1.0).abs() > 0.12 { expect F64(start) <= 60.0 / min(speed, 1.0) }
+  gain = if cents > 0 and height > 0.95 { 1.0 - 8.0 * (height - 0.95) } else { 1.0 }
+  levels = levels_of(retune(sound, cents))
+  for n in start..levels.size {
     time = F64(n) * speed - 4.0
-    if time >= 0.0 {
-      expect if is_left_out { level == 0 } else { follows(level, tone, time) }
-    }
+    expect if height >= 1.0 { levels[n] == 0 } else { follows(levels[n], tone, time, gain) }
   }
 }
 
 test "what's played follows the tone's envelope, at any tuning" (tone: Tone, cents: Cents) {
   unclipped = Tone { ..tone, level: min(tone.level, 24 * 640 - 1) }
-  length = (600.0 * F64(2).pow(F64(cents) / 1200.0)).to_int_clamped(5, wav.max_length)
+  length = 60 + (600.0 * F64(2).pow(F64(cents) / 1200.0)).to_int_clamped(0, 1 << 20)
   expect_envelope(unclipped, length, cents)
 }
 

@@ -1,15 +1,16 @@
 #!/usr/bin/env python3
 # Runs the built program, $PROGRAM, on unusual recordings and options, and checks that all that it
-# writes stays byte for byte the same. The sounds are those from before it was tuned. After a change
-# that's meant to alter the answers, run this with --print for the new digests.
+# writes stays byte for byte the same. The sounds are those from before it was tuned. Retuned samples
+# have the second digest of each pair, and all else the first. After a change that's meant to alter
+# the answers, run this with --print for the new digests.
 import glob, hashlib, os, random, shutil, struct, subprocess, sys
 
 EXPECTED = {
-    "encodings": "c4035dd6ddddfb72",
-    "lengths": "ae95e0fe291ffc90",
-    "clipped": "9900572724b72f06",
-    "large_budget": "8555e527c2c7c6f3",
-    "small_budget": "419c49748cbe01f4",
+    "encodings": ("a400863e13bd1bd4", "f8862b14a797c279"),
+    "lengths": ("d90d6a56808e5415", "94c21bafdc48f5a4"),
+    "clipped": ("95a4df6364328cff", "485bbf85a71f9d87"),
+    "large_budget": ("97d22675dff357eb", "5d2ea09ebc265532"),
+    "small_budget": ("ecc330228ad18767", "7d1cbe6663f7b410"),
 }
 
 ENCODINGS = {"u8": (1, 8), "i16": (1, 16), "i24": (1, 24), "i32": (1, 32), "f32": (3, 32), "f64": (3, 64)}
@@ -90,20 +91,23 @@ def digest_of(case):
     os.mkdir("takes")
     options = case()
     digest = hashlib.sha256(clink("pack", *sorted(glob.glob("takes/*")), "--out", "bank", *options))
+    retuned = hashlib.sha256()
     for name in sorted(glob.glob("bank/*")):
         with open(name, "rb") as file:
-            digest.update(file.read() + clink("show", name))
-        for semitones in ("0", "-0.01", "7.02", "-30", "120"):
-            digest.update(clink("play", name, "--semitones", semitones))
+            digest.update(file.read() + clink("show", name) + clink("play", name))
+        for semitones in ("-0.01", "7.02", "-30", "120"):
+            played = clink("play", name, "--semitones", semitones)
+            digest.update(played[:45] + str(len(played)).encode())
+            retuned.update(played)
         digest.update(clink("play", name, "--semitones", "-1", "--out", "played.wav", "--replace"))
         with open("played.wav", "rb") as file:
-            digest.update(file.read())
-    return digest.hexdigest()[:16]
+            retuned.update(file.read())
+    return digest.hexdigest()[:16], retuned.hexdigest()[:16]
 
 
 random.seed(int(os.environ.get("ANSWERS_SEED", 1)))
 found = {case.__name__: digest_of(case) for case in (encodings, lengths, clipped, large_budget, small_budget)}
 if "--print" in sys.argv:
-    print("".join(f'    "{name}": "{digest}",\n' for name, digest in found.items()), end="")
+    print("".join(f'    "{name}": ("{first}", "{second}"),\n' for name, (first, second) in found.items()), end="")
 else:
     assert found == EXPECTED, found
