@@ -35,7 +35,7 @@
 - A take that's both too long and cut short is said to be cut short.
 - Within a recording or a piece, the sound starts where it first reaches a tenth of its own peak. The attack starts an eighth of its own length before that, and anything earlier plays as silence.
 - The budget counts the whole file, of which 26 bytes are the header and checksum. The attack is cut short if it would take more than half of the rest.
-- Some of the budget is left over when no further tone can be found that helps.
+- Some of the budget is left over when no further tone can be found that helps, or when a long recording's search reaches its limit of work. That limit is a count and not a time, so the same recording always gives the same sound.
 - A sound is flagged when what it plays misses more than 5% of the recording's energy.
 - A flag doesn't change the exit code. A sound may be said to NEED MORE BYTES while some of its budget is left over, since a larger one can also hold a longer attack.
 - glass.wav is saved as glass.clink, which replaces any from an earlier run. Any other file of that name, unless it's empty, is left alone, and the recording fails. If two files of a batch would get the same name, ignoring case, nothing is packed. Names are compared before any take is read, so a refused take's name still clashes.

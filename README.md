@@ -80,7 +80,9 @@ On four cores, a library of 1,000 takes of 0.4 to 3 seconds packs in about 2.2 s
 
 A recording is held in memory while it's packed: one that rings for a minute takes 1 second and 117 MB. One of 30,000,000 samples takes 1.1 GB, and each core packs its own, so for a batch of such takes allow 1.4 GB for each core. Eight of them took 3.4 GB on four cores. Setting `STET_CORES=1` packs one at a time. A pipe or a file of floats is also held whole while it's read, which takes its own size.
 
-A take that's split stays on one core, which packs its pieces one after another. Ten minutes with 400 taps take 1.4 seconds and 116 MB, where the 400 pieces as separate files take 1.2 seconds on one core. Packed whole, or as one piece, that take needs 17 seconds and 956 MB.
+A sound that never dies away, such as hum, could keep the search busy for minutes. So where over 3,000,000 samples follow the attack, the search has a limit, which grows with the budget. It first fits its tones less carefully, and then stops, which may leave some of the budget unspent. One tap in ten minutes takes 6 seconds, or 9 with mains hum. Ten minutes of taps packed whole take up to about 30, with their trial.
+
+A take that's split stays on one core, which packs its pieces one after another. Ten minutes with 400 taps take 1.4 seconds and 116 MB, where the 400 pieces as separate files take 1.2 seconds on one core. Packed whole, or as one piece, that take needs about 1 GB.
 
 To time a build on that library:
 
@@ -145,4 +147,4 @@ Packing and playback are both proved against one description of a sound's sample
 - **Indexes and sums** in the search, the residual and playback are checked at run time where they aren't proved. A failure there would end the whole batch, and only tests say that no recording causes one. Running out of memory would end it too.
 
 ## What's only tested
-The search, the FFT and the start of a retuned sound are in floating point. They're compared bit for bit with plain versions (src/plain_*.tests), and with made-up hits whose tones are known. That a retuned sound stays within 3 dB of tape is tested on drawn tones and noisy taps, against a separate resampler. The other values that the WAV reader gives, refusing a take that reads as silence, reading a file in pieces, sharing a batch among the cores and trying again after running short of open files are only tested too. test/open_files.py does that last under a real limit. test/answers.py checks that unusual recordings give the same sounds as before the program was tuned. test/outputs.py plays to pipes, devices and a name that's taken meanwhile. test/long_takes.py tries the limit of length from both sides. test/split.py splits ten minutes with 400 taps, and compares each sound with that of its piece packed alone. test/prune.py prunes a bank of 20,000 sounds. test/studio.py runs the built program on 2,000 taps, and checks a few files against a separate decoder. No real recordings have been tried.
+The search, the FFT and the start of a retuned sound are in floating point. They're compared bit for bit with plain versions (src/plain_*.tests), and with made-up hits whose tones are known. That a retuned sound stays within 3 dB of tape is tested on drawn tones and noisy taps, against a separate resampler. The other values that the WAV reader gives, refusing a take that reads as silence, reading a file in pieces, sharing a batch among the cores and trying again after running short of open files are only tested too. test/open_files.py does that last under a real limit. test/answers.py checks that unusual recordings give the same sounds as before the program was tuned. test/outputs.py plays to pipes, devices and a name that's taken meanwhile. test/long_takes.py tries the limit of length from both sides. The search's limit of work is only tested, apart from which lengths have one: test/hum.py times ten minutes of hum, and slow/steady_takes.py, which is run by hand, times other long takes. test/split.py splits ten minutes with 400 taps, and compares each sound with that of its piece packed alone. test/prune.py prunes a bank of 20,000 sounds. test/studio.py runs the built program on 2,000 taps, and checks a few files against a separate decoder. No real recordings have been tried.

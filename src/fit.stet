@@ -9,12 +9,14 @@
 // for a small move of that exponent.
 import math { pi }
 import ./complex { Complex }
-import ./oscillator { Mode, power_sums }
+import ./effort { Effort }
+import ./oscillator { Mode, power_sums, reach }
 import ./tone { fastest_fade, loudest, slowest_fade }
 
 pub const max_modes = 3
 const max_unknowns = 4 * max_modes
 const max_trials = 24
+const hurried_trials = 3
 
 // At a pitch of 0 or half the sample rate, a mode has no sine part, so its equations are singular
 // unless this much damping is always there.
@@ -28,17 +30,20 @@ type Trial { modes: List<Mode>, explained: F64, products: Matrix, sums: Vector }
 
 // `residual` has had `modes` subtracted from it. Returns modes that would leave less error in their
 // place, by more than `least_gain`, or none. For a new mode, pass a guess with an amplitude of 0.
-pub fn refine(residual: [F32], modes: [Mode], least_gain: F64) -> List<Mode>? {
+pub fn refine(residual: [F32], modes: [Mode], least_gain: F64, edit effort: Effort) -> List<Mode>? {
   require 1 <= modes.size <= max_modes, residual.size > 0
 
   var current = try_exponents(residual, modes, modes.map(mode => mode.exponent))
   to_beat = current.explained_by(modes) + least_gain
   var best: List<Mode>? = none, damping = 1e-3
-  for _ in 0..max_trials {
+  effort.spend(modes.sum(mode => reach(mode.exponent, residual.size)))
+  for trial in 1..=max_trials {
     if current.explained > to_beat and current.is_usable() { best = current.modes }
+    if effort.is_hurried() and trial >= hurried_trials { break }
     (exponents, promised) = current.step(damping, residual.size)
     if not (promised > least_gain) { break }
     next = try_exponents(residual, modes, exponents)
+    effort.spend(exponents.sum(exponent => reach(exponent, residual.size)))
     if next.explained > current.explained {
       current = next
       damping = max(damping / 10.0, least_damping)

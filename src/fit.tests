@@ -11,8 +11,13 @@ fn signal_of(modes: [Mode]) -> List<F32> {
   )
 }
 
+fn refined(residual: [F32], modes: [Mode], least_gain: F64) -> List<Mode>? {
+  var effort = Effort(none)
+  refine(residual, modes, least_gain, edit effort)
+}
+
 fn expect_found(modes: [Mode], guesses: [Mode]) {
-  found = refine(signal_of(modes), guesses, 1e-3) else panic("nothing was found")
+  found = refined(signal_of(modes), guesses, 1e-3) else panic("nothing was found")
   for i, mode in modes {
     expect (found[i].amplitude - mode.amplitude).length() < 1e-3 * mode.amplitude.length()
     expect (found[i].exponent - mode.exponent).length() < 1e-3 * bandwidth(mode.exponent, 2000)
@@ -38,14 +43,14 @@ test "a fading offset is a mode with no pitch" {
 test "a mode that's already subtracted is corrected from the residual alone" {
   (right, wrong) = (mode_of(1000.0, 0.3, 0.002, 1.0), mode_of(900.0, 0.4, 0.003, 1.001))
   residual = signal_of([right, Mode { ..wrong, amplitude: -wrong.amplitude }])
-  expect refine(residual, [wrong], 1e-3) is some([found])
+  expect refined(residual, [wrong], 1e-3) is some([found])
     and (found.amplitude - right.amplitude).length() < 0.1
-  expect refine(signal_of([]), [right], 1e-3) is none
+  expect refined(signal_of([]), [right], 1e-3) is none
 }
 
 test "a wave that grows is fitted with one that fades" {
   guess = mode_of(0.0, 0.0, 0.001, 1.0)
-  expect refine(signal_of([mode_of(1000.0, 0.0, -0.001, 1.0)]), [guess], 1e-3) is some([found])
+  expect refined(signal_of([mode_of(1000.0, 0.0, -0.001, 1.0)]), [guess], 1e-3) is some([found])
     and found.exponent.re <= -slowest_fade
 }
 

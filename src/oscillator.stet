@@ -363,7 +363,7 @@ pub simd fn add_pair(edit a: Voice, edit b: Voice, edit sums: [F32]) {
 const negligible_fade = 12.0
 
 // Returns how many of a signal's samples a mode lasts for.
-fn reach(exponent: Complex, length: Size) -> Size {
+pub fn reach(exponent: Complex, length: Size) -> Size {
   (negligible_fade / -exponent.re).ceil().to_int_clamped(0, length)
 }
 

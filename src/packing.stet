@@ -1,5 +1,6 @@
 // Reduces a recording to a sound that fits a budget.
 import ./attack
+import ./effort { Effort }
 import ./peaks { Finder, Survey, Windows }
 import ./residual { Near, Residual, each_helps }
 import ./search
@@ -128,32 +129,40 @@ simd fn onset(samples: [Sample]) -> Size? {
   samples.find_where(sample => sample.abs() * onset_ratio >= peak)
 }
 
-// Subtracts tones one at a time, until there are `room` of them or no more can be found that help.
+// Subtracts tones one at a time, until there are `room` of them or no more can be found that help
+// with the effort that's allowed.
 fn Workspace.subtract_tones(edit self, edit residual: Residual, room: Size, finder: Finder) {
   require residual.tones.is_empty()
 
   claim residual.tones.size <= room and residual.recorded == old residual.recorded
 
+  var effort = Effort.for_search(residual.size(), room)
   while residual.tones.size < room {
     count = min(room - residual.tones.size, max_modes_at_once)
 
     // Modes that were fitted together may each be refused, when one that's fitted alone isn't.
-    if not @offer_modes(edit residual, count, finder)
-        and not @offer_modes(edit residual, 1, finder) {
+    if not @offer_modes(edit residual, count, finder, edit effort)
+        and not @offer_modes(edit residual, 1, finder, edit effort) {
       break
     }
   }
 }
 
 // Offers up to `count` new tones, and returns whether any were kept.
-fn Workspace.offer_modes(edit self, edit residual: Residual, count: Size, finder: Finder) -> Bool {
+fn Workspace.offer_modes(
+  edit self,
+  edit residual: Residual,
+  count: Size,
+  finder: Finder,
+  edit effort: Effort,
+) -> Bool {
   claim residual.tones.size <= old residual.tones.size + count
   claim if not result { residual.tones.size == old residual.tones.size }
   claim residual.recorded == old residual.recorded
 
   had = residual.tones.size
   residual.copy_to(edit @signal)
-  modes = search.propose(edit @signal, count, finder, edit @survey)
+  modes = search.propose(edit @signal, count, finder, edit @survey, edit effort)
   for mode in modes.first_items(count) { _ = residual.offer(tone.nearest(mode)) }
   residual.tones.size > had
 }

@@ -81,6 +81,8 @@ pub simd fn Residual.new(recorded: [Sample], take spare: List<Near> = []) -> Res
   Residual { near, far: [], peak: wav.full_scale, tones: [], recorded: proof_only(recorded) }
 }
 
+pub fn Residual.size(self) -> Size { @near.size }
+
 pub spec fn Residual.samples(self) -> [Int] { samples_of(@near, @far) }
 
 spec fn samples_of(near: [Near], far: [Int]) -> [Int] {

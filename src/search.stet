@@ -6,8 +6,9 @@
 // first of a pair to be found is a blend of both.
 import math
 import ./complex { Complex }
+import ./effort { Effort }
 import ./fit { bandwidth }
-import ./oscillator { Mode }
+import ./oscillator { Mode, reach }
 import ./peaks { Finder, Survey }
 
 // A fit stops when it could only gain this share of the remaining error.
@@ -18,6 +19,9 @@ const least_overlap = 0.03
 
 const max_polishes = 8
 
+// A look at the spectrum takes about as long as reading the signal this many times.
+const reads_per_look = 40
+
 // `error` is the residual's energy, as it was after the last pass over the modes.
 type Draft { residual: List<F32>, error: F64, modes: List<Mode> = [] }
 
@@ -27,18 +31,20 @@ pub fn propose(
   count: Size,
   finder: Finder,
   edit survey: Survey,
+  edit effort: Effort,
 ) -> List<Mode> {
   if signal.is_empty() { return [] }
   length = signal.size
   var draft = Draft { error: energy_of(signal), residual: replace(edit signal, []) }
 
   // With less error than this, every sample would round to the right whole number.
-  while draft.modes.size < count and draft.error >= 0.25 {
+  while draft.modes.size < count and draft.error >= 0.25 and not effort.is_spent() {
     found = draft.modes.size
     finder.look(draft.residual, edit survey)
-    draft.add_modes(finder, edit survey, count)
+    effort.spend(reads_per_look * length)
+    draft.add_modes(finder, edit survey, count, edit effort)
     if draft.modes.size == found { break }
-    draft.polish()
+    draft.polish(edit effort)
   }
 
   swap(edit signal, edit draft.residual)
@@ -47,18 +53,25 @@ pub fn propose(
 
 fn energy_of(signal: [F32]) -> F64 { F64(math.dot(signal, signal)) }
 
-fn Draft.add_modes(edit self, finder: Finder, edit survey: Survey, count: Size) {
+fn Draft.add_modes(
+  edit self,
+  finder: Finder,
+  edit survey: Survey,
+  count: Size,
+  edit effort: Effort,
+) {
   first_new = @modes.size
   negligible = negligible_share * @error
-  while @modes.size < count {
+  while @modes.size < count and not effort.is_spent() {
     peak = finder.next_peak(edit survey) else break
 
     // The spectrum is out of date near each mode that has been subtracted since it was taken.
     if @modes[first_new..].any(mode => @is_near(mode.exponent, peak.exponent)) { continue }
     guess = Mode { amplitude: complex.zero, exponent: peak.exponent }
     least_gain = min(max(negligible, 0.01 * peak.energy), 0.1 * peak.energy)
-    some([mode]) = fit.refine(@residual, [guess], least_gain) else continue
+    some([mode]) = fit.refine(@residual, [guess], least_gain, edit effort) else continue
     oscillator.add(negated(mode), edit @residual)
+    effort.spend(reach(mode.exponent, @residual.size))
     @modes.push(mode)
   }
 
@@ -66,10 +79,14 @@ fn Draft.add_modes(edit self, finder: Finder, edit survey: Survey, count: Size) 
 }
 
 // Fits every mode again, for as long as that removes a good part of the error.
-fn Draft.polish(edit self) {
+fn Draft.polish(edit self, edit effort: Effort) {
   for _ in 0..max_polishes {
     before = @error
-    for index in 0..@modes.size { @refit(@group_of(index), negligible_share * before) }
+    for index in 0..@modes.size {
+      if effort.is_hurried() { break }
+      @refit(@group_of(index), negligible_share * before, edit effort)
+    }
+
     @error = energy_of(@residual)
     if @error >= 0.75 * before { break }
   }
@@ -89,10 +106,12 @@ fn Draft.group_of(self, index: Int) -> List<Int> {
   neighbors
 }
 
-fn Draft.refit(edit self, group: [Int], least_gain: F64) {
-  better = fit.refine(@residual, group.map(index => @modes[index]), least_gain) else return
+fn Draft.refit(edit self, group: [Int], least_gain: F64, edit effort: Effort) {
+  better =
+    fit.refine(@residual, group.map(index => @modes[index]), least_gain, edit effort) else return
   for i, index in group {
     oscillator.add_both(@modes[index], negated(better[i]), edit @residual)
+    effort.spend(reach(better[i].exponent, @residual.size))
     @modes[index] = better[i]
   }
 }
