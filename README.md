@@ -76,7 +76,7 @@ A name has to be spelled exactly as `--split` would spell it, so glass.clink, gl
 - `--prune` without `--split` is a wrong option.
 
 ## Speed
-On four cores, a library of 1,000 takes of 0.4 to 3 seconds packs in about 2.2 seconds and 45 MB. A flagged sound also takes the time of its trial, so at a budget of 512, where 373 are flagged, the library takes 4.3 seconds. Playing one takes about 2.4 ms and 3.4 MB, most of it to start the program and sync the file. Retuning adds about half a millisecond. The few sounds that have to be resampled for long (see below) take about a tenth of a second and 4 MB for each million samples.
+On four cores, a library of 1,000 takes of 0.4 to 3 seconds packs in about 2.2 seconds and 45 MB. A flagged sound also takes the time of its trial, so at a budget of 512, where 373 are flagged, the library takes 4.3 seconds. Playing one takes about 2.4 ms and 3.4 MB, most of it to start the program and sync the file. Retuning adds about half a millisecond. The few sounds that have to be resampled for long (see below) take about a fifth of a second and 4 MB for each million samples.
 
 A recording is held in memory while it's packed: one that rings for a minute takes 1 second and 117 MB. One of 30,000,000 samples takes 1.1 GB, and each core packs its own, so for a batch of such takes allow 1.4 GB for each core. Eight of them took 3.4 GB on four cores. Setting `STET_CORES=1` packs one at a time. A pipe or a file of floats is also held whole while it's read, which takes its own size.
 
@@ -114,7 +114,7 @@ Packing and playback are both proved against one description of a sound's sample
 **Splitting**
 - The hits that are found are exactly those of the rule above, at any rate, floor and gap, with each time rounded to the nearest sample, halves up, and at least one.
 - Each hit is in a piece of its own, which is cut 1 ms before it or at the take's start. From the first cut to the take's end, every sample is in exactly one piece, and nothing before that cut is loud.
-- Every piece has a loud sample, and a take has no pieces only if it has none. Such a take still gets a row. That the row is FAILED, and its reason, are only tested.
+- Every piece has a loud sample, and a take that has a loud sample has a piece. That a take with no pieces gets one FAILED row is only tested.
 - Each piece gets one sound, in order, with its number and the time of its cut. That sound has the piece's length and rate, fits the budget, and has only tones that help on the piece's own samples. It's made by the same code as a whole take's, so the claims on packing cover it.
 - That it's byte for byte the sound of those samples in a file of their own is only tested. So are reading `--floor` and `--gap`, the files' names and the report's rows.
 
@@ -126,7 +126,7 @@ Packing and playback are both proved against one description of a sound's sample
 - Before it removes anything but a link, it makes the same check for a file of another format as before a save. A file that's put there between the check and the removal still goes. That folders and pipes stay is only tested.
 
 **Playback**
-- Without `--replace`, `play` looks at what `--out` names before it writes, and only writes if that check finds nothing there. That the check knows a file that isn't empty, and a link to one, is only tested. So is a second check once the sound is written, which isn't made if `--out` is a link. A file that's put there after the last check is still replaced.
+- Without `--replace`, `play` looks at what `--out` names before it writes, and only writes if that check finds no file with anything in it. That the check knows a file that isn't empty, and a link to one, is only tested. So is a second check once the sound is written, which isn't made if `--out` is a link. A file that's put there after the last check is still replaced.
 - Unless it's retuned, `play` writes exactly as many samples as the sound has. At any tuning, the WAV header gives the rate and the number of samples that follow it.
 - Unless it's retuned, every sample that it writes is the one that packing judged, in the same place, given the laws of floats below.
 - Every tone that a file can hold has a level that falls at each sample, and it's silent for good once that has run out. That the played samples follow that level is only tested.
