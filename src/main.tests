@@ -21,6 +21,10 @@ fn bell() -> Sound {
   }
 }
 
+fn silence() -> Sound {
+  Sound { rate: 2048, length: 41, silence: 41, attack: Attack { step: 1, codes: [] }, tones: [] }
+}
+
 fn with_tool(scene: fn()) {
   stored = sound.encode(bell())
   tap = wav_file(recorded(ringing(glass(), 300)))
@@ -454,17 +458,9 @@ test "a dead take isn't split, and costs none of its sounds" with scenarios {
 }
 
 test "a take that play has replaced with silence keeps its sounds" with scenarios {
-  rest = Sound {
-    rate: 2048,
-    length: 41,
-    silence: 41,
-    attack: Attack { step: 1, codes: [] },
-    tones: [],
-  }
-
   command = "pack glass.wav --out bank --split --budget 52"
   with_split_takes(() => {
-    write_file("bank/rest.clink", sound.encode(rest))
+    write_file("bank/rest.clink", sound.encode(silence()))
     expect run_command("play bank/rest.clink --out glass.wav").exit_code == 1
     expect run_command(command).exit_code == 0
     first = saved("bank/glass-001.clink")
@@ -677,5 +673,84 @@ test "two runs that prune one take list every leftover between them" with scenar
       expect read_file_bytes("bank/{name}.clink") is none
       expect results.any(result => result.stdout.contains("removed {name}.clink\n"))
     }
+  })
+}
+
+const click_wav: [u8] = embed "../test/takes/click.wav"
+
+test "names clash whatever their case, and then not even the folder is made" with scenarios {
+  with_tool(() => {
+    write_file("click.wav", click_wav)
+    write_file("more/CLICK.WAV", click_wav)
+    expect run_command("pack click.wav more/CLICK.WAV --out bank")
+      == refused("click.wav and more/CLICK.WAV would be saved under the same name")
+    expect run_command("show bank") == refused("bank: no such file or folder")
+  })
+}
+
+test "a take is packed between one that's cut short and one that's unfinished" with scenarios {
+  rows = """
+    bytes  tones  match dB  verdict  recording
+        -      -         -  FAILED   cut.wav
+       34      0      39.4  ok       click.wav
+        -      -         -  FAILED   unfinished.wav
+    1 ok, 0 too noisy, 0 short of bytes, 2 failed
+
+    """
+  shown = """
+    32 samples at 8192 Hz, in 34 bytes: 2.3 ms of silence, 1.0 ms of attack and 0 tones
+    pitch Hz  level dB  phase deg  half-life ms
+
+    """
+  with_tool(() => {
+    write_file("cut.wav", click_wav[..click_wav.size - 2])
+    write_file("click.wav", click_wav)
+    write_file("unfinished.wav", concat([click_wav[..40], u32(0).le_bytes(), click_wav[44..]]))
+    result = run_command("pack cut.wav click.wav unfinished.wav --out bank --attack 1ms")
+    expect result.exit_code == 1 and result.stdout == rows
+    expect result.stderr.contains("cut short") and result.stderr.contains("never finished")
+    expect run_command("show bank/click.clink") == CommandResult { stdout: shown }
+  })
+}
+
+test "silence that's tuned down into an empty file is longer, and still silent" with scenarios {
+  rows = """
+    bytes  tones  match dB  verdict  recording
+       26      0     exact  ok       lower.wav
+    1 ok, 0 too noisy, 0 short of bytes, 0 failed
+
+    """
+  shown = """
+    51 samples at 2048 Hz, in 26 bytes: 24.9 ms of silence, 0.0 ms of attack and 0 tones
+    pitch Hz  level dB  phase deg  half-life ms
+
+    """
+  with_tool(() => {
+    write_file("rest.clink", sound.encode(silence()))
+    write_file("lower.wav", "")
+    expect run_command("play rest.clink --semitones -3.5 --out lower.wav") == CommandResult {}
+    expect run_command("pack lower.wav --out bank") == CommandResult { stdout: rows }
+    expect run_command("show bank/lower.clink") == CommandResult { stdout: shown }
+  })
+}
+
+test "--prune removes a sound and an empty file, and leaves notes" with scenarios {
+  expected = """
+    bytes  tones  match dB  verdict  recording
+       43      0      39.4  ok       click.wav hit 1 at 0.001s
+    1 ok, 0 too noisy, 0 short of bytes, 0 failed
+    removed click-003.clink
+    removed click-004.clink
+
+    """
+  reason = "bank/click-002.clink: it isn't a packed sound, so it wasn't removed"
+  with_split_takes(() => {
+    write_file("click.wav", click_wav)
+    write_file("bank/click-002.clink", "my notes\n")
+    write_file("bank/click-003.clink", sound.encode(silence()))
+    write_file("bank/click-004.clink", "")
+    expect run_command("pack click.wav --out bank --split --prune")
+      == CommandResult { ..refused(reason), stdout: expected }
+    expect saved("bank/click-002.clink") == "my notes\n".bytes
   })
 }
