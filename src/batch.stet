@@ -3,9 +3,10 @@ import cli
 import cores
 import io
 import tasks
-import unicode
 import ./agenda { Agenda, Jobs }
 import ./bank
+import ./entry { Entry, Hit, Outcome, Packed }
+import ./naming
 import ./packing { Budget, Workspace }
 import ./peaks { Windows }
 import ./quality { Verdict, energy_of, error_of }
@@ -14,16 +15,6 @@ import ./sound
 import ./split { Piece, Rule }
 import ./takes
 import ./wav { Excerpt, Recording, Sample }
-
-pub data Packed { bytes: Size, tones: Size, decibels: F64?, verdict: Verdict }
-pub type Outcome = packed(Packed) | failed(Text)
-pub data Entry { name: Text, hit: Hit?, outcome: Outcome }
-
-// One piece of a take that was split: its number, from 1, and the time of its cut, rounded down.
-pub data Hit { number: Int, milliseconds: Int }
-
-// Two recordings whose sounds would be saved under one name.
-pub data Clash { first: Text, second: Text }
 
 // A sound's file, and what the report will say once it's saved.
 type Draft { file: List<u8>, packed: Packed }
@@ -76,15 +67,7 @@ pub fn pack_all(
   claim before io.save(target, _) { bank.is_other_format(target) returned false }
   claim never uses files except [files.read, io.make_folders, io.save]
 
-  // Names are compared as a disk that ignores case would compare them. Every take that's split
-  // has a first piece, and if any two pieces would clash, so would those.
-  var owners = Map<Text, Text>()
-  for file in files {
-    key = unicode.name_key(stored_name(file.text(), rule.map(_ => 1)))
-    if owners.get(key) is some(first) { fail Clash { first, second: file.text() } }
-    owners[key] = file.text()
-  }
-
+  naming.check_for_clashes(files, is_split: rule is not none)
   io.make_folders(folder)
   lengths = cores.map(files, file => takes.guess_length(file.path()))
 
@@ -276,28 +259,5 @@ fn save(draft: Draft, source: cli.File, hit: Hit?, folder: Path) -> Outcome {
 }
 
 fn target_of(source: Str, hit_number: Int?, folder: Path) -> Path {
-  "{folder}/{stored_name(source, hit_number)}"
-}
-
-fn stored_name(source: Str, hit_number: Int?) -> Text {
-  suffix = hit_number.map(number => "-{number.zero_pad(3)}") else ""
-  "{stem_of(source)}{suffix}.clink"
-}
-
-// What the names of a take's sounds start with.
-pub fn stem_of(source: Str) -> Str {
-  (before, after) = source.cut_last('/')
-  name = after else before
-  (stem, extension) = name.cut_last('.')
-  is_wav = extension is some(letters) and letters.equals_no_case_ascii("wav")
-  if is_wav { stem } else { name }
-}
-
-test stored_name {
-  "glass.wav", none          => "glass.clink"
-  "takes/v1.2/PAN.WAV", none => "PAN.clink"
-  "pipe.2", none             => "pipe.2.clink"
-  "wav", none                => "wav.clink"
-  "takes/glass.wav", 1       => "glass-001.clink"
-  "pipe.2", 1000             => "pipe.2-1000.clink"
+  "{folder}/{naming.stored_name(source, hit_number)}"
 }

@@ -1,5 +1,6 @@
 // Picks out the names in a folder whose numbers are above the last piece of a take.
-import ./batch { Entry, stem_of }
+import ./entry { Entry }
+import ./naming { stem_of }
 
 // A name that `--split` could give. The number stays as its digits, since it may not fit in an Int.
 pub data Numbered { stem: Text, digits: Text }

@@ -1,4 +1,4 @@
-import ./batch { Hit, Packed }
+import ./entry { Hit, Packed }
 
 // The rows of a take whose pieces were all saved, but for the one numbered `unsaved`. If it has
 // none, it was refused.

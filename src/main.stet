@@ -4,6 +4,7 @@ import io
 import system
 import ./bank
 import ./batch
+import ./naming
 import ./packing { Budget }
 import ./playback { Player, max_cents }
 import ./pruning
@@ -191,7 +192,7 @@ fn main() -> u8 {
   command = cli.read<Command>("clink") catch e { return cli.report(e) }
   run(command) catch failure {
     complain(match failure {
-      batch.Clash(clash) => "{clash.first} and {clash.second} would be saved under the same name"
+      naming.Clash(clash) => "{clash.first} and {clash.second} would be saved under the same name"
       playback.TooLong(_) => "at that tuning, the sound is too long for a WAV file"
       Refusal(refusal) => refusal.message
       io.Error(e) => "{e.unquoted()}"

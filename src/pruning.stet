@@ -2,7 +2,7 @@
 import io
 import printf
 import ./bank
-import ./batch { Entry }
+import ./entry { Entry }
 import ./leftovers
 
 type NotASound { path: Text }

@@ -1,6 +1,6 @@
 import file_details
 import system { FakeDisk, FakeStdout }
-import ./batch { Hit, Packed }
+import ./entry { Hit, Packed }
 
 fn disk_with_sounds() -> FakeDisk {
   var disk = FakeDisk.new()

@@ -1,7 +1,7 @@
 // The tables that the command prints.
 import math { tau }
 import unicode
-import ./batch { Entry }
+import ./entry { Entry }
 import ./quality { Verdict }
 import ./sound { Sound, overhead, tone_size }
 import ./tone { Tone }
