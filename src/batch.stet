@@ -25,8 +25,12 @@ spec fn Stage.fits(self, budget: Int) -> Bool {
 // it has been split.
 type Item { at: Size, hit: Hit? = none, stage: Stage }
 
-// Each save holds files open, and a take may have thousands of pieces.
-const max_saves_at_once = 8
+// The cores first work together, and put off whatever fails for lack of open files. That's then
+// tried alone, when nothing else holds any.
+table Attempt | saves_at_once: Int | can_put_off: Bool {
+  together    | 8                  | true  // A take may have thousands of pieces.
+  alone       | 1                  | false
+}
 
 // What one core needs. It keeps its lists from one recording to the next.
 type Packer { drafter: Drafter, samples: List<Sample> = [] }
@@ -57,15 +61,22 @@ pub fn pack_all(
     })
   }
 
-  // What was put off for lack of open files is done one at a time, now that nothing else holds any.
-  var packer = Packer { drafter: Drafter(budget, attack, rule, tables) }
   prove every share in shares {
     every item in share { item.stage.fits(budget) }
   }
 
   items = shares.flatten().sorted_by(item => item.at)
   prove every item in items { item.stage.fits(budget) }
-  items.flat_map(item => packer.finish(item, files[item.at], folder))
+  var packer = Packer { drafter: Drafter(budget, attack, rule, tables) }
+  finished = items.flat_map(item => {
+    if item.stage is :done(_) { return [item] }
+    packer.read_and_save([item], files, folder, :alone)
+  })
+
+  finished.map(item => {
+    :done(outcome) = item.stage else panic("nothing is put off when it's tried alone")
+    Entry { name: files[item.at].text(), hit: item.hit, outcome }
+  })
 }
 
 // Packs recordings until none are left, and returns how far each sound got.
@@ -76,57 +87,34 @@ fn Packer.pack_share(edit self, files: [cli.File], folder: Path, core: Int) -> L
 
   var items = List<Item>()
   loop {
-    group = Jobs.next(core)
+    group = Jobs.next(core).map(at => Item { at, stage: :unread })
     if group.is_empty() { return items }
-    var prepared = List<Item>()
-    for at in group {
-      invariant @drafter.budget == old @drafter.budget
-        and every item in prepared { item.stage.fits(old @drafter.budget) }
+    items.append(@read_and_save(group, files, folder, :together))
+  }
+}
 
-      drafted = @prepare(files[at], at) catch e { [Item { at, stage: after_failure(:unread, e) }] }
-      prepared.append(drafted)
+// Takes each item as far as it will go: all of the takes are drafted, and then the drafts saved.
+fn Packer.read_and_save(
+  edit self,
+  items: [Item],
+  files: [cli.File],
+  folder: Path,
+  attempt: Attempt,
+) -> List<Item> {
+  var drafted = List<Item>()
+  for item in items {
+    if item.stage is :unread {
+      drafted.append(@read(files[item.at], item.at) catch e { [item.after_failure(e, attempt)] })
+    } else {
+      drafted.push(item)
     }
-
-    items.append(tasks.map(prepared, max_saves_at_once, item => {
-      Item { ..item, stage: try_to_save(item, files[item.at], folder) }
-    }))
-  }
-}
-
-fn try_to_save(item: Item, source: cli.File, folder: Path) -> Stage {
-  // A draft that's put off is unchanged.
-  claim result is :done(_) or identical(result, item.stage)
-
-  :unsaved(draft) = item.stage else return item.stage
-  Stage.done(save(draft, source, item.hit, folder)) catch e { after_failure(item.stage, e) }
-}
-
-// Running short of open files isn't the recording's fault, so it stays at the stage that it
-// reached.
-fn after_failure(reached: Stage, error: io.Error) -> Stage {
-  if error.reason is :too_many { reached } else { :done(failed(error)) }
-}
-
-fn failed(error: io.Error) -> Outcome { :failed("{error.unquoted()}") }
-
-fn Packer.finish(edit self, item: Item, source: cli.File, folder: Path) -> List<Entry> {
-  if item.stage is not :unread { return [entry_for(item, source, folder)] }
-  items = @prepare(source, item.at) catch e { [Item { ..item, stage: :done(failed(e)) }] }
-  items.map(prepared => entry_for(prepared, source, folder))
-}
-
-// Saves the sound, if that's still to do.
-fn entry_for(item: Item, source: cli.File, folder: Path) -> Entry {
-  outcome = match item.stage {
-    :unread => panic("a recording that was prepared has been read")
-    :unsaved(draft) => save(draft, source, item.hit, folder) catch e { failed(e) }
-    :done(outcome) => outcome
   }
 
-  Entry { name: source.text(), hit: item.hit, outcome }
+  tasks.map(drafted, attempt.saves_at_once, item => item.save(files[item.at], folder, attempt))
 }
 
-fn Packer.prepare(edit self, source: cli.File, at: Size) -> List<Item> {
+// Returns an item for each of the take's sounds, or else one for its refusal.
+fn Packer.read(edit self, source: cli.File, at: Size) -> List<Item> {
   claim @drafter.budget == old @drafter.budget
   claim if succeeds { not result.is_empty() }
   claim if succeeds {
@@ -139,9 +127,7 @@ fn Packer.prepare(edit self, source: cli.File, at: Size) -> List<Item> {
     return [refusal(source, at, problem.message)]
   }
 
-  items = @drafter.draft_take(recording).map(draft => {
-    Item { at, hit: draft.hit, stage: :unsaved(draft) }
-  }) catch drafting.NoHit(_) {
+  items = unsaved(@drafter.draft_take(recording), at) catch drafting.NoHit(_) {
     [refusal(source, at, "there's no hit to split it at, since it has no loud sample")]
   }
 
@@ -149,22 +135,43 @@ fn Packer.prepare(edit self, source: cli.File, at: Size) -> List<Item> {
   items
 }
 
+fn unsaved(take drafts: List<Draft>, at: Size) -> List<Item> {
+  var items = List<Item>()
+  for draft in take drafts {
+    items.push(Item { at, hit: draft.hit, stage: :unsaved(draft) })
+  }
+
+  items
+}
+
 fn refusal(source: cli.File, at: Size, reason: Str) -> Item {
   Item { at, stage: :done(:failed("{source.text()}: {reason}")) }
 }
 
-fn save(draft: Draft, source: cli.File, hit: Hit?, folder: Path) -> Outcome {
-  target = target_of(source.text(), hit?.number, folder)
+// Saves the item's draft, if it has one.
+fn Item.save(self, source: cli.File, folder: Path, attempt: Attempt) -> Item {
+  // A draft that's put off is unchanged.
+  claim result.stage is :done(_) or identical(result.stage, @stage)
 
-  // Anything but an earlier sound could be a recording. `io.save` refuses what isn't a plain file.
-  if bank.is_other_format(target) {
-    return :failed("{target}: a file that isn't a packed sound has that name")
+  :unsaved(draft) = @stage else return self
+  target: Path = "{folder}/{naming.stored_name(source.text(), @hit?.number)}"
+  bank.save(target, draft.file) catch failure {
+    return match failure {
+      bank.OtherFormat(_) => @failed("{target}: a file that isn't a packed sound has that name")
+      io.Error(e) => @after_failure(e, attempt)
+    }
   }
 
-  io.save(target, draft.file)
-  :packed(draft.packed)
+  Item { at: @at, hit: @hit, stage: :done(:packed(draft.packed)) }
 }
 
-fn target_of(source: Str, hit_number: Int?, folder: Path) -> Path {
-  "{folder}/{naming.stored_name(source, hit_number)}"
+// Running short of open files isn't the recording's fault, so it stays at the stage that it
+// reached, if it has another attempt to come.
+fn Item.after_failure(self, error: io.Error, attempt: Attempt) -> Item {
+  if error.reason is :too_many and attempt.can_put_off { return self }
+  @failed("{error.unquoted()}")
+}
+
+fn Item.failed(self, message: Str) -> Item {
+  Item { at: @at, hit: @hit, stage: :done(:failed(message)) }
 }
