@@ -6,9 +6,10 @@ import ./bank
 import ./batch
 import ./naming
 import ./packing { Budget }
-import ./playback { Player, max_cents }
+import ./playback { Player }
 import ./pruning
 import ./report
+import ./retuning { max_cents }
 import ./sound { Sound }
 import ./split { Floor, Gap, Rule }
 
@@ -193,7 +194,7 @@ fn main() -> u8 {
   run(command) catch failure {
     complain(match failure {
       naming.Clash(clash) => "{clash.first} and {clash.second} would be saved under the same name"
-      playback.TooLong(_) => "at that tuning, the sound is too long for a WAV file"
+      retuning.TooLong(_) => "at that tuning, the sound is too long for a WAV file"
       Refusal(refusal) => refusal.message
       io.Error(e) => "{e.unquoted()}"
     })

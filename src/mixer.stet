@@ -5,6 +5,10 @@ import ./tone { Tone, sum_at }
 import ./wav { clipped }
 import ./whole { is_whole, largest_exact, laws_hold, value_of }
 
+// Sounds are mixed this many samples at a time, so that the sums stay in the processor's nearest
+// cache while every voice is added to them.
+pub const buffer_size = 32 * block_size
+
 // The sum of the voices' samples, n from here.
 pub spec fn total_at(voices: [Voice], n: Int) -> Int { voices.sum(voice => voice.level_at(n)) }
 

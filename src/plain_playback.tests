@@ -4,7 +4,7 @@ import math { pi }
 import ./oscillator { Mode }
 import ./plain_oscillator
 import ./plain_tone { plain_amplitude }
-import ./playback { Cents, TooLong }
+import ./retuning { Cents, TooLong }
 import ./sound { Sound }
 import ./tone { Tone }
 import ./wav { Length, Recording, Sample, full_scale, header_size }

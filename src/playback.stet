@@ -1,22 +1,12 @@
-// Turns a stored sound back into a WAV file, a piece at a time.
-import math { pi }
-import ./mixer { total_at }
-import ./oscillator { Mode, Voice, block_size }
+// Turns a stored sound back into a WAV file, a buffer at a time.
+import ./mixer { buffer_size, total_at }
+import ./oscillator { Voice, block_size }
 import ./resampler { Resampler }
+import ./retuning { Cents, Retuned }
 import ./sound { Sound }
-import ./tone { Tone, sum_at }
+import ./tone { sum_at }
 import ./wav { Length, clipped }
 import ./whole { laws_hold, value_of }
-
-// Ten octaves is the whole range of hearing.
-pub const max_cents = 12_000
-pub type Cents = Int where -max_cents <= it <= max_cents
-
-// The retuned sound wouldn't fit in a WAV file.
-pub data TooLong {}
-
-// A piece's sums stay in the processor's nearest cache while every voice is added to them.
-const piece_size = 32 * block_size
 
 // A sound at some tuning. Its voices begin at `start`.
 pub type Player {
@@ -34,10 +24,7 @@ pub spec fn Player.is_as_recorded(self) -> Bool {
     and every n: Size { total_at(@voices, n) == sum_at(@sound.tones, n) }
 }
 
-// Plays the sound faster or slower, like tape, which keeps the attack and the tones in phase where
-// they meet.
 pub fn Player.new(sound: Sound, cents: Cents) -> Player {
-  claim if cents == 0 { succeeds and result.length == sound.length }
   claim if cents == 0 { succeeds and result.is_as_recorded() }
   claim if succeeds { result.sound == sound }
 
@@ -51,52 +38,11 @@ pub fn Player.new(sound: Sound, cents: Cents) -> Player {
     }
   }
 
-  speed = (F64(cents) / 1200.0).exp2()
-  length = scaled(sound.length, speed)
-  resampler = Resampler(sound, speed)
-  start = scaled(resampler.handover, speed)
-  delay = F64(start) * speed - F64(sound.tones_start())
-  voices = sound.tones.filter_map(tone => retuned_voice(tone, speed, delay, length - start))
+  Retuned { length, start, resampler, voices } = take retuning.retune(sound, cents)
   Player { sound, length, start, resampler, voices }
 }
 
-// Plays the tone at `speed` times the pitch and the rate of fading, starting `delay` of the
-// original's samples in. One that's pushed past half the sample rate is left out, as it would
-// alias.
-fn retuned_voice(tone: Tone, speed: F64, delay: F64, length: Size) -> Voice? {
-  claim if result is some(voice) {
-    voice.left == retuned_life(tone.life(), speed, delay, length)
-  }
-
-  Mode { amplitude, exponent } = tone.mode()
-  if exponent.im * speed >= pi { return none }
-  gain = if speed > 1.0 { edge_gain(exponent.im * speed) } else { 1.0 }
-  retuned = Mode {
-    amplitude: amplitude * (exponent * delay).exp() * gain,
-    exponent: exponent * speed,
-  }
-
-  Voice(retuned, retuned_life(tone.life(), speed, delay, length))
-}
-
-// A faster tape's filter halves a pitch that's just under half the sample rate. To stay within 2 dB
-// of that, this gain falls over the last twentieth of the range.
-fn edge_gain(pitch: F64) -> F64 { min(0.6 + 8.0 * (1.0 - pitch / pi), 1.0) }
-
-fn retuned_life(life: Size, speed: F64, delay: F64, length: Size) -> Size {
-  // A tone stops once the tape has passed the end of its life. Every tuning is within these ranges.
-  claim if life < 180_000_000 and 0.0009 <= speed <= 1100.0 and -1.0 <= delay <= 2e9 {
-    result == 0 or (F64(result) - 1.0) * speed + delay <= F64(life) + 0.001
-  }
-
-  ((F64(life) - delay) / speed).ceil().to_int_clamped(0, length)
-}
-
-fn scaled(length: Length, speed: F64) -> Length {
-  (F64(length) / speed).ceil().to_int(0, wav.max_length) else fail TooLong {}
-}
-
-// Passes the WAV file to `add`, in pieces. For proofs, it returns all that it passed.
+// Passes the WAV file to `add`, a buffer at a time. For proofs, it returns all that it passed.
 pub fn Player.write<E>(self, add: fn([u8]) fails E) -> ignorable ProofOnly<List<u8>> {
   // The file holds three bytes for each sample, and its header says so.
   claim if succeeds { result.size == wav.size_of_file(@length) }
@@ -115,7 +61,7 @@ pub fn Player.write<E>(self, add: fn([u8]) fails E) -> ignorable ProofOnly<List<
   }
 
   var voices = copy @voices, at: Length = 0, passed: ProofOnly<List<u8>> = proof_only([])
-  var levels = List.filled(min(piece_size, @length), F32(0))
+  var levels = List.filled(min(buffer_size, @length), F32(0))
   var bytes = List<u8>()
   bytes.reserve(wav.header_size + 6 * levels.size)
   bytes.extend(wav.header(@sound.rate, @length))
@@ -134,7 +80,7 @@ pub fn Player.write<E>(self, add: fn([u8]) fails E) -> ignorable ProofOnly<List<
       }
     }
 
-    count = min(piece_size, (if at < @start { @start } else { @length }) - at)
+    count = min(buffer_size, (if at < @start { @start } else { @length }) - at)
     if at < @start {
       for i in 0..count { levels[i] = @before_voices(at + i) }
     } else {
@@ -161,7 +107,7 @@ pub fn Player.write<E>(self, add: fn([u8]) fails E) -> ignorable ProofOnly<List<
     }
 
     at += count
-    if bytes.size >= 3 * piece_size { pass_on(edit bytes, edit passed, add) }
+    if bytes.size >= 3 * buffer_size { pass_on(edit bytes, edit passed, add) }
   }
 
   bytes.extend(wav.padding(@length))

@@ -6,7 +6,9 @@ import ./hits { Ring, glass, recorded, ringing }
 import ./packing
 import ./plain_playback
 import ./plain_tone { follows, plain_amplitude }
+import ./retuning { TooLong, max_cents }
 import ./tape { on_tape, peak_of }
+import ./tone { Tone }
 import ./wav { Recording }
 
 // This has an amplitude of 1,024, a quarter of the sample rate, and a half-life of 2.5 samples.
