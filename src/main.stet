@@ -1,15 +1,15 @@
 import cli
-import file_changes { Writer }
 import io
 import system
 import ./bank
 import ./batch
 import ./naming
+import ./output { Output }
 import ./packing { Budget }
 import ./playback { Player }
 import ./pruning
 import ./report
-import ./retuning { max_cents }
+import ./retuning { Cents, max_cents }
 import ./sound { Sound }
 import ./split { Floor, Gap, Rule }
 
@@ -51,6 +51,16 @@ data Play {
   replace: Bool,               // with --out, write over a file that isn't empty
 }
 
+fn Play.output(self) -> Output {
+  if @replace and @out is none { fail cli.invalid("clink", "--replace needs --out") }
+  Output { file: @out, may_replace: @replace }
+}
+
+fn Play.cents(self) -> Cents {
+  (@semitones * 100.0).round().to_int(-max_cents, max_cents)
+    else panic("Semitones has the same range as Cents")
+}
+
 type Semitones = F64 where -120.0 <= it <= 120.0, "has to be from -120 to 120"
 
 Command is cli.Cli
@@ -77,7 +87,7 @@ fn pack(files: [cli.File], options: Pack) -> u8 {
   claim before io.save(_, _) { io.remove never called }
   claim before pruning.prune(_, rows) { report.summary(rows) returned _ }
 
-  rule = options.rule() catch e { return cli.report(e) }
+  rule = options.rule()
   entries = batch.pack_all(files, options.out.path(), options.budget, options.attack, rule)
   var exit_code: u8 = 0
   for entry in entries {
@@ -107,78 +117,19 @@ fn play(file: cli.File, options: Play) {
       and if options.semitones == 0.0 { cents == 0 }
   }
 
-  // Without --replace, it only writes to a name that it has found to hold nothing.
-  claim never uses files except [
-    files.read,
-    io.save_or_print,
-    file_changes.save_by_writer,
-    Writer.add,
-    Writer.flush,
-  ]
+  // Only --replace lets it write over a file that has anything in it.
+  claim never uses files except [files.read, Output.write]
+  claim before Output.write(target, _) { target.may_replace == options.replace }
 
-  claim before file_changes.save_by_writer(target, _, _) {
-    options.replace or last holds_anything(target) returned false
-  }
-
-  claim before io.save_or_print(out, _) {
-    if out is some(target) {
-      options.replace or last holds_anything(target) returned false
-    }
-  }
-
-  if options.out is some(out) {
-    if io.is_same_file(file.path(), out.path()) {
-      fail Refusal { message: "{out.text()}: it's the file that's being played" }
-    }
-  } else if Terminal.is_terminal(:output) {
-    fail Refusal { message: "name a WAV file with --out, or pipe the sound to a player" }
-  }
-
-  cents = (options.semitones * 100.0).round().to_int(-max_cents, max_cents)
-    else panic("Semitones has the same range as Cents")
+  target = options.output()
+  target.check_for(file)
   stored = load(file)
-  player = Player(stored, cents)
-  options.spare_old_file()
-  if options.out is some(out) and is_plain_file_or_free(out.path()) {
-    file_changes.save_by_writer(out.path(), writer => {
-      // Each piece is written as it comes, since filling a fresh buffer takes longer than the
-      // writes.
-      player.write(piece => {
-        writer.add(piece)
-        writer.flush()
-      })
-
-      // A long sound takes a while, and another program may have used the name since.
-      options.spare_old_file()
-    })
-  } else {
-    io.save_or_print(options.out?.path(), add => player.write(add))
-  }
-}
-
-fn Play.spare_old_file(self) {
-  if @out is some(out) and not @replace and holds_anything(out.path()) {
-    fail Refusal { message: "{out.text()}: it isn't empty, so add --replace to write over it" }
-  }
-}
-
-// Whether it's a plain file that isn't empty, or a link to one. Standard output isn't, wherever the
-// shell has sent it.
-fn holds_anything(path: Path) -> Bool {
-  if "{path}" is "/dev/stdout" | "/dev/fd/1" | "/proc/self/fd/1" { return false }
-  io.stat(path) is some(stat) and stat.kind == :file and stat.size > 0
-}
-
-fn is_plain_file_or_free(path: Path) -> Bool {
-  stat = io.stat_no_follow(path) else return true
-  stat.kind == :file
+  target.write(Player(stored, options.cents()))
 }
 
 fn run(command: Command) -> u8 {
   match command {
     :pack(files, options) => return pack(files, options)
-    :play(_, Play { out: none, replace: true, .. }) =>
-      return cli.report(cli.invalid("clink", "--replace needs --out"))
     :play(file, options) => play(file, options)
     :show(file) => io.with_stdout(add => add(report.contents(load(file))))
   }
@@ -193,7 +144,9 @@ fn main() -> u8 {
   command = cli.read<Command>("clink") catch e { return cli.report(e) }
   run(command) catch failure {
     complain(match failure {
+      cli.Error(e) => return cli.report(e)
       naming.Clash(clash) => "{clash.first} and {clash.second} would be saved under the same name"
+      output.Problem(problem) => problem.message()
       retuning.TooLong(_) => "at that tuning, the sound is too long for a WAV file"
       Refusal(refusal) => refusal.message
       io.Error(e) => "{e.unquoted()}"
