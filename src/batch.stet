@@ -7,7 +7,7 @@ import ./agenda { Agenda, Jobs }
 import ./bank
 import ./drafting { Draft, Drafter }
 import ./entry { Entry, Hit, Outcome }
-import ./naming
+import ./naming { Name }
 import ./packing { Budget }
 import ./peaks { Windows }
 import ./split { Rule }
@@ -154,7 +154,7 @@ fn Item.save(self, source: cli.File, folder: Path, attempt: Attempt) -> Item {
   claim result.stage is :done(_) or identical(result.stage, @stage)
 
   :unsaved(draft) = @stage else return self
-  target: Path = "{folder}/{naming.stored_name(source.text(), @hit?.number)}"
+  target = Name(source.text(), @hit?.number).path_in(folder)
   bank.save(target, draft.file) catch failure {
     return match failure {
       bank.OtherFormat(_) => @failed("{target}: a file that isn't a packed sound has that name")

@@ -1,27 +1,6 @@
 // Picks out the names in a folder whose numbers are above the last piece of a take.
 import ./entry { Entry }
-import ./naming { stem_of }
-
-// A name that `--split` could give. The number stays as its digits, since it may not fit in an Int.
-pub data Numbered { stem: Text, digits: Text }
-
-pub fn Numbered.name(self) -> Text { "{@stem}-{@digits}.clink" }
-
-spec fn Numbered.number(self) -> Int { value_of_digits(@digits.bytes, 10) }
-
-fn parse(name: Str) -> Numbered? {
-  claim if result is some(file) { file.name() == name }
-
-  (stem, some(digits)) = (try name.strip_suffix(".clink")).cut_last('-') else return none
-  is_padded_right = digits.size == 3 or (digits.size > 3 and digits[0] != '0')
-  if not is_padded_right or not digits.bytes.all(byte => byte.is_digit()) { return none }
-  Numbered { stem, digits }
-}
-
-fn Numbered.is_above(self, count: Int) -> Bool {
-  number = @digits.parse_digits(10) else return true  // It's larger than any Int.
-  number > count
-}
+import ./naming { Name, stem_of }
 
 // A take that gave pieces, and where its first row is in the report.
 type Take { row: Size, pieces: Int }
@@ -62,8 +41,8 @@ fn failed_stems(entries: [Entry]) -> Set<Text> {
 }
 
 // Returns the leftovers among `names`, by take in the report's order and then by number.
-pub fn find(names: [Text], entries: [Entry]) -> List<Numbered> {
-  claim every file in result { names.has(file.name()) }
+pub fn find(names: [Text], entries: [Entry]) -> List<Name> {
+  claim every file in result { names.has(file.text()) }
 
   // Each belongs to a take that gave pieces, and is numbered above all of them.
   claim every file in result {
@@ -72,7 +51,9 @@ pub fn find(names: [Text], entries: [Entry]) -> List<Numbered> {
 
   claim every file in result {
     every entry in entries {
-      if entry.hit is some(hit) and stem_of(entry.name) == file.stem { hit.number < file.number() }
+      if entry.hit is some(hit) and stem_of(entry.name) == file.stem {
+        file.number() is some(number) and hit.number < number
+      }
     }
   }
 
@@ -85,8 +66,11 @@ pub fn find(names: [Text], entries: [Entry]) -> List<Numbered> {
 
   (takes, failed) = (takes_by_stem(entries), failed_stems(entries))
   names
-    .filter_map(name => parse(name))
+    .filter_map(name => naming.parse_numbered(name))
     .filter(file => not failed.has(file.stem))
     .filter(file => takes.get(file.stem) is some(owner) and file.is_above(owner.pieces))
-    .sorted_by(file => (takes[file.stem].row, file.digits.size, file.digits[..]))
+    .sorted_by(file => {
+      digits: Str = file.digits else ""
+      (takes[file.stem].row, digits.size, digits)
+    })
 }

@@ -61,5 +61,5 @@ test "the leftovers are those that counting up from each take's last piece would
   }
 
   listing = each(names.sorted(), names.reversed())
-  expect find(listing, entries).map(file => file.name()) == expected
+  expect find(listing, entries).map(file => file.text()) == expected
 }

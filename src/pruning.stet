@@ -4,6 +4,7 @@ import printf
 import ./bank
 import ./entry { Entry }
 import ./leftovers
+import ./naming { Name }
 
 type NotASound { path: Text }
 
@@ -11,9 +12,7 @@ type NotASound { path: Text }
 // that a run that's stopped has listed all but the last.
 pub fn prune(folder: Path, entries: [Entry]) -> List<Text> {
   claim before remove(_, name) {
-    last leftovers.find(_, rows) returned found
-      and identical(rows, entries)
-      and any file in found { file.name() == name }
+    last leftovers.find(_, rows) returned found and identical(rows, entries) and found.has(name)
   }
 
   // A file is listed exactly when it has been removed.
@@ -22,8 +21,7 @@ pub fn prune(folder: Path, entries: [Entry]) -> List<Text> {
   claim never uses files except [files.read, remove, io.sync]
 
   var problems = List<Text>(), has_removed = false
-  for leftover in leftovers.find(io.list_names(folder), entries) {
-    name = leftover.name()
+  for name in leftovers.find(io.list_names(folder), entries) {
     is_removed = remove(folder, name) catch failure {
       problems.push(match failure {
         NotASound(file) => "{file.path}: it isn't a packed sound, so it wasn't removed"
@@ -37,7 +35,7 @@ pub fn prune(folder: Path, entries: [Entry]) -> List<Text> {
     if not is_removed { continue }
     has_removed = true
     list(name) catch e {
-      problems.push("{name} was removed, but couldn't be listed: {e.unquoted()}")
+      problems.push("{name.text()} was removed, but couldn't be listed: {e.unquoted()}")
       break
     }
   }
@@ -50,14 +48,14 @@ pub fn prune(folder: Path, entries: [Entry]) -> List<Text> {
 }
 
 // Returns false if no file has that name.
-fn remove(folder: Path, name: Str) -> Bool {
+fn remove(folder: Path, name: Name) -> Bool {
   claim (succeeds and result) == io.remove returned _
   claim before io.remove(target, _) {
     bank.is_other_format(target) returned false
       or (last io.stat_no_follow(target) returned some(found) and found.kind == :link)
   }
 
-  path: Path = "{folder}/{name}"
+  path = name.path_in(folder)
   stat = io.stat_no_follow(path) else return false
   match stat.kind {
     // Anything but an earlier sound could be a recording.
@@ -71,6 +69,6 @@ fn remove(folder: Path, name: Str) -> Bool {
   true
 }
 
-fn list(name: Str) {
-  io.write_stdout("removed {printf.replace_control_chars(name)}\n")
+fn list(name: Name) {
+  io.write_stdout("removed {printf.replace_control_chars(name.text())}\n")
 }
