@@ -2,43 +2,36 @@
 import ./entry { Entry }
 import ./naming { Name, stem_of }
 
-// A take that gave pieces, and where its first row is in the report.
-type Take { row: Size, pieces: Int }
+// `row` is where a take starts in the report. It's only pruned if each of its rows is a piece that
+// was saved, so neither a refusal nor a failed save costs it an earlier sound.
+type Take { row: Size, last_number: Int = 0, may_be_pruned: Bool = true }
 
-// A take that was refused isn't among these, so it costs none of its earlier sounds.
 fn takes_by_stem(entries: [Entry]) -> Map<Text, Take> {
   claim every stem, _ in result {
-    any entry in entries { entry.hit is not none and stem_of(entry.name) == stem }
+    any entry in entries { stem_of(entry.name) == stem }
   }
 
   claim every entry in entries {
-    if entry.hit is some(hit) {
-      result.get(stem_of(entry.name)) is some(owner) and hit.number <= owner.pieces
-    }
+    result.get(stem_of(entry.name)) is some(owner)
+      and if owner.may_be_pruned {
+        entry.outcome is :packed(_) and entry.hit is some(hit) and hit.number <= owner.last_number
+      }
   }
 
   var takes = Map<Text, Take>()
   for row, entry in entries {
-    hit = entry.hit else continue
-    edit found = takes.get_or_insert(stem_of(entry.name), Take { row, pieces: hit.number })
-    found.pieces = max(found.pieces, hit.number)
+    edit owner = takes.get_or_insert(stem_of(entry.name), Take { row })
+    if entry.outcome is :packed(_) and entry.hit is some(hit) {
+      owner.last_number = max(owner.last_number, hit.number)
+    } else {
+      owner.may_be_pruned = false
+    }
   }
 
   takes
 }
 
-fn failed_stems(entries: [Entry]) -> Set<Text> {
-  claim every entry in entries {
-    if entry.outcome is :failed(_) { result.has(stem_of(entry.name)) }
-  }
-
-  var stems = Set<Text>()
-  for entry in entries {
-    if entry.outcome is :failed(_) { stems.add(stem_of(entry.name)) }
-  }
-
-  stems
-}
+fn Take.has_left_over(self, name: Name) -> Bool { @may_be_pruned and name.is_above(@last_number) }
 
 // Returns the leftovers among `names`, by take in the report's order and then by number.
 pub fn find(names: [Text], entries: [Entry]) -> List<Name> {
@@ -64,11 +57,10 @@ pub fn find(names: [Text], entries: [Entry]) -> List<Name> {
     }
   }
 
-  (takes, failed) = (takes_by_stem(entries), failed_stems(entries))
+  takes = takes_by_stem(entries)
   names
     .filter_map(name => naming.parse_numbered(name))
-    .filter(file => not failed.has(file.stem))
-    .filter(file => takes.get(file.stem) is some(owner) and file.is_above(owner.pieces))
+    .filter(file => takes.get(file.stem) is some(owner) and owner.has_left_over(file))
     .sorted_by(file => {
       digits: Str = file.digits else ""
       (takes[file.stem].row, digits.size, digits)
