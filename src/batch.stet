@@ -101,8 +101,25 @@ fn Packer.read_and_save(
   folder: Path,
   attempt: Attempt,
 ) -> List<Item> {
+  proved require every item in items { item.stage.fits(@drafter.budget) }
+
+  claim before io.save(_, contents) { contents.size <= old @drafter.budget }
+  claim before io.save(target, _) { bank.is_other_format(target) returned false }
+  claim @drafter.budget == old @drafter.budget
+  claim every item in result { item.stage.fits(@drafter.budget) }
+
+  // Every item is done once it has been tried alone.
+  claim if attempt == :alone {
+    every item in result { item.stage is :done(_) }
+  }
+
   var drafted = List<Item>()
   for item in items {
+    invariant @drafter.budget == old @drafter.budget
+    invariant every earlier in drafted {
+      earlier.stage.fits(@drafter.budget) and (attempt.can_put_off or earlier.stage is not :unread)
+    }
+
     if item.stage is :unread {
       drafted.append(@read(files[item.at], item.at) catch e { [item.after_failure(e, attempt)] })
     } else {
@@ -150,8 +167,9 @@ fn refusal(source: cli.File, at: Size, reason: Str) -> Item {
 
 // Saves the item's draft, if it has one.
 fn Item.save(self, source: cli.File, folder: Path, attempt: Attempt) -> Item {
-  // A draft that's put off is unchanged.
+  // A draft is only put off if that's allowed, and is then unchanged.
   claim result.stage is :done(_) or identical(result.stage, @stage)
+  claim if result.stage is :unsaved(_) { attempt.can_put_off }
 
   :unsaved(draft) = @stage else return self
   target = Name(source.text(), @hit?.number).path_in(folder)

@@ -44,9 +44,7 @@ pub fn find(names: [Text], entries: [Entry]) -> List<Name> {
 
   claim every file in result {
     every entry in entries {
-      if entry.hit is some(hit) and stem_of(entry.name) == file.stem {
-        file.number() is some(number) and hit.number < number
-      }
+      if entry.hit is some(hit) and stem_of(entry.name) == file.stem { hit.number < file.number() }
     }
   }
 

@@ -41,7 +41,9 @@ pub fn parse_numbered(text: Str) -> Name? {
   Name { stem, digits }
 }
 
-pub spec fn Name.number(self) -> Int? { @digits.map(digits => value_of_digits(digits.bytes, 10)) }
+pub spec fn Name.number(self) -> Int {
+  if @digits is some(digits) { value_of_digits(digits.bytes, 10) } else { 0 }
+}
 
 pub fn Name.is_above(self, count: Int) -> Bool {
   digits = @digits else return false
