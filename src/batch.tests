@@ -1,6 +1,6 @@
 import system { FakeDisk, FakeEnv }
 import ./hits { Ring, glass, hiss, recorded, ringing }
-import ./plain_playback { wav_file }
+import ./plain_wav { wav_file }
 import ./quality { Verdict }
 
 data Names { files: List<cli.File> }

@@ -1,6 +1,11 @@
 // Made-up hits for the other tests, worked out with a cos and an exp for each sample.
 import random
+import ./tone { Tone }
 import ./wav { Recording, Sample }
+
+// This has a quarter of the sample rate and a half-life of 2.5 samples, so it plays 1024, 0, -588,
+// 0, 338 and so on.
+pub const blip = Tone { pitch: 1 << 23, phase: 0, level: 11 * 640, decay: 16383 }
 
 // Pitch is in radians per sample, and fade in nepers per sample.
 pub data Ring { level: F64, pitch: F64, fade: F64 }

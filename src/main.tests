@@ -7,7 +7,7 @@ import server/scenarios {
 import tasks
 import ./attack { Attack }
 import ./hits { glass, hiss, recorded, ringing }
-import ./plain_playback { wav_file }
+import ./plain_wav { wav_file }
 import ./tone { Tone }
 import ./wav
 

@@ -2,17 +2,15 @@ import math
 import random
 import sim
 import ./attack { Attack }
-import ./hits { Ring, glass, recorded, ringing }
+import ./hits { Ring, blip, glass, recorded, ringing }
 import ./packing
 import ./plain_playback
 import ./plain_tone { follows, plain_amplitude }
+import ./plain_wav { wav_file }
 import ./retuning { TooLong, max_cents }
 import ./tape { on_tape, peak_of }
 import ./tone { Tone }
 import ./wav { Recording }
-
-// This has an amplitude of 1,024, a quarter of the sample rate, and a half-life of 2.5 samples.
-const blip = Tone { pitch: 1 << 23, phase: 0, level: 11 * 640, decay: 16383 }
 
 fn sound_of(length: wav.Length, tones: [Tone]) -> Sound {
   Sound { rate: 8000, length, silence: 2, attack: Attack { step: 10, codes: [1, 130] }, tones }
@@ -241,7 +239,7 @@ test "a sound can't be slowed past the size of a WAV file" {
 }
 
 fn expect_plain_file(sound: Sound, cents: Cents) {
-  expect file_of(sound, cents) == plain_playback.wav_file(plain_playback.retune(sound, cents))
+  expect file_of(sound, cents) == wav_file(plain_playback.retune(sound, cents))
 }
 
 test "a short sound's file is the plain version's" (length: u8, tones: List<Tone>, cents: Cents) {

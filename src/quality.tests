@@ -1,5 +1,5 @@
 import ./attack { Attack }
-import ./hits { Ring, glass, hiss, recorded, ringing }
+import ./hits { Ring, blip, glass, hiss, recorded, ringing }
 import ./packing
 import ./plain_playback
 import ./tone { Tone }
@@ -36,7 +36,6 @@ fn glass_with_hiss(level: F64) -> List<F64> {
 
 test "the sums, worked by hand" {
   // This plays as 0, 10, 1024.
-  blip = Tone { pitch: 1 << 23, phase: 0, level: 11 * 640, decay: 16383 }
   stored = Sound {
     rate: 8000,
     length: 3,

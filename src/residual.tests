@@ -1,8 +1,6 @@
 import random
+import ./hits { blip }
 import ./plain_playback
-
-// This is 1024, 0, -588, 0, 338 and so on.
-const blip = Tone { pitch: 1 << 23, phase: 0, level: 11 * 640, decay: 16383 }
 
 fn Residual.left(self) -> List<Int> {
   if @far.is_empty() { @near.map(sample => Int(sample)) } else { @far }

@@ -1,6 +1,6 @@
 import sim
 import system { FakeDisk }
-import ./plain_playback { wav_file }
+import ./plain_wav { wav_file }
 
 fn long_take() -> Recording {
   Recording {
