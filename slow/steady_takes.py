@@ -5,7 +5,8 @@
 import os, random, sys
 
 sys.path.insert(0, os.path.join(os.path.dirname(__file__), "../test"))
-from steady import RATE, TEN_MINUTES, hum, pack, save, sine, tap, time_allowed
+from helpers.files import RATE
+from helpers.steady import TEN_MINUTES, hum, pack, save, sine, tap, time_allowed
 
 
 def check(name, length, start, loop):

@@ -3,7 +3,9 @@
 # writes stays byte for byte the same. The sounds are those from before it was tuned. Retuned samples
 # have the second digest of each pair, and all else the first. After a change that's meant to alter
 # the answers, run this with --print for the new digests.
-import glob, hashlib, os, random, shutil, struct, subprocess, sys
+import glob, hashlib, os, random, shutil, struct, sys
+from helpers.files import read, save_wav, write
+from helpers.program import clink
 
 EXPECTED = {
     "encodings": ("a400863e13bd1bd4", "f8862b14a797c279"),
@@ -16,8 +18,8 @@ EXPECTED = {
 ENCODINGS = {"u8": (1, 8), "i16": (1, 16), "i24": (1, 24), "i32": (1, 32), "f32": (3, 32), "f64": (3, 64)}
 
 
-def clink(*arguments):
-    done = subprocess.run([os.environ["PROGRAM"], *arguments], capture_output=True)
+def answer(*arguments):
+    done = clink(*arguments, code=None)
     return bytes([done.returncode]) + done.stdout + done.stderr
 
 
@@ -43,19 +45,14 @@ def save(name, levels, encoding="i24", channels=1, rate=48000):
         return bytes([whole + 128]) if bits == 8 else whole.to_bytes(bits // 8, "little", signed=True)
 
     frames = b"".join(stored(level / (1 + channel)) for level in levels for channel in range(channels))
-    width = channels * bits // 8
-    form = struct.pack("<4sIHHIIHH", b"fmt ", 16, tag, channels, rate, rate * width, width, bits)
-    body = b"WAVE" + form + b"data" + struct.pack("<I", len(frames)) + frames
-    with open(f"takes/{name}.wav", "wb") as file:
-        file.write(b"RIFF" + struct.pack("<I", len(body)) + body)
+    save_wav(f"takes/{name}.wav", frames, rate=rate, bits=bits, channels=channels, tag=tag)
 
 
 def encodings():
     for encoding in ENCODINGS:
         for channels in (1, 2, 5):
             save(f"{encoding}-{channels}", hit(6000, 4, 1e-3, gain=3), encoding, channels)
-    with open("takes/i24-1.wav", "rb") as whole, open("takes/cut.wav", "wb") as cut:
-        cut.write(whole.read()[:-4])
+    write("takes/cut.wav", read("takes/i24-1.wav")[:-4])
     return []
 
 
@@ -90,18 +87,16 @@ def digest_of(case):
         shutil.rmtree(folder, ignore_errors=True)
     os.mkdir("takes")
     options = case()
-    digest = hashlib.sha256(clink("pack", *sorted(glob.glob("takes/*")), "--out", "bank", *options))
+    digest = hashlib.sha256(answer("pack", *sorted(glob.glob("takes/*")), "--out", "bank", *options))
     retuned = hashlib.sha256()
     for name in sorted(glob.glob("bank/*")):
-        with open(name, "rb") as file:
-            digest.update(file.read() + clink("show", name) + clink("play", name))
+        digest.update(read(name) + answer("show", name) + answer("play", name))
         for semitones in ("-0.01", "7.02", "-30", "120"):
-            played = clink("play", name, "--semitones", semitones)
+            played = answer("play", name, "--semitones", semitones)
             digest.update(played[:45] + str(len(played)).encode())
             retuned.update(played)
-        digest.update(clink("play", name, "--semitones", "-1", "--out", "played.wav", "--replace"))
-        with open("played.wav", "rb") as file:
-            retuned.update(file.read())
+        digest.update(answer("play", name, "--semitones", "-1", "--out", "played.wav", "--replace"))
+        retuned.update(read("played.wav"))
     return digest.hexdigest()[:16], retuned.hexdigest()[:16]
 
 

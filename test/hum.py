@@ -1,7 +1,8 @@
 #!/usr/bin/env python3
 # Runs the built program, $PROGRAM, on one tap in ten minutes of mains hum at -70 dB.
 import random
-from steady import RATE, TEN_MINUTES, hum, pack, save, tap, time_allowed
+from helpers.files import RATE
+from helpers.steady import TEN_MINUTES, hum, pack, save, tap, time_allowed
 
 random.seed(1)
 allowed = time_allowed()

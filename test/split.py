@@ -1,28 +1,16 @@
 #!/usr/bin/env python3
 # Runs the built program, $PROGRAM, on ten minutes with 400 taps, and compares each sound with what
 # it makes of that tap's samples alone.
-import array, math, os, random, subprocess, wave
+import array, math, os, random
+from helpers.files import RATE, read, save_wav
+from helpers.program import clink
 
-RATE = 48000
 TAPS = 400
 LEAD = RATE // 1000
 
 
-def pack(*arguments):
-    done = subprocess.run([os.environ["PROGRAM"], "pack", *arguments], capture_output=True, text=True)
-    assert done.returncode == 0, (arguments, done.stderr)
-    return done.stdout.splitlines()[1:]
-
-
-def save(name, frames):
-    with wave.open(name, "wb") as file:
-        file.setparams((1, 2, RATE, 0, "NONE", ""))
-        file.writeframes(frames)
-
-
-def read(name):
-    with open(name, "rb") as file:
-        return file.read()
+def rows_of_pack(*arguments):
+    return clink("pack", *arguments, text=True).stdout.splitlines()[1:]
 
 
 def tap():
@@ -37,13 +25,13 @@ random.seed(1)
 taps = [tap() for _ in range(8)]
 pieces = [random.choice(taps)[: 2 * random.randrange(RATE, 2 * RATE)] for _ in range(TAPS)]
 pause = bytes(2 * 12_345)
-save("take.wav", pause + b"".join(pieces))
+save_wav("take.wav", pause + b"".join(pieces))
 names = [f"take-{number:03}" for number in range(1, TAPS + 1)]
 for name, piece in zip(names, pieces):
-    save(f"{name}.wav", piece)
+    save_wav(f"{name}.wav", piece)
 
-split = pack("take.wav", "--out", "split", "--split")
-alone = pack(*(f"{name}.wav" for name in names), "--out", "alone")
+split = rows_of_pack("take.wav", "--out", "split", "--split")
+alone = rows_of_pack(*(f"{name}.wav" for name in names), "--out", "alone")
 assert split[TAPS:] == alone[TAPS:] == [f"{TAPS} ok, 0 too noisy, 0 short of bytes, 0 failed"], split[-1]
 assert sorted(os.listdir("split")) == [f"{name}.clink" for name in names]
 cut = len(pause) // 2
@@ -54,5 +42,5 @@ for i, name in enumerate(names):
     cut += len(pieces[i]) // 2
 
 # With a gap as long as the take, it's all one rattle, and so the longest piece there can be.
-rattle = pack("take.wav", "--out", "rattle", "--split", "--gap", "11m", "--budget", "26")
+rattle = rows_of_pack("take.wav", "--out", "rattle", "--split", "--gap", "11m", "--budget", "26")
 assert len(rattle) == 2 and rattle[0].endswith("take.wav hit 1 at 0.257s"), rattle

@@ -1,16 +1,11 @@
 #!/usr/bin/env python3
 # Runs the built program, $PROGRAM, on recordings of real size. What it saves is checked with
 # Python's own WAV reader and a plain decoder that's written from the format's description.
-import array, cmath, math, os, random, struct, subprocess, wave, zlib
+import array, cmath, math, os, random, struct, wave, zlib
+from helpers.files import RATE, read, save_wav, write
+from helpers.program import clink
 
-RATE = 48000
 random.seed(1)
-
-
-def clink(*arguments, code=0):
-    done = subprocess.run([os.environ["PROGRAM"], *arguments], capture_output=True)
-    assert done.returncode == code, (arguments[:3], done.returncode, done.stderr)
-    return done.stdout
 
 
 def hit(rings, seconds, noise_seconds=0.002):
@@ -27,9 +22,7 @@ def hit(rings, seconds, noise_seconds=0.002):
 
 
 def save(name, samples):
-    with wave.open(name, "wb") as file:
-        file.setparams((1, 2, RATE, 0, "NONE", ""))
-        file.writeframes(array.array("h", samples).tobytes())
+    save_wav(name, array.array("h", samples).tobytes())
 
 
 def load(name):
@@ -41,8 +34,7 @@ def load(name):
 
 def plain_decoder(name):
     """Returns a function from a position to the sound's sample there."""
-    with open(name, "rb") as file:
-        stored = file.read()
+    stored = read(name)
     signature, _, _, silence, attack_size, step = struct.unpack_from("<4s4IH", stored)
     assert signature == b"CLK1" and stored[-4:] == struct.pack("<I", zlib.crc32(stored[:-4]))
     tones = [bits for (bits,) in struct.iter_unpack("<Q", stored[22 + attack_size:-4])]
@@ -77,7 +69,7 @@ def test_a_few_props():
     props = {"glass": hit(pairs, 2), "pan": hit(crowd, 1), "scrape": hit([], 1, noise_seconds=0.2)}
     for name, samples in props.items():
         save(f"{name}.wav", samples)
-    report = verdicts(clink("pack", "glass.wav", "pan.wav", "scrape.wav", "--out", "bank"))
+    report = verdicts(clink("pack", "glass.wav", "pan.wav", "scrape.wav", "--out", "bank").stdout)
     assert [verdict for _, verdict in report.values()] == ["ok", "ok", "TOO NOISY"], report
     assert report["glass.wav"][0] > 45 and report["pan.wav"][0] > 30, report
 
@@ -97,12 +89,11 @@ def test_a_few_props():
         for n in [*range(1400), *range(1400, len(played), 101)]:
             assert abs(played[n] - plain(n)) <= 8, (name, n)
 
-    listed = clink("show", "bank/glass.clink").decode().splitlines()[2:7]
+    listed = clink("show", "bank/glass.clink", text=True).stdout.splitlines()[2:7]
     pitches = sorted(float(line.split()[0]) for line in listed)
     assert all(abs(pitch - ring[0]) < 0.02 for pitch, ring in zip(pitches, pairs)), pitches
 
-    with open("piped.wav", "wb") as file:
-        file.write(clink("play", "bank/glass.clink", "--semitones", "12"))
+    write("piped.wav", clink("play", "bank/glass.clink", "--semitones", "12").stdout)
     assert len(load("piped.wav")) == RATE
 
 
@@ -119,7 +110,7 @@ def test_a_stray_file_that_is_larger_than_memory():
     with open("film.mov", "wb") as file:
         file.truncate(1 << 40)  # It's all one hole, so it takes no room on the disk.
     try:
-        report = clink("pack", "film.mov", "knock.wav", "--out", "stray", code=1)
+        report = clink("pack", "film.mov", "knock.wav", "--out", "stray", code=1).stdout
         assert report.endswith(b" 1 failed\n") and os.listdir("stray") == ["knock.clink"]
         clink("show", "film.mov", code=1)
     finally:
@@ -133,18 +124,17 @@ def test_thousands_of_taps():
     names = [f"takes/{take}.wav" for take in range(2000)]
     for take, name in enumerate(names):
         os.link(f"kind{take % 4}.wav", name)
-    assert clink("pack", *names, "--out", "many").endswith(b"2000 ok, 0 too noisy, 0 short of bytes, 0 failed\n")
+    assert clink("pack", *names, "--out", "many").stdout.endswith(b"2000 ok, 0 too noisy, 0 short of bytes, 0 failed\n")
 
     # The result doesn't depend on which core did the work, or on what it did before.
     for take in range(2000):
-        with open(f"many/{take}.clink", "rb") as file, open(f"many/{take % 4}.clink", "rb") as first:
-            assert file.read() == first.read()
+        assert read(f"many/{take}.clink") == read(f"many/{take % 4}.clink")
 
 
 def test_a_bowl_that_rings_for_half_a_minute():
     save("bowl.wav", hit([(382, 0.3, 12), (1003, 0.2, 7)], 30))
-    assert verdicts(clink("pack", "bowl.wav", "--out", "bank"))["bowl.wav"][0] > 45
-    assert len(clink("play", "bank/bowl.clink")) == 44 + 3 * 30 * RATE
+    assert verdicts(clink("pack", "bowl.wav", "--out", "bank").stdout)["bowl.wav"][0] > 45
+    assert len(clink("play", "bank/bowl.clink").stdout) == 44 + 3 * 30 * RATE
 
 
 test_a_few_props()

@@ -1,7 +1,8 @@
 # Makes long takes that never die away, and times the built program, $PROGRAM, on them.
-import math, os, random, resource, subprocess, wave
+import math, os, random, resource, subprocess
+from .files import RATE, save_wav
+from .program import start_clink
 
-RATE = 48000
 TEN_MINUTES = 600 * RATE
 
 
@@ -29,16 +30,16 @@ def save(name, length, start, loop):
     hiss = int.from_bytes(random.randbytes(3 * length), "little") & int.from_bytes(b"\xff\x07\0" * length, "little")
     frames = bytearray((int.from_bytes(frames, "little") + hiss).to_bytes(3 * length, "little"))
     frames[2::3] = frames[2::3].translate(bytes(byte ^ 128 for byte in range(256)))
-    with wave.open(name, "wb") as file:
-        file.setparams((1, 3, RATE, 0, "NONE", ""))
-        file.writeframes(frames)
+    save_wav(name, frames, bits=24)
 
 
 def pack(name, max_seconds=3600):
     """Packs a take and removes it. Returns its row and the processor's seconds, which load affects less."""
-    limit = (math.ceil(max_seconds),) * 2
-    command = [os.environ["PROGRAM"], "pack", name, "--out", "bank"]
-    child = subprocess.Popen(command, stdout=subprocess.PIPE, preexec_fn=lambda: resource.setrlimit(resource.RLIMIT_CPU, limit))
+
+    def restrict():
+        resource.setrlimit(resource.RLIMIT_CPU, (math.ceil(max_seconds),) * 2)
+
+    child = start_clink("pack", name, "--out", "bank", stdout=subprocess.PIPE, preexec_fn=restrict)
     report = child.stdout.read().decode()
     _, status, usage = os.wait4(child.pid, 0)
     os.remove(name)
