@@ -117,21 +117,21 @@ fn record(folder: Path, number: Int) {
     else => (1, 48_000)
   }
 
-  samples_in = F64(rate)
-  var levels = List.filled(((0.4 + 2.6 * rng.float()) * samples_in).to_int_clamped(), 0.0)
-  start = (between(edit rng, 0.01, 0.06) * samples_in).to_int_clamped()
+  per_second = F64(rate)
+  var levels = List.filled(((0.4 + 2.6 * rng.float()) * per_second).to_int_clamped(), 0.0)
+  start = (between(edit rng, 0.01, 0.06) * per_second).to_int_clamped()
   rings = rings_of(prop, edit rng)
   burst = if prop == :scrape { between(edit rng, 0.1, 0.6) } else { 0.001 }
-  strike(edit levels[start..], rings, 1.0, burst, samples_in, edit rng)
+  strike(edit levels[start..], rings, 1.0, burst, per_second, edit rng)
   var name = "{number.zero_pad(4)}-{prop.name}"
   if rng.chance(0.1) {
-    again = start + (between(edit rng, 0.08, 0.3) * samples_in).to_int_clamped()
-    strike(edit levels[again..], rings, 0.4, burst, samples_in, edit rng)
+    again = start + (between(edit rng, 0.08, 0.3) * per_second).to_int_clamped()
+    strike(edit levels[again..], rings, 0.4, burst, per_second, edit rng)
     name.add("-bounce")
   }
 
   if rng.chance(0.2) {
-    add_room(edit levels, samples_in, edit rng)
+    add_room(edit levels, per_second, edit rng)
     name.add("-room")
   }
 

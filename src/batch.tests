@@ -41,7 +41,8 @@ test "sounds that couldn't be saved for lack of open files are saved afterward" 
 }
 
 test "so are recordings that couldn't be read" {
-  // Each is looked at for its length, and then read in pieces or, if it's no plain file, whole.
+  // Each is looked at for its length, and then read through a buffer or, if it's no plain file,
+  // whole.
   if each(true, false) {
     for _ in 0..2 * take_count { FileInfo.stat.answer_next(:failed(:too_many)) }
   } else {

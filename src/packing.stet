@@ -49,8 +49,8 @@ pub fn Workspace.pack(
 
   // All that's left out before the attack is quieter than the hit's start. That start is in the
   // attack, an eighth of the way in, unless the recording begins sooner or there's no attack.
-  spec attack_size = min(samples_in(attack_time, recording.rate), (budget - overhead) / 2)
-  claim every n in 0..result.silence { not is_loud(recording.samples, n) }
+  spec attack_size = min(attack_length(attack_time, recording.rate), (budget - overhead) / 2)
+  claim every n in 0..result.silence { not reaches_onset_level(recording.samples, n) }
   claim every n in 0..result.length {
     if is_onset(recording.samples, n) {
       result.silence == max(n - attack_size / 8, 0)
@@ -62,7 +62,7 @@ pub fn Workspace.pack(
   samples = recording.samples[..]
 
   // The attack leaves at least half of the room for tones.
-  wanted = min(samples_in(attack_time, recording.rate), (budget - overhead) / 2)
+  wanted = min(attack_length(attack_time, recording.rate), (budget - overhead) / 2)
 
   // An eighth of the attack comes before the onset, to catch the hit's rise.
   silence = if onset(samples) is some(at) { max(at - wanted / 8, 0) } else { samples.size }
@@ -96,19 +96,20 @@ pub fn Workspace.pack(
   packed
 }
 
-fn samples_in(time: Duration, rate: Rate) -> Length {
+fn attack_length(time: Duration, rate: Rate) -> Length {
   (time.float_seconds() * F64(rate)).round().to_int_clamped(0, wav.max_length)
 }
 
 // Sample n isn't silent, and is at least a tenth as large as every other.
-pub spec fn is_loud(samples: [Sample], n: Int) -> Bool {
+pub spec fn reaches_onset_level(samples: [Sample], n: Int) -> Bool {
   0 <= n < samples.size
     and samples[n] != 0
     and every other in samples { 10 * Int(samples[n]).abs() >= Int(other).abs() }
 }
 
 pub spec fn is_onset(samples: [Sample], n: Int) -> Bool {
-  is_loud(samples, n) and every earlier in 0..n { not is_loud(samples, earlier) }
+  reaches_onset_level(samples, n)
+    and every earlier in 0..n { not reaches_onset_level(samples, earlier) }
 }
 
 // Returns where the hit begins, or none if there's only silence.

@@ -51,9 +51,9 @@ test trial_budget {
 }
 
 test "the attack's time is rounded to the nearest sample" {
-  expect samples_in(5ms, 48_000) == 240 and samples_in(1ms, 44_100) == 44
-  expect samples_in(7ms, 44_100) == 309 and samples_in(0s, 8000) == 0
-  expect samples_in(1000h, 48_000) == wav.max_length
+  expect attack_length(5ms, 48_000) == 240 and attack_length(1ms, 44_100) == 44
+  expect attack_length(7ms, 44_100) == 309 and attack_length(0s, 8000) == 0
+  expect attack_length(1000h, 48_000) == wav.max_length
 }
 
 test "each stored tone brings what's played closer to the recording" {

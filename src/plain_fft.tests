@@ -1,4 +1,4 @@
-// The FFT as it was before it was tuned: a Stockham transform, with one pass for each halving.
+// The plain version of the FFT: a Stockham transform, with one pass for each halving.
 import math { tau }
 import ./complex
 

@@ -1,4 +1,4 @@
-// The oscillator as it was before it was tuned. The tuned one has to give the very same numbers.
+// The plain version of the oscillator. The fast one has to give the very same numbers.
 import ./complex { Complex }
 import ./oscillator { Mode }
 

@@ -1,4 +1,4 @@
-// The search for peaks as it was before it was tuned, with tables of its own for each length.
+// The plain version of the search for peaks, with tables of its own for each length.
 import math { tau }
 import ./complex { Complex }
 import ./peaks { Peak }

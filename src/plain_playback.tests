@@ -1,5 +1,5 @@
-// Playback as it was before it was tuned: a whole sound at once, a tone at a time, in whole
-// numbers.
+// The plain version of playback: a whole sound at once, a tone at a time, in whole numbers. It
+// follows the same rules for retuning and the handover, so a change to those is made here too.
 import math { pi }
 import ./oscillator { Mode }
 import ./plain_oscillator

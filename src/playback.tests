@@ -18,7 +18,7 @@ fn sound_of(length: wav.Length, tones: [Tone]) -> Sound {
 
 fn file_of(sound: Sound, cents: Cents) -> List<u8> {
   var file = List<u8>()
-  Player(sound, cents).write(piece => file.extend(piece))
+  Player(sound, cents).write(bytes => file.extend(bytes))
   file
 }
 
@@ -205,7 +205,7 @@ test "what's played follows the tone's envelope, at any tuning" (tone: Tone, cen
   expect_envelope(unclipped, length, cents)
 }
 
-test "it follows it across pieces, down to silence, and doesn't come back" {
+test "it follows it across buffers, down to silence, and doesn't come back" {
   (cents, length, decay) = each(
     (0, 20_000, 10_300),
     (-1, 20_000, 10_300),
@@ -247,7 +247,7 @@ test "a short sound's file is the plain version's" (length: u8, tones: List<Tone
   expect_plain_file(sound_of(Int(length) % 16 + 4, tones), cents)
 }
 
-test "a sound of several pieces is the plain version's, even if loud tones nearly cancel" {
+test "a sound of several buffers is the plain version's, even if loud tones nearly cancel" {
   loud = Tone { pitch: 1234567, phase: 5, level: 16383, decay: 4000 }
   tones = [
     blip,

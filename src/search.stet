@@ -22,8 +22,9 @@ const max_polishes = 8
 // A look at the spectrum takes about as long as reading the signal this many times.
 const reads_per_look = 40
 
-// `error` is the residual's energy, as it was after the last pass over the modes.
-type Draft { residual: List<F32>, error: F64, modes: List<Mode> = [] }
+// A search as far as it has got. `error` is the residual's energy, as it was after the last pass
+// over the modes.
+type Search { residual: List<F32>, error: F64, modes: List<Mode> = [] }
 
 // Returns at most `count` modes, strongest first, and leaves them subtracted from the signal.
 pub fn propose(
@@ -35,25 +36,25 @@ pub fn propose(
 ) -> List<Mode> {
   if signal.is_empty() { return [] }
   length = signal.size
-  var draft = Draft { error: energy_of(signal), residual: replace(edit signal, []) }
+  var search = Search { error: energy_of(signal), residual: replace(edit signal, []) }
 
   // With less error than this, every sample would round to the right whole number.
-  while draft.modes.size < count and draft.error >= 0.25 and not effort.is_spent() {
-    found = draft.modes.size
-    finder.look(draft.residual, edit survey)
+  while search.modes.size < count and search.error >= 0.25 and not effort.is_spent() {
+    found = search.modes.size
+    finder.look(search.residual, edit survey)
     effort.spend(reads_per_look * length)
-    draft.add_modes(finder, edit survey, count, edit effort)
-    if draft.modes.size == found { break }
-    draft.polish(edit effort)
+    search.add_modes(finder, edit survey, count, edit effort)
+    if search.modes.size == found { break }
+    search.polish(edit effort)
   }
 
-  swap(edit signal, edit draft.residual)
-  draft.modes.sorted_by(mode => -fit.energy(mode, length))
+  swap(edit signal, edit search.residual)
+  search.modes.sorted_by(mode => -fit.energy(mode, length))
 }
 
 fn energy_of(signal: [F32]) -> F64 { F64(math.dot(signal, signal)) }
 
-fn Draft.add_modes(
+fn Search.add_modes(
   edit self,
   finder: Finder,
   edit survey: Survey,
@@ -79,7 +80,7 @@ fn Draft.add_modes(
 }
 
 // Fits every mode again, for as long as that removes a good part of the error.
-fn Draft.polish(edit self, edit effort: Effort) {
+fn Search.polish(edit self, edit effort: Effort) {
   for _ in 0..max_polishes {
     before = @error
     for index in 0..@modes.size {
@@ -93,7 +94,7 @@ fn Draft.polish(edit self, edit effort: Effort) {
 }
 
 // Returns the positions of a mode and of those that overlap it most.
-fn Draft.group_of(self, index: Int) -> List<Int> {
+fn Search.group_of(self, index: Int) -> List<Int> {
   own = @modes[index].exponent
   var neighbors = List<Int>()
   for other, mode in @modes {
@@ -106,7 +107,7 @@ fn Draft.group_of(self, index: Int) -> List<Int> {
   neighbors
 }
 
-fn Draft.refit(edit self, group: [Int], least_gain: F64, edit effort: Effort) {
+fn Search.refit(edit self, group: [Int], least_gain: F64, edit effort: Effort) {
   better =
     fit.refine(@residual, group.map(index => @modes[index]), least_gain, edit effort) else return
   for i, index in group {
@@ -116,7 +117,7 @@ fn Draft.refit(edit self, group: [Int], least_gain: F64, edit effort: Effort) {
   }
 }
 
-fn Draft.is_near(self, a: Complex, b: Complex) -> Bool {
+fn Search.is_near(self, a: Complex, b: Complex) -> Bool {
   overlap(a, b, @residual.size) > least_overlap
 }
 

@@ -103,7 +103,7 @@ fn find_hits(recording: Recording, rule: Rule) -> List<Size> {
   (samples, rate) = (recording.samples[..], recording.rate)
   (far, near) = (samples_in(farthest_back, rate), samples_in(nearest_back, rate))
   (gap, least_loud) = (samples_in(rule.gap, rate), least_loud_size(samples, rule.floor))
-  var hits = List<Size>(), last_jump: Size? = none, before = Window(samples)
+  var hits = List<Size>(), last_jump: Size? = none, before = Lookback(samples)
   for at, sample in samples {
     invariant before.samples == samples
     invariant before.start <= max(at - far, 0) and before.end <= max(at - near + 1, 0)
@@ -167,7 +167,7 @@ fn least_loud_size(samples: [Sample], floor: Floor) -> Int {
 
 // A stretch of samples that only moves forward, and looks at each of them once at most. `peaks` has
 // the position of each sample in it that's larger than all those after it.
-type Window { samples: [Sample], start: Size, end: Size, peaks: Deque<Size> }
+type Lookback { samples: [Sample], start: Size, end: Size, peaks: Deque<Size> }
   claim @start <= @end <= @samples.size and are_peaks(@peaks, @samples, @start, @end)
   claim end_of(@peaks, @peaks.size, @start) == @end
 
@@ -187,9 +187,11 @@ spec fn end_of(peaks: Deque<Size>, count: Int, start: Int) -> Int {
   if 0 < count <= peaks.size { peaks[count - 1] + 1 } else { start }
 }
 
-fn Window.new(samples: [Sample]) -> Window { Window { samples, start: 0, end: 0, peaks: Deque() } }
+fn Lookback.new(samples: [Sample]) -> Lookback {
+  Lookback { samples, start: 0, end: 0, peaks: Deque() }
+}
 
-inline fn Window.move_to(edit self, start: Size, end: Size) {
+inline fn Lookback.move_to(edit self, start: Size, end: Size) {
   require @start <= start <= end, @end <= end <= @samples.size
 
   claim @start == start and @end == end and @samples == old @samples
@@ -221,8 +223,8 @@ inline fn Window.move_to(edit self, start: Size, end: Size) {
   (@start, @end) = (start, end)
 }
 
-// The size of the largest sample, or 0 if the window is empty.
-inline fn Window.peak(self) -> Int {
+// The size of the largest sample, or 0 if the stretch is empty.
+inline fn Lookback.peak(self) -> Int {
   claim every n in @start..@end { size_of(@samples[n]) <= result }
   claim result == 0 or any n in @start..@end { size_of(@samples[n]) == result }
 

@@ -1,11 +1,11 @@
 // Reads recordings from the disk. A plain file's header is checked before its samples are read.
-// Most are then read in pieces, so that their bytes needn't be held beside their samples.
+// Most are then read through a buffer, so that their bytes needn't be held beside their samples.
 must not panic
 
 import io
 import ./wav { Layout, Recording, Sample }
 
-const piece_size = 1 << 16
+const buffer_size = 1 << 16
 
 // Returns how long a recording is, or 0 if that can't be told from a quick look. Any failure is
 // left for `load` to report.
@@ -22,7 +22,7 @@ pub fn guess_length(source: Path) -> Size {
 pub fn load(source: Path, take spare: List<Sample>) -> Recording {
   // A file that changed as it was read can be read again. Any other failure is passed on, since the
   // file may be too large to read whole.
-  quick = read_in_pieces(source, spare) catch io.Error { reason: :changed, .. } { none }
+  quick = read_buffered(source, spare) catch io.Error { reason: :changed, .. } { none }
   quick else wav.decode(io.read(source, max_bytes: wav.max_file_size))
 }
 
@@ -41,7 +41,7 @@ fn layout_of(file: io.File) -> Layout {
   })
 }
 
-fn read_in_pieces(source: Path, take spare: List<Sample>) -> Recording? {
+fn read_buffered(source: Path, take spare: List<Sample>) -> Recording? {
   file = try open_if_plain(source)
   var samples = spare, is_blank = true
   rate = try file.fail_if_changed(() => {
@@ -50,11 +50,11 @@ fn read_in_pieces(source: Path, take spare: List<Sample>) -> Recording? {
     samples.truncate(layout.length)
     samples.grow_to(layout.length, 0)
 
-    var piece = [u8(0); piece_size]
-    (frame_size, frames_at_once) = (layout.frame_size(), piece_size / layout.frame_size())
+    var buffer = [u8(0); buffer_size]
+    (frame_size, frames_at_once) = (layout.frame_size(), buffer_size / layout.frame_size())
     for at in 0..layout.length by frames_at_once {
       count = min(frames_at_once, layout.length - at)
-      edit frames = piece[..count * frame_size]
+      edit frames = buffer[..count * frame_size]
       if file.read_at(layout.start + at * frame_size, edit frames) < frames.size { return none }
       layout.read_frames(frames, edit samples[at..at + count])
       is_blank = is_blank and layout.is_blank(frames)

@@ -21,9 +21,9 @@ fn disk_with_takes() -> FakeDisk {
 
 with Fs, Disk, FileInfo, FileControl = disk_with_takes()
 
-test "a take of several pieces is read whole, whatever the spare list held" {
+test "a take of several buffers is read whole, whatever the spare list held" {
   expect guess_length("long.wav") == 23_000
-  expect read_in_pieces("long.wav", List.filled(each(0, 30_000), Sample(7))) == long_take()
+  expect read_buffered("long.wav", List.filled(each(0, 30_000), Sample(7))) == long_take()
 }
 
 test "a take whose format comes late is still read" {
@@ -36,7 +36,7 @@ test "a take that's cut short is refused" {
   expect load("cut.wav", []) fails wav.Problem.truncated
 }
 
-test "floats are turned down by the loudest of the whole take, and not of a piece" {
+test "floats are turned down by the loudest of the whole take, and not of a buffer" {
   var file = wav_file(Recording { rate: 8000, samples: [] })
   file.store_le16(20, 3)   // floats
   file.store_le16(32, 4)   // bytes in a frame
@@ -105,9 +105,9 @@ test "a take is read as silence only if it's all zeros, and refused only if it w
   )
   levels = List.filled_by(1 + Sim.below(3), _ => sim.one_of(sizes) * sim.one_of([1.0, -1.0]))
 
-  // That frame is among zeros, in the first piece or the last. A tag follows them.
+  // That frame is among zeros, in the first buffer or the last. A tag follows them.
   zeros = levels.flat_map(_ => storage.bytes_of(sim.one_of([0.0, -0.0])))
-  length = sim.one_of([1, 100, piece_size / zeros.size + 50])
+  length = sim.one_of([1, 100, buffer_size / zeros.size + 50])
   at = sim.one_of([0, length - 1])
   var file = storage.header(levels.size, length)
   for n in 0..length {

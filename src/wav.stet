@@ -130,7 +130,7 @@ pub fn Layout.frame_size(self) -> Size {
 
 pub fn Layout.rate(self) -> Rate { @format.rate }
 
-// Floats can't be read in pieces, since their level depends on the loudest of them.
+// Floats can't be read through a buffer, since their level depends on the loudest of them.
 pub fn Layout.has_floats(self) -> Bool { @format.encoding is :float32 | :float64 }
 
 pub fn decode(file: [u8]) -> Recording fails Problem {

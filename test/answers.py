@@ -1,8 +1,8 @@
 #!/usr/bin/env python3
 # Runs the built program, $PROGRAM, on unusual recordings and options, and checks that all that it
-# writes stays byte for byte the same. The sounds are those from before it was tuned. Retuned samples
-# have the second digest of each pair, and all else the first. After a change that's meant to alter
-# the answers, run this with --print for the new digests.
+# writes stays byte for byte the same. The sounds are those from before it was sped up. Retuned
+# samples have the second digest of each pair, and all else the first. After a change that's meant to
+# alter the answers, run this with --print for the new digests.
 import glob, hashlib, os, random, shutil, struct, sys
 from helpers.files import read, save_wav, write
 from helpers.program import clink
