@@ -74,8 +74,13 @@ test "what's pushed past half the sample rate is dropped, from the attack and th
   expect_like(retune(stored([low, Ring { ..low, pitch: 2.4 }]), 1200), [low], 2.0)
 }
 
-// These are the taps of REVIEWS.md, as they were packed. Each has a tone near half the sample rate
-// that's far louder between its samples than at them.
+// Each of these has a tone near half the sample rate that's far louder between its samples than at
+// them. They were packed with the default options, from 24,000 samples at 48 kHz in 24-bit mono.
+// After Python's `random.seed` of the number in the file's name, the level at t seconds was
+//
+//   0.2 * exp(-t / 0.1) * sin(tau * 1180 * t) + 0.1 * exp(-t / 0.01) * random.uniform(-1, 1)
+//
+// and each sample was `round(level * 2**23)`.
 const banked: [(Str, [u8])] = embed "../test/sounds/"
 
 test "a tap from the bank is as loud as on tape, and sounds the same" {
