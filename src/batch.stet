@@ -115,7 +115,6 @@ fn Packer.read_and_save(
 
   var drafted = List<Item>()
   for item in items {
-    invariant @drafter.budget == old @drafter.budget
     invariant every earlier in drafted {
       earlier.stage.fits(@drafter.budget) and (attempt.can_put_off or earlier.stage is not :unread)
     }

@@ -29,6 +29,7 @@ inline fn Table.new(turn: Complex) -> Table {
       whole_row.length_squared() <= if k == 0 { 1.0 } else { 1.0 - 8e-11 }
     }
 
+    // No entry so far is outside the unit circle.
     invariant if fades {
       every j in 0..k {
         Complex { re: row_re[j], im: row_im[j] }.length_squared() <= 1.0
@@ -306,6 +307,8 @@ pub simd fn Voice.add_to(edit self, edit sums: [F32]) {
   } by {
     // No sample reaches the clamp in `rounded`, so the float that's added is the same number.
     prove @level_at(n).abs() <= @loudest()
+
+    // Adding it to a whole number is exact.
     whole.adds_one((old sums)[n], @blocks().float_at(n))
   }
 

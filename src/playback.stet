@@ -96,12 +96,17 @@ pub fn Player.write<E>(self, add: fn([u8]) fails E) -> ignorable ProofOnly<List<
     used = bytes.size
     bytes.grow_by(3 * count, 0)
     wav.store_samples(levels[..count], edit bytes[used..])
+
+    // What was written before is unchanged.
     prove (passed + bytes)[..earlier.size] == earlier
     prove every n in 0..at { written_at(passed + bytes, n) == written_at(earlier, n) }
+
+    // The new samples follow it in the file.
     prove every i in 0..count {
       written_at(passed + bytes, at + i) == wav.sample_at(bytes[used..], 3 * i)
     }
 
+    // Each of those is its level, clipped.
     prove every n in at..at + count {
       written_at(passed + bytes, n) == clipped(value_of(levels[n - at]))
     }

@@ -107,6 +107,8 @@ fn find_hits(recording: Recording, rule: Rule) -> List<Size> {
   for at, sample in samples {
     invariant before.samples == samples
     invariant before.start <= max(at - far, 0) and before.end <= max(at - near + 1, 0)
+
+    // All that has been found is a hit.
     invariant every hit in hits { hit < at and is_hit(recording, rule, hit) }
 
     // No hit has been missed so far.
@@ -206,6 +208,7 @@ inline fn Lookback.move_to(edit self, start: Size, end: Size) {
   }
 
   for at in max(start, @end)..end {
+    // The peaks are those of the stretch up to `at`.
     invariant are_peaks(@peaks, @samples, start, at) and end_of(@peaks, @peaks.size, start) == at
 
     while @peaks.last() is some(last) and size_of(@samples[last]) <= size_of(@samples[at]) {

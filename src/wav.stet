@@ -380,6 +380,7 @@ pub simd fn store_samples(levels: [F32], edit bytes: [u8]) {
   // Sixteen samples fill twelve words. The four after those are written over by the next row.
   var at: Size = 0
   while at + 22 <= levels.size {
+    // Every sample before this row is in place.
     invariant every n in 0..at { has_bits(bytes, 3 * n, bits_of(levels[n])) }
 
     var bits = [u32(0); 16]
