@@ -18,7 +18,6 @@
 
 ## Other rules
 **Reading**
-- A recording may be 8, 16, 24 or 32-bit integers, or 32 or 64-bit floats. One whose floats go past full scale is turned down to fit.
 - A WAV file whose header counts no samples is refused if anything follows that header. Otherwise the header's count is believed, and what follows those samples is ignored with no warning.
 - A take that's both too long and cut short is said to be cut short.
 
@@ -41,6 +40,5 @@
 - If the folder can't be listed, or synced after the removals, the reason is on standard error and the exit code is 1.
 
 **Playing**
-- Tuning is rounded to a hundredth of a semitone, and goes up to 120 semitones either way. What it pushes past half the sample rate is left out, though a little of what's just past can be heard in the sound's resampled start. Tuning up also turns down what lands in the top twentieth of the range, by up to 4.4 dB once that start is over.
 - `play` won't print a WAV file to a terminal that `--out` doesn't name.
 - `--out` is standard output if it's /dev/stdout, /dev/fd/1 or /proc/self/fd/1, and then `play` writes wherever the shell has sent that. By any other name, a file that isn't empty needs `--replace`.
