@@ -152,6 +152,11 @@ fn Packer.read(edit self, source: cli.File, at: Size) -> List<Item> {
 }
 
 fn unsaved(take drafts: List<Draft>, at: Size) -> List<Item> {
+  claim result.size == drafts.size
+  claim every i, draft in drafts {
+    result[i].hit == draft.hit and result[i].stage is :unsaved(kept) and kept.file == draft.file
+  }
+
   var items = List<Item>()
   for draft in take drafts {
     items.push(Item { at, hit: draft.hit, stage: :unsaved(draft) })
